@@ -1,0 +1,125 @@
+// Reads a list of triangles as a contact pattern, and refuses one that isn't a single patch.
+
+// Three corners in counterclockwise order. Corners are numbered from 0.
+pub type Triangle = [Int; 3]
+
+// Why a list of triangles isn't a pattern, and where. A triangle is named by its position.
+pub type PatternError =
+  | empty
+  | negative_corner(triangle: Int)
+  | repeated_corner(triangle: Int)
+  | unused_corner(corner: Int)
+  | clash(first: Int, second: Int, edge: (Int, Int))
+  | pinch(corner: Int)
+
+PatternError is Shown {
+  fn text(self) -> Text {
+    match self {
+      :empty => "the pattern has no triangles"
+      :negative_corner(triangle) => "triangle {triangle} has a negative corner"
+      :repeated_corner(triangle) => "triangle {triangle} names the same corner twice"
+      :unused_corner(corner) => "corner {corner} is in no triangle"
+      :clash(first, second, (from, to)) => "triangles {first} and {second} both lie to the left of the edge from {from} to {to}, so one is reversed or extra"
+      :pinch(corner) => "the triangles at corner {corner} don't form a single fan"
+    }
+  }
+}
+
+pub type Pattern {
+  pub readonly triangles: List<Triangle>,
+  pub readonly corner_count: Size,
+  fans: List<Fan>,
+}
+
+// The neighbors of one corner, counterclockwise. The fan is closed if the last touches the first
+// across a triangle of this corner's.
+type Fan { neighbors: List<Int>, is_closed: Bool }
+
+// For each edge and direction, the position of the triangle that lies to its left.
+type Sides = Map<(Int, Int), Int>
+
+pub fn Pattern.new(triangles: [Triangle]) -> Pattern fails PatternError {
+  corner_count = count_corners(triangles)
+  sides = find_sides(triangles)
+  fans = find_fans(triangles, sides, corner_count)
+  Pattern { triangles, corner_count, fans }
+}
+
+// The corners that this one touches, counterclockwise. On the boundary, the first is the next
+// corner along it, and the last is the previous one.
+pub fn Pattern.neighbors(self, corner: Int) -> [Int] {
+  require 0 <= corner < @corner_count
+
+  @fans[corner].neighbors
+}
+
+pub fn Pattern.is_inner(self, corner: Int) -> Bool {
+  require 0 <= corner < @corner_count
+
+  @fans[corner].is_closed
+}
+
+fn count_corners(triangles: [Triangle]) -> Size fails PatternError {
+  if triangles.is_empty() { fail :empty }
+
+  var used = Set<Int>()
+  for at, [a, b, c] in triangles {
+    if a < 0 or b < 0 or c < 0 { fail :negative_corner(at) }
+    if a == b or b == c or c == a { fail :repeated_corner(at) }
+    used.extend([a, b, c])
+  }
+
+  for corner in 0..used.size {
+    if not used.has(corner) { fail :unused_corner(corner) }
+  }
+
+  used.size
+}
+
+fn find_sides(triangles: [Triangle]) -> Sides fails PatternError {
+  var sides = Sides()
+  for at, [a, b, c] in triangles {
+    for edge in [(a, b), (b, c), (c, a)] {
+      if sides.get(edge) is some(first) { fail :clash(first, at, edge) }
+      sides[edge] = at
+    }
+  }
+
+  sides
+}
+
+fn find_fans(triangles: [Triangle], sides: Sides, corner_count: Size) -> List<Fan>
+    fails PatternError {
+  // An open fan has to be walked from its end, and a closed one can be walked from anywhere.
+  var starts: List<Int?> = List.filled(corner_count, none)
+  var triangle_counts = List.filled(corner_count, 0)
+  for (from, to), _ in sides {
+    triangle_counts[from] += 1
+    if starts[from] is none or not sides.has((to, from)) { starts[from] = to }
+  }
+
+  var fans = List<Fan>()
+  for corner, start in starts {
+    fan = walk_fan(triangles, sides, corner, start else panic("every corner is in a triangle"))
+    if fan.triangle_count() != triangle_counts[corner] { fail :pinch(corner) }
+    fans.push(fan)
+  }
+
+  fans
+}
+
+fn walk_fan(triangles: [Triangle], sides: Sides, corner: Int, start: Int) -> Fan {
+  var neighbors: List<Int> = [start], latest = start
+  while sides.get((corner, latest)) is some(at) {
+    [a, b, c] = triangles[at]
+    latest = if corner == a { c } else if corner == b { a } else { b }
+    if latest == start { return Fan { neighbors, is_closed: true } }
+    neighbors.push(latest)
+  }
+
+  Fan { neighbors, is_closed: false }
+}
+
+fn Fan.triangle_count(self) -> Int {
+  if @is_closed { @neighbors.size } else { @neighbors.size - 1 }
+}

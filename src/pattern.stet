@@ -1,5 +1,7 @@
 // Reads a list of triangles as a contact pattern, and refuses one that isn't a single patch.
 
+import graph { UnionFind }
+
 // Three corners in counterclockwise order. Corners are numbered from 0.
 pub type Triangle = [Int; 3]
 
@@ -11,6 +13,10 @@ pub type PatternError =
   | unused_corner(corner: Int)
   | clash(first: Int, second: Int, edge: (Int, Int))
   | pinch(corner: Int)
+  | separate_piece(corner: Int)
+  | no_boundary
+  | hole(rim: List<Int>)
+  | handle(ring: List<Int>)
 
 PatternError is Shown {
   fn text(self) -> Text {
@@ -21,6 +27,11 @@ PatternError is Shown {
       :unused_corner(corner) => "corner {corner} is in no triangle"
       :clash(first, second, (from, to)) => "triangles {first} and {second} both lie to the left of the edge from {from} to {to}, so one is reversed or extra"
       :pinch(corner) => "the triangles at corner {corner} don't form a single fan"
+      :separate_piece(corner) => "corner {corner} isn't connected to corner 0"
+      :no_boundary => "the triangles form a closed surface, with no boundary"
+      :hole(rim) => "the corners {rim} surround a hole"
+      :handle(ring) =>
+        "the ring of corners {ring} goes around a handle, so the patch can't lie flat"
     }
   }
 }
@@ -28,6 +39,8 @@ PatternError is Shown {
 pub type Pattern {
   pub readonly triangles: List<Triangle>,
   pub readonly corner_count: Size,
+  // The corners of the boundary, counterclockwise from the one with the lowest number.
+  pub readonly boundary: List<Int>,
   fans: List<Fan>,
 }
 
@@ -42,7 +55,10 @@ pub fn Pattern.new(triangles: [Triangle]) -> Pattern fails PatternError {
   corner_count = count_corners(triangles)
   sides = find_sides(triangles)
   fans = find_fans(triangles, sides, corner_count)
-  Pattern { triangles, corner_count, fans }
+  parents = spanning_tree(fans)
+  boundary = find_boundary(fans)
+  if find_handle(sides, triangles.size, parents) is some(ring) { fail :handle(ring) }
+  Pattern { triangles, corner_count, boundary, fans }
 }
 
 // The corners that this one touches, counterclockwise. On the boundary, the first is the next
@@ -122,4 +138,82 @@ fn walk_fan(triangles: [Triangle], sides: Sides, corner: Int, start: Int) -> Fan
 
 fn Fan.triangle_count(self) -> Int {
   if @is_closed { @neighbors.size } else { @neighbors.size - 1 }
+}
+
+// Returns the next corner on a path from each corner to corner 0, which is its own parent.
+fn spanning_tree(fans: [Fan]) -> List<Int> fails PatternError {
+  var parents: List<Int?> = List.filled(fans.size, none), queue = Deque<Int>()
+  parents[0] = 0
+  queue.push_back(0)
+  while queue.pop_front() is some(corner) {
+    for neighbor in fans[corner].neighbors {
+      if parents[neighbor] is none {
+        parents[neighbor] = corner
+        queue.push_back(neighbor)
+      }
+    }
+  }
+
+  var reached = List<Int>()
+  for corner, parent in parents { reached.push(parent else fail :separate_piece(corner)) }
+  reached
+}
+
+fn find_boundary(fans: [Fan]) -> List<Int> fails PatternError {
+  var rims = List<List<Int>>(), is_seen = List.filled(fans.size, false)
+  for start, fan in fans {
+    if fan.is_closed or is_seen[start] { continue }
+
+    var rim = List<Int>(), corner = start
+    while not is_seen[corner] {
+      is_seen[corner] = true
+      rim.push(corner)
+      corner = fans[corner].neighbors[0]
+    }
+
+    rims.push(rim)
+  }
+
+  // Triangles alone don't say which rim is the outside, so the longest is taken to be.
+  rims.sort_by(rim => -rim.size)
+  if rims.size > 1 { fail :hole(rims[1]) }
+  rims.pop() else fail :no_boundary
+}
+
+// Returns a ring of corners that doesn't cut the surface in two, if there is one.
+//
+// Each edge that's outside the spanning tree joins the faces on its two sides, where the outside
+// counts as a face. On a flat patch they're never joined already. If they are, there's a way from
+// one side of that edge to the other that doesn't cross the ring which it makes with the tree.
+fn find_handle(sides: Sides, triangle_count: Size, parents: [Int]) -> List<Int>? {
+  var faces = UnionFind()
+  for (from, to), left in sides {
+    if parents[from] == to or parents[to] == from { continue }
+
+    right = sides.get((to, from)) else triangle_count
+    if left < right and not faces.union(left, right) { return path_between(parents, from, to) }
+  }
+
+  none
+}
+
+fn path_between(parents: [Int], from: Int, to: Int) -> List<Int> {
+  up = path_to_root(parents, from)
+  down = path_to_root(parents, to).reversed()
+  var shared = 1
+  while shared < min(up.size, down.size) and up[up.size - 1 - shared] == down[shared] {
+    shared += 1
+  }
+
+  up[..up.size - shared] + down[shared - 1..]
+}
+
+fn path_to_root(parents: [Int], start: Int) -> List<Int> {
+  var path: List<Int> = [start], corner = start
+  while corner != 0 {
+    corner = parents[corner]
+    path.push(corner)
+  }
+
+  path
 }

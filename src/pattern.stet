@@ -75,6 +75,12 @@ pub fn Pattern.is_inner(self, corner: Int) -> Bool {
   @fans[corner].is_closed
 }
 
+pub fn Pattern.triangle_count_at(self, corner: Int) -> Int {
+  require 0 <= corner < @corner_count
+
+  @fans[corner].triangle_count()
+}
+
 fn count_corners(triangles: [Triangle]) -> Size fails PatternError {
   if triangles.is_empty() { fail :empty }
 

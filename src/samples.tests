@@ -1,4 +1,5 @@
 // Lists of triangles that several modules' tests use.
+import random
 import ./pattern { Triangle }
 
 // Corner 0, with corners 1 to `petals` around it.
@@ -16,6 +17,27 @@ pub fn grid(columns: Int, rows: Int) -> List<Triangle> {
       triangles.push([low, low + 1, high])
       triangles.push([low + 1, high + 1, high])
     }
+  }
+
+  triangles
+}
+
+// A grid with about half of its diagonals turned, and `extra` corners dropped into its triangles.
+pub fn irregular(columns: Int, rows: Int, extra: Int, edit rng: random.Rng) -> List<Triangle> {
+  var triangles = grid(columns, rows)
+  for at in 0..triangles.size by 2 {
+    [a, b, d] = triangles[at]
+    c = triangles[at + 1][1]
+    if rng.chance(0.5) {
+      triangles[at] = [a, b, c]
+      triangles[at + 1] = [a, c, d]
+    }
+  }
+
+  for added in 0..extra {
+    middle = (columns + 1) * (rows + 1) + added
+    [a, b, c] = triangles.swap_remove(rng.below(triangles.size))
+    triangles.extend([[a, b, middle], [b, c, middle], [c, a, middle]])
   }
 
   triangles

@@ -1,0 +1,168 @@
+// Adjusts the radii until each circle's neighbors close around it.
+//
+// Every round adjusts all of the free radii together, by a step of Newton's method on their
+// logarithms. The angles' errors are the slope of a convex function of those (Colin de Verdière,
+// 1991), so there's at most one answer, and going downhill leads to it from any start.
+
+import math { tau }
+import ./boundary { Boundary }
+import ./linear { Link, Matrix }
+import ./pattern { Pattern }
+
+// No round changes a radius's logarithm by more than this.
+const longest_step = 4.0
+
+// A step that still doesn't help after this many halvings is lost in rounding.
+const max_halvings = 20
+
+// A typical error below this should collapse in one round, so if it doesn't, it's only rounding.
+const nearly_settled = 1e-11
+
+// About the error that rounding leaves in one corner's angle.
+const rounding = 2e-16
+
+pub data Settled { radii: List<F64>, rounds: Int }
+
+// Radii, and how far they make each corner's angle exceed its target.
+type Trial { radii: List<F64>, errors: List<F64>, typical_error: F64 }
+
+// Returns the radii once they stop improving, or after `max_rounds`. The caller has to judge them.
+//
+// It doesn't stop at a tolerance, because the layout adds up the errors of many corners.
+pub fn settle(pattern: Pattern, boundary: Boundary, max_rounds: Size) -> Settled {
+  targets = List.filled_by(pattern.corner_count, corner => target_angle(boundary, corner))
+  var trial = measure(pattern, targets, first_radii(pattern, boundary))
+  var least_error = trial.typical_error, rounds = 0
+  while rounds < max_rounds and trial.typical_error > rounding {
+    step = newton_step(pattern, targets, trial)
+    trial = go_downhill(pattern, targets, trial, step, least_error) else break
+    rounds += 1
+    if least_error / 2.0 < trial.typical_error < nearly_settled { break }
+    least_error = min(least_error, trial.typical_error)
+  }
+
+  Settled { radii: trial.radii, rounds }
+}
+
+// The angle that a corner's triangles should add up to, or none if its radius is given instead.
+pub fn target_angle(boundary: Boundary, corner: Int) -> F64? {
+  match boundary.get(corner) {
+    none => tau
+    some(:radius(_)) => none
+  }
+}
+
+// The angle that a corner's triangles add up to.
+pub fn angle_sum(pattern: Pattern, radii: [F64], corner: Int) -> F64 {
+  neighbors = pattern.neighbors(corner)
+  var sum = 0.0
+  for at in 0..pattern.triangle_count_at(corner) {
+    sum += angle(radii[corner], radii[neighbors[at]], radii[neighbors[(at + 1) % neighbors.size]])
+  }
+
+  sum
+}
+
+// The angle at a circle's center between two circles that touch it and each other.
+pub fn angle(radius: F64, first: F64, second: F64) -> F64 {
+  2.0 * half_angle_tangent(radius, first, second).atan()
+}
+
+// Unlike the law of cosines, this subtracts nothing, so it stays accurate for thin triangles. It
+// uses only ratios, so the unit of length doesn't matter.
+fn half_angle_tangent(radius: F64, first: F64, second: F64) -> F64 {
+  p = first / radius
+  q = second / radius
+  (p / (1.0 + p + q) * q).sqrt()
+}
+
+// Free circles start at the geometric mean of the given radii.
+fn first_radii(pattern: Pattern, boundary: Boundary) -> List<F64> {
+  var given = List<(Int, F64)>()
+  for corner, condition in boundary {
+    if condition is :radius(radius) { given.push((corner, radius)) }
+  }
+
+  mean = (math.sum_of(given, ((_, radius)) => radius.ln()) / F64(given.size)).exp()
+  var radii = List.filled(pattern.corner_count, mean)
+  for (corner, radius) in given { radii[corner] = radius }
+  radii
+}
+
+fn measure(pattern: Pattern, targets: [F64?], take radii: List<F64>) -> Trial {
+  errors = List.filled_by(radii.size, corner => {
+    if targets[corner] is some(target) { angle_sum(pattern, radii, corner) - target } else { 0.0 }
+  })
+
+  typical_error = (math.dot(errors, errors) / F64(errors.size)).sqrt()
+  Trial { radii, errors, typical_error }
+}
+
+// Returns how much to add to each radius's logarithm, which is exactly 0 for a given radius.
+fn newton_step(pattern: Pattern, targets: [F64?], trial: Trial) -> List<F64> {
+  var matrix = Matrix { diagonal: List.filled(targets.size, 1.0), links: [] }
+  for corner, target in targets {
+    if target is none { continue }
+
+    // Starting from here keeps the step within `longest_step`, and fades as the errors do.
+    var diagonal = trial.errors[corner].abs() / longest_step
+    for at, neighbor in pattern.neighbors(corner) {
+      weight = sensitivity(pattern, trial.radii, corner, at)
+      diagonal += weight
+      if corner < neighbor and targets[neighbor] is not none {
+        matrix.links.push(Link { low: corner, high: neighbor, weight })
+      }
+    }
+
+    matrix.diagonal[corner] = diagonal
+  }
+
+  // A rough step will do while the radii are far off, and again when little but rounding is left.
+  error = trial.typical_error
+  matrix.solve(trial.errors, min(0.1, max(error, 0.1 * rounding / error)))
+}
+
+// How fast a corner's angle grows with the logarithm of the radius of its neighbor number `at`.
+fn sensitivity(pattern: Pattern, radii: [F64], corner: Int, at: Int) -> F64 {
+  neighbors = pattern.neighbors(corner)
+  is_inner = pattern.is_inner(corner)
+  radius = radii[corner]
+  other = radii[neighbors[at]]
+  var tangents = 0.0
+  if is_inner or at > 0 {
+    tangents += half_angle_tangent(
+      radius,
+      other,
+      radii[neighbors[(at - 1).floor_mod(neighbors.size)]],
+    )
+  }
+
+  if is_inner or at + 1 < neighbors.size {
+    tangents += half_angle_tangent(radius, other, radii[neighbors[(at + 1) % neighbors.size]])
+  }
+
+  tangents / (1.0 + other / radius)
+}
+
+// Takes as much of the step as helps. It helps if the convex function is still falling where it
+// ends, or if it halves the least error so far.
+fn go_downhill(
+  pattern: Pattern,
+  targets: [F64?],
+  from: Trial,
+  step: [F64],
+  least_error: F64,
+) -> Trial? {
+  var share = 1.0
+  for _ in 0..=max_halvings {
+    radii = List.filled_by(step.size, corner => from.radii[corner] * (share * step[corner]).exp())
+    trial = measure(pattern, targets, radii)
+    if math.dot(trial.errors, step) > 0.0 or trial.typical_error < least_error / 2.0 {
+      return trial
+    }
+
+    share /= 2.0
+  }
+
+  none
+}

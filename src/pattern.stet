@@ -81,6 +81,18 @@ pub fn Pattern.triangle_count_at(self, corner: Int) -> Int {
   @fans[corner].triangle_count()
 }
 
+// Each pair of corners that touch, once, with the lower number first.
+pub fn Pattern.edges(self) -> List<(Int, Int)> {
+  var edges = List<(Int, Int)>()
+  for corner, fan in @fans {
+    for neighbor in fan.neighbors {
+      if corner < neighbor { edges.push((corner, neighbor)) }
+    }
+  }
+
+  edges
+}
+
 fn count_corners(triangles: [Triangle]) -> Size fails PatternError {
   if triangles.is_empty() { fail :empty }
 

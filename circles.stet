@@ -1,10 +1,90 @@
 // Turns a pattern of triangles into a packing, with a circle for each corner and a contact for each
 // edge.
+//
+//     pattern = circles.Pattern([[0, 1, 2], [0, 2, 3], [0, 3, 1]])
+//     packing = circles.pack(pattern, circles.equal_radii(pattern, 1.0))
 
 pub module
 
-import ./src/pattern
+import ./src/boundary as boundaries
+import ./src/inspection
+import ./src/layout
+import ./src/pattern as patterns
+import ./src/radii
 
-pub type Triangle = pattern.Triangle
-pub type Pattern = pattern.Pattern
-pub type PatternError = pattern.PatternError
+pub type Triangle = patterns.Triangle
+pub type Pattern = patterns.Pattern
+pub type PatternError = patterns.PatternError
+pub type Condition = boundaries.Condition
+pub type Boundary = boundaries.Boundary
+pub type BoundaryError = boundaries.BoundaryError
+pub type Circle = layout.Circle
+pub type Flaw = inspection.Flaw
+
+pub type Tolerance = F64 where 0.0 < it < F64.infinity()
+
+pub data Options {
+  // The most that a contact's gap or a corner's angle error may be, in either direction.
+  tolerance: Tolerance = 1e-6,
+  // The most times that the radii are adjusted. Most patterns need fewer than 20.
+  max_rounds: Size = 500,
+}
+
+// Two circles that should touch. `gap` is the space between them, as a share of their radii added
+// together, and it's negative if they overlap.
+pub data Contact { first: Int, second: Int, gap: F64 }
+
+pub data Packing {
+  // One for each corner, by its number.
+  circles: List<Circle>,
+  // One for each of the pattern's edges.
+  contacts: List<Contact>,
+  // How far each corner's angle is over its target, in radians. It's 0 where the radius was given.
+  angle_errors: List<F64>,
+  rounds: Int,
+}
+
+// The circles missed the tolerance. `attempt` is how far they got, with its errors.
+pub data NotPacked { flaw: Flaw, attempt: Packing }
+
+NotPacked is Shown {
+  fn text(self) -> Text {
+    "no packing after {@attempt.rounds.with_noun("round", "rounds")}: {@flaw}"
+  }
+}
+
+// Gives every corner on the boundary the same radius.
+pub fn equal_radii(pattern: Pattern, radius: F64) -> Boundary {
+  boundaries.equal_radii(pattern, radius)
+}
+
+// Finds the circles. The smallest is centered on the origin, the boundary's first edge points along
+// the x axis, and "counterclockwise" takes y to point up.
+pub fn pack(pattern: Pattern, boundary: Boundary, options: Options = Options {}) -> Packing
+    fails BoundaryError | NotPacked {
+  boundaries.check_boundary(pattern, boundary)
+  settled = radii.settle(pattern, boundary, options.max_rounds)
+  circles = layout.lay_out(pattern, settled.radii)
+  angle_errors = inspection.angle_errors(pattern, boundary, circles)
+  contacts = pattern.edges().map(((first, second)) => {
+    Contact { first, second, gap: inspection.gap(circles[first], circles[second]) }
+  })
+
+  found = inspection.find_flaw(pattern, circles, angle_errors, options.tolerance)
+  packing = Packing { circles, contacts, angle_errors, rounds: settled.rounds }
+  if found is some(flaw) { fail NotPacked { flaw, attempt: packing } }
+  packing
+}
+
+// The size of the largest gap or overlap among the contacts.
+pub fn Packing.worst_gap(self) -> F64 {
+  var worst = 0.0
+  for contact in @contacts { worst = max(worst, contact.gap.abs()) }
+  worst
+}
+
+pub fn Packing.worst_angle_error(self) -> F64 {
+  var worst = 0.0
+  for error in @angle_errors { worst = max(worst, error.abs()) }
+  worst
+}

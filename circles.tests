@@ -1,0 +1,119 @@
+import math { pi, tau }
+import random
+import ./src/samples { flower, grid, irregular }
+
+// Checks a packing against the spec from its centers and radii, with none of the package's helpers.
+fn expect_packed(triangles: [Triangle], boundary: Boundary, packing: Packing, slack: F64 = 1e-6) {
+  circles = packing.circles
+  expect circles.size == Set.of(triangles.flat_map(triangle => triangle)).size
+
+  var turns = List.filled(circles.size, 0.0), gaps = Map<(Int, Int), F64>()
+  for triangle in triangles {
+    for at, corner in triangle {
+      next = triangle[(at + 1) % 3]
+      (a, b, c) = (circles[corner], circles[next], circles[triangle[(at + 2) % 3]])
+      gap = (b.x - a.x).hypot(b.y - a.y) / (a.radius + b.radius) - 1.0
+      expect a.radius > 0.0 and gap.abs() <= slack
+      gaps[(min(corner, next), max(corner, next))] = gap
+
+      // A clockwise triangle would add more than half a turn, and spoil the total.
+      turn = (c.y - a.y).atan2(c.x - a.x) - (b.y - a.y).atan2(b.x - a.x)
+      turns[corner] += (turn + slack).floor_mod(tau) - slack
+      expect (turn + slack).floor_mod(tau) < pi + 2.0 * slack
+    }
+  }
+
+  for corner, turn in turns {
+    match boundary.get(corner) {
+      none => expect turn.is_near(tau, slack)
+      some(:radius(radius)) => expect circles[corner].radius == radius
+    }
+  }
+
+  expect packing.contacts.map(c => (c.first, c.second)).sorted() == gaps.keys().sorted()
+  for c in packing.contacts { expect c.gap.is_near(gaps[(c.first, c.second)], 1e-15) }
+  expect packing.angle_errors.size == circles.size and packing.worst_angle_error() <= slack
+}
+
+test "six coins fit around a seventh" {
+  pattern = Pattern(flower(6))
+  packing = pack(pattern, equal_radii(pattern, 2.5))
+  expect packing.circles[0].radius.is_near(2.5, 1e-12)
+  expect packing.contacts.size == 12 and packing.worst_gap() < 1e-14
+}
+
+test "a pattern with no inner corner is only laid out" {
+  pattern = Pattern(each(grid(1, 1), grid(9, 1), flower(3)[..1].map(triangle => triangle)))
+  boundary = Map.of(pattern.boundary, corner => (corner, Condition.radius(F64(corner + 1))))
+  packing = pack(pattern, boundary)
+  expect packing.rounds == 0
+  expect_packed(pattern.triangles, boundary, packing)
+}
+
+test "an irregular pattern packs, with uneven radii in any unit" (seed: u32) {
+  var rng = random.new(seed)
+  pattern = Pattern(irregular(rng.between(1, 8), rng.between(1, 8), rng.below(60), edit rng))
+  unit = 10.0.powi(rng.between(-200, 200))
+  boundary =
+    Map.of(pattern.boundary, corner => (corner, Condition.radius(unit * 1000.0.pow(rng.float()))))
+  expect_packed(pattern.triangles, boundary, pack(pattern, boundary))
+}
+
+// Each ring of three corners lies inside the last, and is about a tenth of its size.
+fn nested_rings(count: Int) -> List<Triangle> {
+  var triangles: List<Triangle> = [[3 * count - 3, 3 * count - 2, 3 * count - 1]]
+  for outer in 0..3 * (count - 1) {
+    next = outer / 3 * 3 + (outer + 1) % 3
+    triangles.extend([[outer, next, outer + 3], [next, next + 3, outer + 3]])
+  }
+
+  triangles
+}
+
+test "circles of very different sizes still touch" {
+  pattern = Pattern(nested_rings(100))
+  boundary = equal_radii(pattern, 1.0)
+  packing = pack(pattern, boundary)
+  expect packing.circles[299].radius < 1e-90
+  expect_packed(pattern.triangles, boundary, packing)
+}
+
+fn refusal(pattern: Pattern, boundary: Boundary, options: Options) -> NotPacked {
+  _ = pack(pattern, boundary, options) catch NotPacked(refused) { return refused }
+  panic("it packed")
+}
+
+test "running out of rounds is a failure, which shows what's left" {
+  pattern = Pattern(flower(5))
+  refused = refusal(pattern, equal_radii(pattern, 1.0), Options { max_rounds: 0 })
+  expect refused.flaw is :wrong_angle(0, _)
+  expect refused.attempt.worst_angle_error().is_near(pi / 3.0, 1e-12)
+  expect refused.attempt.worst_gap().is_near(3.0.sqrt() - 1.0, 1e-12)
+  expect "{refused}".starts_with(
+    "no packing after 0 rounds: the angle at corner 0 is off by -1.047"
+  )
+}
+
+test "two specks that floats can't both place are a failure" {
+  pattern = Pattern(grid(5, 1))
+  var boundary = equal_radii(pattern, 1.0)
+  for corner in [0, 6, 5, 11] { boundary[corner] = :radius(1e-20) }
+  expect refusal(pattern, boundary, Options {}).flaw is :no_contact(5, 11, _)
+
+  // Smaller still, a speck rounds onto the line between its two large neighbors.
+  for corner in [0, 6, 5, 11] { boundary[corner] = :radius(1e-30) }
+  expect refusal(pattern, boundary, Options {}).flaw == :folded(8)
+}
+
+test "an error that isn't a number shows as the worst" {
+  contacts = [0.5, F64.nan(), 1.0].map(gap => Contact { first: 0, second: 1, gap })
+  packing = Packing { circles: [], contacts, angle_errors: [0.5, F64.nan(), 1.0], rounds: 0 }
+  expect packing.worst_gap().is_nan() and packing.worst_angle_error().is_nan()
+}
+
+test "whatever the radii, success means that the circles touch" (given: [F64; 5]) {
+  pattern = Pattern(flower(5))
+  boundary = Map.of(pattern.boundary, corner => (corner, Condition.radius(given[corner - 1])))
+  packing = pack(pattern, boundary) catch _ { return }
+  expect_packed(pattern.triangles, boundary, packing, 1e-5)
+}

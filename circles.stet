@@ -59,10 +59,11 @@ pub fn equal_radii(pattern: Pattern, radius: F64) -> Boundary {
 }
 
 // Finds the circles. The smallest is centered on the origin, the boundary's first edge points along
-// the x axis, and "counterclockwise" takes y to point up.
+// the x axis, and "counterclockwise" takes y to point up. If the boundary has only angles, its
+// outline through the centers is 1 long.
 pub fn pack(pattern: Pattern, boundary: Boundary, options: Options = Options {}) -> Packing
     fails BoundaryError | NotPacked {
-  boundaries.check_boundary(pattern, boundary)
+  boundaries.check_boundary(pattern, boundary, options.tolerance)
   settled = radii.settle(pattern, boundary, options.max_rounds)
   circles = layout.lay_out(pattern, settled.radii)
   angle_errors = inspection.angle_errors(pattern, boundary, circles)

@@ -27,6 +27,7 @@ fn expect_packed(triangles: [Triangle], boundary: Boundary, packing: Packing, sl
     match boundary.get(corner) {
       none => expect turn.is_near(tau, slack)
       some(:radius(radius)) => expect circles[corner].radius == radius
+      some(:angle(angle)) => expect turn.is_near(angle, slack)
     }
   }
 
@@ -116,4 +117,47 @@ test "whatever the radii, success means that the circles touch" (given: [F64; 5]
   boundary = Map.of(pattern.boundary, corner => (corner, Condition.radius(given[corner - 1])))
   packing = pack(pattern, boundary) catch _ { return }
   expect_packed(pattern.triangles, boundary, packing, 1e-5)
+}
+
+// Right angles at the four corners of `grid(columns, rows)`, and straight sides between them.
+fn rectangle(pattern: Pattern, columns: Int) -> Boundary {
+  last = pattern.corner_count - 1
+  Map.of(pattern.boundary, corner => {
+    is_square = [0, columns, last - columns, last].has(corner)
+    (corner, Condition.angle(if is_square { pi / 2.0 } else { pi }))
+  })
+}
+
+test "angles alone make a rectangle, whose outline is 1 long" {
+  pattern = Pattern(grid(7, 4))
+  boundary = rectangle(pattern, 7)
+  packing = pack(pattern, boundary)
+  expect_packed(pattern.triangles, boundary, packing, 1e-12)
+
+  (low, high) = (packing.circles[0], packing.circles[39])
+  expect (high.x - low.x + high.y - low.y).is_near(0.5, 1e-12)
+}
+
+fn angle_at(pattern: Pattern, packing: Packing, corner: Int) -> F64 {
+  radii.angle_sum(pattern, packing.circles.map(circle => circle.radius), corner)
+}
+
+test "a packing's own angles, in place of some or all of its radii, give it back" (seed: u32) {
+  var rng = random.new(seed)
+  pattern = Pattern(irregular(rng.between(1, 6), rng.between(1, 6), rng.below(30), edit rng))
+  var boundary =
+    Map.of(pattern.boundary, corner => (corner, Condition.radius(100.0.pow(rng.float()))))
+  first = pack(pattern, boundary)
+
+  share = if rng.chance(0.3) { 1.0 } else { rng.float() }
+  for corner in pattern.boundary {
+    if rng.chance(share) { boundary[corner] = :angle(angle_at(pattern, first, corner)) }
+  }
+
+  second = pack(pattern, boundary)
+  expect_packed(pattern.triangles, boundary, second)
+  scale = second.circles[0].radius / first.circles[0].radius
+  for corner, circle in second.circles {
+    expect (circle.radius / first.circles[corner].radius / scale).is_near(1.0, 1e-9)
+  }
 }

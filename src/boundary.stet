@@ -1,8 +1,11 @@
 // What the designer asks of the circles on the boundary.
 
+import math { pi, tau }
 import ./pattern { Pattern }
 
-pub type Condition = | radius(F64)
+// An angle is in radians, and is measured inside the patch, at the circle's center, between its two
+// neighbors on the boundary. So pi makes a straight side.
+pub type Condition = radius(F64) | angle(F64)
 
 // A condition for each corner on the boundary, and for no other.
 pub type Boundary = Map<Int, Condition>
@@ -11,6 +14,8 @@ pub type BoundaryError =
   | missing_condition(corner: Int)
   | not_on_boundary(corner: Int)
   | bad_radius(corner: Int)
+  | bad_angle(corner: Int)
+  | outline_open(excess: F64)
 
 BoundaryError is Shown {
   fn text(self) -> Text {
@@ -18,6 +23,10 @@ BoundaryError is Shown {
       :missing_condition(corner) => "boundary corner {corner} has no condition"
       :not_on_boundary(corner) => "corner {corner} has a condition, but isn't on the boundary"
       :bad_radius(corner) => "the radius at corner {corner} isn't positive and finite"
+      :bad_angle(corner) =>
+        "the angle at corner {corner} has to be over 0, and under pi for each of its triangles"
+      :outline_open(excess) =>
+        "the angles add up to {excess} radians more than a closed outline's do"
     }
   }
 }
@@ -27,7 +36,12 @@ pub fn equal_radii(pattern: Pattern, radius: F64) -> Boundary {
   Map.of(pattern.boundary, corner => (corner, Condition.radius(radius)))
 }
 
-pub fn check_boundary(pattern: Pattern, boundary: Boundary) fails BoundaryError {
+// Angles alone decide a packing's shape, but not its size.
+pub fn has_only_angles(boundary: Boundary) -> Bool {
+  boundary.all((_, condition) => condition is :angle(_))
+}
+
+pub fn check_boundary(pattern: Pattern, boundary: Boundary, tolerance: F64) fails BoundaryError {
   for corner, condition in boundary {
     if not (0 <= corner < pattern.corner_count) or pattern.is_inner(corner) {
       fail :not_on_boundary(corner)
@@ -35,10 +49,29 @@ pub fn check_boundary(pattern: Pattern, boundary: Boundary) fails BoundaryError 
 
     match condition {
       :radius(radius) => if not (0.0 < radius < F64.infinity()) { fail :bad_radius(corner) }
+      :angle(angle) => {
+        widest = pi * F64(pattern.triangle_count_at(corner))
+        if not (0.0 < angle < widest) { fail :bad_angle(corner) }
+      }
     }
   }
 
   for corner in pattern.boundary {
     if not boundary.has(corner) { fail :missing_condition(corner) }
   }
+
+  if has_only_angles(boundary) {
+    excess = excess_angle(boundary)
+    if excess.abs() > tolerance { fail :outline_open(excess) }
+  }
+}
+
+// A walk around a closed outline makes one full turn.
+fn excess_angle(boundary: Boundary) -> F64 {
+  var turned = 0.0
+  for _, condition in boundary {
+    if condition is :angle(angle) { turned += pi - angle }
+  }
+
+  tau - turned
 }

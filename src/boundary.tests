@@ -3,19 +3,34 @@ import ./samples { flower }
 test "each boundary corner needs a condition, and no other may have one" {
   pattern = Pattern(flower(4))
   var boundary = equal_radii(pattern, 2.0)
-  check_boundary(pattern, boundary)
+  check_boundary(pattern, boundary, 1e-6)
 
   _ = boundary.swap_remove(3)
-  expect check_boundary(pattern, boundary) fails :missing_condition(3)
+  expect check_boundary(pattern, boundary, 1e-6) fails :missing_condition(3)
 
   stray = each(0, -1, 5)
   boundary[stray] = :radius(1.0)
-  expect check_boundary(pattern, boundary) fails BoundaryError.not_on_boundary(_)
+  expect check_boundary(pattern, boundary, 1e-6) fails BoundaryError.not_on_boundary(_)
 }
 
 test "a radius has to be positive and finite" {
   pattern = Pattern(flower(4))
   var boundary = equal_radii(pattern, 2.0)
   boundary[2] = :radius(each(0.0, -1.0, F64.nan(), F64.infinity()))
-  expect check_boundary(pattern, boundary) fails :bad_radius(2)
+  expect check_boundary(pattern, boundary, 1e-6) fails :bad_radius(2)
+}
+
+test "an angle has to be one that its triangles can make" {
+  pattern = Pattern(flower(4))
+  var boundary = equal_radii(pattern, 2.0)
+  boundary[2] = :angle(each(0.0, -1.0, F64.nan(), tau, 90.0))
+  expect check_boundary(pattern, boundary, 1e-6) fails :bad_angle(2)
+}
+
+test "angles alone have to close the outline, within the tolerance" {
+  pattern = Pattern(flower(4))
+  typed = each(1.5708, 1.5707)
+  boundary = Map.of(pattern.boundary, corner => (corner, Condition.angle(typed)))
+  check_boundary(pattern, boundary, 1e-3)
+  expect check_boundary(pattern, boundary, 1e-6) fails :outline_open(_)
 }

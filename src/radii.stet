@@ -5,7 +5,7 @@
 // 1991), so there's at most one answer, and going downhill leads to it from any start.
 
 import math { tau }
-import ./boundary { Boundary }
+import ./boundary { Boundary, has_only_angles }
 import ./linear { Link, Matrix }
 import ./pattern { Pattern }
 
@@ -30,7 +30,12 @@ type Trial { radii: List<F64>, errors: List<F64>, typical_error: F64 }
 //
 // It doesn't stop at a tolerance, because the layout adds up the errors of many corners.
 pub fn settle(pattern: Pattern, boundary: Boundary, max_rounds: Size) -> Settled {
-  targets = List.filled_by(pattern.corner_count, corner => target_angle(boundary, corner))
+  var targets = List.filled_by(pattern.corner_count, corner => target_angle(boundary, corner))
+
+  // If no radius is given, one is held still. Its angle is then settled by all of the others.
+  is_size_free = has_only_angles(boundary)
+  if is_size_free { targets[pattern.boundary[0]] = none }
+
   var trial = measure(pattern, targets, first_radii(pattern, boundary))
   var least_error = trial.typical_error, rounds = 0
   while rounds < max_rounds and trial.typical_error > rounding {
@@ -41,13 +46,21 @@ pub fn settle(pattern: Pattern, boundary: Boundary, max_rounds: Size) -> Settled
     least_error = min(least_error, trial.typical_error)
   }
 
-  Settled { radii: trial.radii, rounds }
+  radii = if is_size_free { with_unit_outline(pattern, trial.radii) } else { trial.radii }
+  Settled { radii, rounds }
+}
+
+// Scales the radii so that the outline through the boundary's centers is 1 long.
+fn with_unit_outline(pattern: Pattern, radii: [F64]) -> List<F64> {
+  length = 2.0 * math.sum_of(pattern.boundary, corner => radii[corner])
+  radii.map(radius => radius / length)
 }
 
 // The angle that a corner's triangles should add up to, or none if its radius is given instead.
 pub fn target_angle(boundary: Boundary, corner: Int) -> F64? {
   match boundary.get(corner) {
     none => tau
+    some(:angle(wanted)) => wanted
     some(:radius(_)) => none
   }
 }
@@ -82,6 +95,8 @@ fn first_radii(pattern: Pattern, boundary: Boundary) -> List<F64> {
   for corner, condition in boundary {
     if condition is :radius(radius) { given.push((corner, radius)) }
   }
+
+  if given.is_empty() { return List.filled(pattern.corner_count, 1.0) }
 
   mean = (math.sum_of(given, ((_, radius)) => radius.ln()) / F64(given.size)).exp()
   var radii = List.filled(pattern.corner_count, mean)

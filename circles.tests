@@ -161,3 +161,71 @@ test "a packing's own angles, in place of some or all of its radii, give it back
     expect (circle.radius / first.circles[corner].radius / scale).is_near(1.0, 1e-9)
   }
 }
+
+test "two angles that can't both be met are refused" {
+  pattern = Pattern([[0, 1, 2]])
+  boundary: Boundary =
+    Map.of_pairs([(0, :radius(1.0)), (1, :angle(pi / 2.0)), (2, :angle(each(pi / 2.0, 3.0)))])
+  expect pack(pattern, boundary) fails BoundaryError.angles_too_wide([1, 2])
+}
+
+test "angles that leave their own triangle less than half a turn are refused" {
+  pattern = Pattern(grid(1, 1))
+  var boundary = Map.of(pattern.boundary, corner => (corner, Condition.angle(1.0)))
+  boundary[3] = :radius(1.0)
+  expect pack(pattern, boundary) fails BoundaryError.angles_too_narrow([0, 1, 2])
+}
+
+// The model tries every group of corners whose radii are free. It returns the boundary corners of
+// those that ask too much or too little, with angles counted exactly, in twelfths of pi.
+fn impossible_groups(pattern: Pattern, twelfths: Map<Int, Int>) -> List<BoundaryError> {
+  var free = List<Int>(), found = List<BoundaryError>()
+  for corner in 0..pattern.corner_count {
+    if twelfths.has(corner) or not pattern.boundary.has(corner) { free.push(corner) }
+  }
+
+  for mask in 1..1 << free.size {
+    group = free.filter(corner => ((mask >> (free.find(corner) else 0)) & 1) == 1)
+    if group.size == pattern.corner_count { continue }
+
+    asked = group.sum(corner => twelfths.get(corner) else 24)
+    named = group.filter(corner => twelfths.has(corner))
+    touched = pattern.triangles.count(triangle => triangle.any(corner => group.has(corner)))
+    held = pattern.triangles.count(triangle => triangle.all(corner => group.has(corner)))
+    if asked >= 12 * touched { found.push(:angles_too_wide(named)) }
+    if asked <= 12 * held { found.push(:angles_too_narrow(named)) }
+  }
+
+  found
+}
+
+test "angles are refused exactly when some group of them is impossible" (seed: u32) {
+  var rng = random.new(seed)
+  pattern = Pattern(irregular(rng.between(1, 3), 1, rng.below(3), edit rng))
+  share = if rng.chance(0.5) { 1.0 } else { 0.8 }
+  var twelfths = Map<Int, Int>()
+  for corner in pattern.boundary {
+    if rng.chance(share) {
+      twelfths[corner] = 1 + rng.below(12 * pattern.triangle_count_at(corner) - 1)
+    }
+  }
+
+  // Angles alone are nudged until they close the outline.
+  total = 12 * (pattern.boundary.size - 2)
+  while twelfths.size == pattern.boundary.size and twelfths.values().sum() != total {
+    corner = pattern.boundary[rng.below(pattern.boundary.size)]
+    nudged = twelfths[corner] + (total - twelfths.values().sum()).sign()
+    if 0 < nudged < 12 * pattern.triangle_count_at(corner) { twelfths[corner] = nudged }
+  }
+
+  var boundary = equal_radii(pattern, 1.0)
+  for corner, count in twelfths { boundary[corner] = :angle(F64(count) * pi / 12.0) }
+  impossible = impossible_groups(pattern, twelfths)
+  packing = pack(pattern, boundary) catch BoundaryError(error) {
+    expect impossible.has(error)
+    return
+  }
+
+  expect impossible.is_empty()
+  expect_packed(pattern.triangles, boundary, packing)
+}

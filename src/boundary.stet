@@ -16,6 +16,8 @@ pub type BoundaryError =
   | bad_radius(corner: Int)
   | bad_angle(corner: Int)
   | outline_open(excess: F64)
+  | angles_too_wide(corners: List<Int>)
+  | angles_too_narrow(corners: List<Int>)
 
 BoundaryError is Shown {
   fn text(self) -> Text {
@@ -27,6 +29,10 @@ BoundaryError is Shown {
         "the angle at corner {corner} has to be over 0, and under pi for each of its triangles"
       :outline_open(excess) =>
         "the angles add up to {excess} radians more than a closed outline's do"
+      :angles_too_wide(corners) =>
+        "no radii can make the angles at corners {corners} that wide together"
+      :angles_too_narrow(corners) =>
+        "no radii can make the angles at corners {corners} that narrow together"
     }
   }
 }

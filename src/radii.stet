@@ -5,8 +5,9 @@
 // 1991), so there's at most one answer, and going downhill leads to it from any start.
 
 import math { tau }
-import ./boundary { Boundary, has_only_angles }
+import ./boundary { Boundary, BoundaryError, has_only_angles }
 import ./linear { Link, Matrix }
+import ./obstruction { check_angles }
 import ./pattern { Pattern }
 
 // No round changes a radius's logarithm by more than this.
@@ -29,7 +30,8 @@ type Trial { radii: List<F64>, errors: List<F64>, typical_error: F64 }
 // Returns the radii once they stop improving, or after `max_rounds`. The caller has to judge them.
 //
 // It doesn't stop at a tolerance, because the layout adds up the errors of many corners.
-pub fn settle(pattern: Pattern, boundary: Boundary, max_rounds: Size) -> Settled {
+pub fn settle(pattern: Pattern, boundary: Boundary, max_rounds: Size) -> Settled
+    fails BoundaryError {
   var targets = List.filled_by(pattern.corner_count, corner => target_angle(boundary, corner))
 
   // If no radius is given, one is held still. Its angle is then settled by all of the others.
@@ -42,6 +44,7 @@ pub fn settle(pattern: Pattern, boundary: Boundary, max_rounds: Size) -> Settled
     step = newton_step(pattern, targets, trial)
     trial = go_downhill(pattern, targets, trial, step, least_error) else break
     rounds += 1
+    check_angles(pattern, boundary, trial.radii)
     if least_error / 2.0 < trial.typical_error < nearly_settled { break }
     least_error = min(least_error, trial.typical_error)
   }

@@ -11,6 +11,7 @@ import ./src/inspection
 import ./src/layout
 import ./src/pattern as patterns
 import ./src/radii
+import ./src/subdivision
 
 pub type Triangle = patterns.Triangle
 pub type Pattern = patterns.Pattern
@@ -20,6 +21,7 @@ pub type Boundary = boundaries.Boundary
 pub type BoundaryError = boundaries.BoundaryError
 pub type Circle = layout.Circle
 pub type Flaw = inspection.Flaw
+pub type Subdivision = subdivision.Subdivision
 
 pub type Tolerance = F64 where 0.0 < it < F64.infinity()
 
@@ -75,6 +77,13 @@ pub fn pack(pattern: Pattern, boundary: Boundary, options: Options = Options {})
   packing = Packing { circles, contacts, angle_errors, rounds: settled.rounds }
   if found is some(flaw) { fail NotPacked { flaw, attempt: packing } }
   packing
+}
+
+// Cuts each triangle into four, and returns the finer pattern with a boundary to pack it by, at
+// about the same size. Corners keep their numbers, and the new one in the middle of
+// `pattern.edges()[i]` is number `pattern.corner_count + i`.
+pub fn subdivide(pattern: Pattern, boundary: Boundary) -> Subdivision fails BoundaryError {
+  subdivision.subdivide(pattern, boundary)
 }
 
 // The size of the largest gap or overlap among the contacts.

@@ -228,4 +228,20 @@ test "angles are refused exactly when some group of them is impossible" (seed: u
 
   expect impossible.is_empty()
   expect_packed(pattern.triangles, boundary, packing)
+
+  // What can be packed can still be packed once it's subdivided.
+  finer = subdivide(pattern, boundary)
+  expect_packed(finer.pattern.triangles, finer.boundary, pack(finer.pattern, finer.boundary))
+}
+
+test "a triangle's outline stays the same as it's subdivided" {
+  boundary: Boundary =
+    Map.of_pairs([(0, :angle(pi / 2.0)), (1, :angle(pi / 3.0)), (2, :angle(pi / 6.0))])
+  var level = Subdivision { pattern: Pattern([[0, 1, 2]]), boundary }
+  for _ in 0..5 {
+    level = subdivide(level.pattern, level.boundary)
+    packing = pack(level.pattern, level.boundary)
+    expect_packed(level.pattern.triangles, level.boundary, packing)
+    expect (packing.circles[1].x - packing.circles[0].x).is_near(1.0 / (3.0 + 3.0.sqrt()), 1e-9)
+  }
 }

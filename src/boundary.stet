@@ -48,6 +48,15 @@ pub fn has_only_angles(boundary: Boundary) -> Bool {
 }
 
 pub fn check_boundary(pattern: Pattern, boundary: Boundary, tolerance: F64) fails BoundaryError {
+  check_conditions(pattern, boundary)
+  if has_only_angles(boundary) {
+    excess = excess_angle(boundary)
+    if excess.abs() > tolerance { fail :outline_open(excess) }
+  }
+}
+
+// Checks each corner's condition by itself.
+pub fn check_conditions(pattern: Pattern, boundary: Boundary) fails BoundaryError {
   for corner, condition in boundary {
     if not (0 <= corner < pattern.corner_count) or pattern.is_inner(corner) {
       fail :not_on_boundary(corner)
@@ -64,11 +73,6 @@ pub fn check_boundary(pattern: Pattern, boundary: Boundary, tolerance: F64) fail
 
   for corner in pattern.boundary {
     if not boundary.has(corner) { fail :missing_condition(corner) }
-  }
-
-  if has_only_angles(boundary) {
-    excess = excess_angle(boundary)
-    if excess.abs() > tolerance { fail :outline_open(excess) }
   }
 }
 

@@ -34,3 +34,27 @@ test "solving undoes multiplying" {
 
   for i, x in matrix.solve(target, 1e-13) { expect x.is_near(wanted[i], 1e-8) }
 }
+
+test "each level is at most half the size of the last, down to one with no links" {
+  var rng = random.new(each(0..3))
+  matrix = random_grid(40, edit rng)
+  var size = matrix.diagonal.size
+  for level in coarser_levels(matrix) {
+    expect 1 <= level.matrix.diagonal.size <= size / 2
+    size = level.matrix.diagonal.size
+  }
+
+  expect size == 1
+}
+
+// Conjugate gradients relies on this.
+test "the rough solution is symmetric and positive" (seed: u32) {
+  var rng = random.new(seed)
+  matrix = random_grid(rng.between(1, 12), edit rng)
+  levels = coarser_levels(matrix)
+  a = matrix.diagonal.map(_ => rng.normal())
+  b = matrix.diagonal.map(_ => rng.normal())
+  (from_a, from_b) = (matrix.estimate(levels, a), matrix.estimate(levels, b))
+  expect math.dot(a, from_a) > 0.0
+  expect math.dot(b, from_a).is_near(math.dot(a, from_b), 1e-9 * math.dot(a, from_a))
+}

@@ -245,3 +245,8 @@ test "a triangle's outline stays the same as it's subdivided" {
     expect (packing.circles[1].x - packing.circles[0].x).is_near(1.0 / (3.0 + 3.0.sqrt()), 1e-9)
   }
 }
+
+test "thousands of neighbors close around one circle without drifting" {
+  pattern = Pattern(flower(10_000))
+  expect pack(pattern, equal_radii(pattern, 1.0)).worst_gap() < 1e-10
+}

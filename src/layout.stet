@@ -3,6 +3,7 @@
 import math { pi, tau }
 import ./pattern { Pattern }
 import ./radii { angle }
+import ./total { Total }
 
 pub data Circle { x: F64, y: F64, radius: F64 }
 
@@ -35,7 +36,8 @@ pub fn lay_out(pattern: Pattern, radii: [F64]) -> List<Circle> {
 
     headings = headings_from(pattern, radii, route)
     for at, neighbor in pattern.neighbors(corner) {
-      length = route.length + radii[corner] + radii[neighbor]
+      // Every step adds rounding, so the root favors one long step over a great many short ones.
+      length = route.length + (radii[corner] + radii[neighbor]).sqrt()
       if is_placed[neighbor] or length > shortest[neighbor] { continue }
 
       shortest[neighbor] = length
@@ -57,10 +59,10 @@ fn is_shorter(a: Route, b: Route) -> Bool { a.length < b.length }
 // The direction from the route's corner to each of its neighbors.
 fn headings_from(pattern: Pattern, radii: [F64], route: Route) -> List<F64> {
   neighbors = pattern.neighbors(route.corner)
-  var turns: List<F64> = [0.0]
+  var turns: List<F64> = [0.0], turned = Total()
   for at in 1..neighbors.size {
-    turn = angle(radii[route.corner], radii[neighbors[at - 1]], radii[neighbors[at]])
-    turns.push(turns[at - 1] + turn)
+    turned.add(angle(radii[route.corner], radii[neighbors[at - 1]], radii[neighbors[at]]))
+    turns.push(turned.value)
   }
 
   parent = route.parent else return turns

@@ -9,6 +9,7 @@ import ./boundary { Boundary, BoundaryError, has_only_angles }
 import ./linear { Link, Matrix }
 import ./obstruction { check_angles }
 import ./pattern { Pattern }
+import ./total { Total }
 
 // No round changes a radius's logarithm by more than this.
 const longest_step = 4.0
@@ -71,12 +72,13 @@ pub fn target_angle(boundary: Boundary, corner: Int) -> F64? {
 // The angle that a corner's triangles add up to.
 pub fn angle_sum(pattern: Pattern, radii: [F64], corner: Int) -> F64 {
   neighbors = pattern.neighbors(corner)
-  var sum = 0.0
+  var sum = Total()
   for at in 0..pattern.triangle_count_at(corner) {
-    sum += angle(radii[corner], radii[neighbors[at]], radii[neighbors[(at + 1) % neighbors.size]])
+    next = neighbors[(at + 1) % neighbors.size]
+    sum.add(angle(radii[corner], radii[neighbors[at]], radii[next]))
   }
 
-  sum
+  sum.value
 }
 
 // The angle at a circle's center between two circles that touch it and each other.

@@ -7,6 +7,7 @@
 pub module
 
 import ./src/boundary as boundaries
+import ./src/extent
 import ./src/inspection
 import ./src/layout
 import ./src/pattern as patterns
@@ -20,14 +21,17 @@ pub type Condition = boundaries.Condition
 pub type Boundary = boundaries.Boundary
 pub type BoundaryError = boundaries.BoundaryError
 pub type Circle = layout.Circle
+pub type Bounds = extent.Bounds
 pub type Flaw = inspection.Flaw
 pub type Subdivision = subdivision.Subdivision
 
 pub type Tolerance = F64 where 0.0 < it < F64.infinity()
 
+const default_tolerance = 1e-6
+
 pub data Options {
   // The most that a contact's gap or a corner's angle error may be, in either direction.
-  tolerance: Tolerance = 1e-6,
+  tolerance: Tolerance = default_tolerance,
   // The most times that the radii are adjusted. Most patterns need fewer than 20.
   max_rounds: Size = 500,
 }
@@ -97,4 +101,13 @@ pub fn Packing.worst_angle_error(self) -> F64 {
   var worst = 0.0
   for error in @angle_errors { worst = max(worst, error.abs()) }
   worst
+}
+
+// The smallest upright rectangle that holds every circle.
+pub fn Packing.bounds(self) -> Bounds { extent.bounds(@circles) }
+
+// Returns two corners whose circles overlap by more than the tolerance, if there are any. Circles
+// that aren't neighbors can, when the boundary makes the patch curl around onto itself.
+pub fn Packing.find_overlap(self, tolerance: Tolerance = default_tolerance) -> (Int, Int)? {
+  extent.find_overlap(@circles, tolerance)
 }

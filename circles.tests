@@ -250,3 +250,12 @@ test "thousands of neighbors close around one circle without drifting" {
   pattern = Pattern(flower(10_000))
   expect pack(pattern, equal_radii(pattern, 1.0)).worst_gap() < 1e-10
 }
+
+test "a boundary can force circles that aren't neighbors to overlap" {
+  pattern = Pattern(flower(6)[..5])
+  var boundary = equal_radii(pattern, 1.0)
+  expect pack(pattern, boundary).find_overlap() is none
+
+  boundary[0] = :radius(0.9)
+  expect pack(pattern, boundary).find_overlap() == (1, 6)
+}

@@ -79,6 +79,7 @@ fn Matrix.estimate(self, levels: [Level], target: [F64]) -> List<F64> {
     group_target[level.group_of(link.low)] += link.weight * x[link.high]
   }
 
+  // allow(may-not-terminate): Each call drops a level, and as levels halve, there are under 64.
   correction = level.matrix.estimate_twice(levels[1..], group_target)
   for i, group in level.groups {
     if group is some(at) { x[i] += overcorrection * correction[at] }

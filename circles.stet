@@ -69,6 +69,41 @@ pub fn equal_radii(pattern: Pattern, radius: F64) -> Boundary {
 // outline through the centers is 1 long.
 pub fn pack(pattern: Pattern, boundary: Boundary, options: Options = Options {}) -> Packing
     fails BoundaryError | NotPacked {
+  // Every corner gets one circle.
+  claim if succeeds { result.circles.size == pattern.corner_count }
+  claim if succeeds {
+    every circle in result.circles { inspection.is_real(circle) }
+  }
+
+  // Every contact and every angle is within the tolerance.
+  claim if succeeds {
+    inspection.all_touch(pattern.triangles, result.circles, options.tolerance)
+  }
+
+  claim if succeeds {
+    result.angle_errors.size == pattern.corner_count
+      and every error in result.angle_errors { error.abs() <= options.tolerance }
+  }
+
+  // Neighbors are in the given order, and go around an inner circle once.
+  claim if succeeds {
+    every t in pattern.triangles {
+      inspection.is_counterclockwise(
+        result.circles[t[0]],
+        result.circles[t[1]],
+        result.circles[t[2]],
+      )
+    }
+  }
+
+  claim if succeeds {
+    every corner in 0..pattern.corner_count {
+      if pattern.is_inner(corner) {
+        inspection.turns_around(result.circles, corner, pattern.neighbors(corner)) == 1
+      }
+    }
+  }
+
   boundaries.check_boundary(pattern, boundary, options.tolerance)
   settled = radii.settle(pattern, boundary, options.max_rounds)
   circles = layout.lay_out(pattern, settled.radii)

@@ -2,7 +2,7 @@
 
 import ./boundary { Boundary }
 import ./layout { Circle }
-import ./pattern { Pattern }
+import ./pattern { Pattern, Triangle }
 import ./radii { angle_sum, target_angle }
 
 // A place where circles fall short of being a packing.
@@ -41,8 +41,56 @@ pub fn angle_errors(pattern: Pattern, boundary: Boundary, circles: [Circle]) -> 
   })
 }
 
+// Says that the distance between the centers is the sum of the radii, to within a share of that
+// sum.
+pub spec fn touch(a: Circle, b: Circle, tolerance: F64) -> Bool {
+  distance = (b.x - a.x).hypot(b.y - a.y)
+  ((distance - (a.radius + b.radius)) / (a.radius + b.radius)).abs() <= tolerance
+}
+
+pub spec fn all_touch(triangles: [Triangle], circles: [Circle], tolerance: F64) -> Bool {
+  every t in triangles {
+    (every corner in t { 0 <= corner < circles.size })
+      and touch(circles[t[0]], circles[t[1]], tolerance)
+      and touch(circles[t[1]], circles[t[2]], tolerance)
+      and touch(circles[t[2]], circles[t[0]], tolerance)
+  }
+}
+
+pub spec fn is_real(circle: Circle) -> Bool {
+  circle.x.is_finite()
+    and circle.y.is_finite()
+    and circle.radius.is_finite()
+    and circle.radius > 0.0
+}
+
 // Each test is written so that a NaN fails it.
 pub fn find_flaw(pattern: Pattern, circles: [Circle], errors: [F64], tolerance: F64) -> Flaw? {
+  require circles.size == pattern.corner_count
+
+  claim if result is none {
+    every circle in circles { is_real(circle) }
+  }
+
+  claim if result is none {
+    every error in errors { error.abs() <= tolerance }
+  }
+
+  claim if result is none { all_touch(pattern.triangles, circles, tolerance) }
+  claim if result is none {
+    every t in pattern.triangles {
+      is_counterclockwise(circles[t[0]], circles[t[1]], circles[t[2]])
+    }
+  }
+
+  claim if result is none {
+    every corner in 0..circles.size {
+      if pattern.is_inner(corner) {
+        turns_around(circles, corner, pattern.neighbors(corner)) == 1
+      }
+    }
+  }
+
   for corner, circle in circles {
     if not (0.0 < circle.radius < F64.infinity()
         and circle.x.is_finite()
@@ -75,7 +123,7 @@ pub fn find_flaw(pattern: Pattern, circles: [Circle], errors: [F64], tolerance: 
 
 // This looks from the smallest circle, since from a huge one, two tiny ones can lie in what rounds
 // to the same direction.
-fn is_counterclockwise(a: Circle, b: Circle, c: Circle) -> Bool {
+pub fn is_counterclockwise(a: Circle, b: Circle, c: Circle) -> Bool {
   if a.radius <= b.radius and a.radius <= c.radius { return turns_left(a, b, c) }
   if b.radius <= c.radius { turns_left(b, c, a) } else { turns_left(c, a, b) }
 }
@@ -87,7 +135,7 @@ fn turns_left(from: Circle, first: Circle, second: Circle) -> Bool {
 }
 
 // With every step counterclockwise, each turn rises past the circle's own height once.
-fn turns_around(circles: [Circle], corner: Int, neighbors: [Int]) -> Int {
+pub fn turns_around(circles: [Circle], corner: Int, neighbors: [Int]) -> Int {
   height = circles[corner].y
   var turns = 0
   for at, neighbor in neighbors {

@@ -104,6 +104,21 @@ pub fn pack(pattern: Pattern, boundary: Boundary, options: Options = Options {})
     }
   }
 
+  // The radii that were given come back as they were.
+  claim if succeeds {
+    radii.keeps_given(boundary, result.circles.map(circle => circle.radius))
+  }
+
+  // The gaps that are reported are those of the circles that are returned.
+  claim if succeeds {
+    every contact in result.contacts {
+      identical(
+        contact.gap,
+        inspection.gap(result.circles[contact.first], result.circles[contact.second]),
+      )
+    }
+  }
+
   boundaries.check_boundary(pattern, boundary, options.tolerance)
   settled = radii.settle(pattern, boundary, options.max_rounds)
   circles = layout.lay_out(pattern, settled.radii)

@@ -18,6 +18,9 @@ type Route { length: F64, corner: Int, parent: Int?, heading: F64 }
 pub fn lay_out(pattern: Pattern, radii: [F64]) -> List<Circle> {
   require radii.size == pattern.corner_count
 
+  claim result.size == radii.size
+  claim every corner, circle in result { identical(circle.radius, radii[corner]) }
+
   smallest = radii.find_min_by(radius => radius) else panic("a pattern has corners")
   var circles = radii.map(radius => Circle { x: 0.0, y: 0.0, radius })
   var is_placed = List.filled(radii.size, false), shortest = List.filled(radii.size, F64.infinity())

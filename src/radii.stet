@@ -28,11 +28,21 @@ pub data Settled { radii: List<F64>, rounds: Int }
 // Radii, and how far they make each corner's angle exceed its target.
 type Trial { radii: List<F64>, errors: List<F64>, typical_error: F64 }
 
+pub spec fn keeps_given(boundary: Boundary, radii: [F64]) -> Bool {
+  every corner, condition in boundary {
+    if condition is :radius(given) { 0 <= corner < radii.size and identical(radii[corner], given) }
+  }
+}
+
 // Returns the radii once they stop improving, or after `max_rounds`. The caller has to judge them.
 //
 // It doesn't stop at a tolerance, because the layout adds up the errors of many corners.
 pub fn settle(pattern: Pattern, boundary: Boundary, max_rounds: Size) -> Settled
     fails BoundaryError {
+  require boundary.all((corner, _) => 0 <= corner < pattern.corner_count)
+
+  claim if succeeds { keeps_given(boundary, result.radii) }
+
   var targets = List.filled_by(pattern.corner_count, corner => target_angle(boundary, corner))
 
   // If no radius is given, one is held still. Its angle is then settled by all of the others.
@@ -96,17 +106,18 @@ fn half_angle_tangent(radius: F64, first: F64, second: F64) -> F64 {
 
 // Free circles start at the geometric mean of the given radii.
 fn first_radii(pattern: Pattern, boundary: Boundary) -> List<F64> {
-  var given = List<(Int, F64)>()
-  for corner, condition in boundary {
-    if condition is :radius(radius) { given.push((corner, radius)) }
+  given = pattern.boundary.filter_map(corner => given_radius(boundary, corner))
+  mean = if given.is_empty() {
+    1.0
+  } else {
+    (math.sum_of(given, radius => radius.ln()) / F64(given.size)).exp()
   }
 
-  if given.is_empty() { return List.filled(pattern.corner_count, 1.0) }
+  List.filled_by(pattern.corner_count, corner => given_radius(boundary, corner) else mean)
+}
 
-  mean = (math.sum_of(given, ((_, radius)) => radius.ln()) / F64(given.size)).exp()
-  var radii = List.filled(pattern.corner_count, mean)
-  for (corner, radius) in given { radii[corner] = radius }
-  radii
+fn given_radius(boundary: Boundary, corner: Int) -> F64? {
+  if boundary.get(corner) is some(:radius(radius)) { radius } else { none }
 }
 
 fn measure(pattern: Pattern, targets: [F64?], take radii: List<F64>) -> Trial {
@@ -175,7 +186,11 @@ fn go_downhill(
 ) -> Trial? {
   var share = 1.0
   for _ in 0..=max_halvings {
-    radii = List.filled_by(step.size, corner => from.radii[corner] * (share * step[corner]).exp())
+    radii = List.filled_by(step.size, corner => {
+      radius = from.radii[corner]
+      if targets[corner] is none { radius } else { radius * (share * step[corner]).exp() }
+    })
+
     trial = measure(pattern, targets, radii)
     if math.dot(trial.errors, step) > 0.0 or trial.typical_error < least_error / 2.0 {
       return trial

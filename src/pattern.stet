@@ -51,7 +51,56 @@ type Fan { neighbors: List<Int>, is_closed: Bool }
 // For each edge and direction, the position of the triangle that lies to its left.
 type Sides = Map<(Int, Int), Int>
 
+// Says that the triangle lies to the left of the edge.
+spec fn has_edge(t: Triangle, edge: (Int, Int)) -> Bool {
+  edge == (t[0], t[1]) or edge == (t[1], t[2]) or edge == (t[2], t[0])
+}
+
+// Says that the corners in use are exactly those from 0 to `count - 1`.
+spec fn are_numbered(triangles: [Triangle], count: Int) -> Bool {
+  (every t in triangles {
+    every corner in t { 0 <= corner < count }
+  })
+    and every corner in 0..count {
+      any t in triangles { t.has(corner) }
+    }
+}
+
+spec fn never_clash(triangles: [Triangle]) -> Bool {
+  every first in 0..triangles.size {
+    every second in 0..first {
+      every edge: (Int, Int) {
+        not (has_edge(triangles[first], edge) and has_edge(triangles[second], edge))
+      }
+    }
+  }
+}
+
+// Says that a triangle has these corners in this order, starting from any of them.
+spec fn has_triangle(triangles: [Triangle], a: Int, b: Int, c: Int) -> Bool {
+  any t in triangles { [(a, b, c), (b, c, a), (c, a, b)].has((t[0], t[1], t[2])) }
+}
+
+// Says that each neighbor makes a triangle with the corner and the next neighbor.
+spec fn follows_triangles(fan: Fan, corner: Int, triangles: [Triangle]) -> Bool {
+  around = fan.neighbors
+  around.size > 0
+    and (every at in 1..around.size { has_triangle(triangles, corner, around[at - 1], around[at]) })
+    and (not fan.is_closed or has_triangle(triangles, corner, around[around.size - 1], around[0]))
+}
+
+spec fn are_sides_of(sides: Sides, triangles: [Triangle]) -> Bool {
+  every edge, at in sides { 0 <= at < triangles.size and has_edge(triangles[at], edge) }
+}
+
 pub fn Pattern.new(triangles: [Triangle]) -> Pattern fails PatternError {
+  claim if succeeds { result.triangles == triangles }
+  claim if succeeds { are_numbered(triangles, result.corner_count) }
+  claim if succeeds { never_clash(triangles) }
+  claim if succeeds {
+    every corner, fan in result.fans { follows_triangles(fan, corner, triangles) }
+  }
+
   corner_count = count_corners(triangles)
   sides = find_sides(triangles)
   fans = find_fans(triangles, sides, corner_count)
@@ -94,10 +143,20 @@ pub fn Pattern.edges(self) -> List<(Int, Int)> {
 }
 
 fn count_corners(triangles: [Triangle]) -> Size fails PatternError {
+  claim if succeeds { are_numbered(triangles, result) }
+
   if triangles.is_empty() { fail :empty }
 
   var used = Set<Int>()
   for at, [a, b, c] in triangles {
+    invariant every t in triangles[..at] {
+      every corner in t { used.has(corner) }
+    }
+
+    invariant every corner in used {
+      any t in triangles { t.has(corner) }
+    }
+
     if a < 0 or b < 0 or c < 0 { fail :negative_corner(at) }
     if a == b or b == c or c == a { fail :repeated_corner(at) }
     used.extend([a, b, c])
@@ -107,10 +166,15 @@ fn count_corners(triangles: [Triangle]) -> Size fails PatternError {
     if not used.has(corner) { fail :unused_corner(corner) }
   }
 
+  // Those numbers fill the set, so it has no others.
+  proof pigeonhole(range_list(0, used.size), corner => corner, used.keys())
   used.size
 }
 
 fn find_sides(triangles: [Triangle]) -> Sides fails PatternError {
+  claim if succeeds { never_clash(triangles) }
+  claim if succeeds { are_sides_of(result, triangles) }
+
   var sides = Sides()
   for at, [a, b, c] in triangles {
     for edge in [(a, b), (b, c), (c, a)] {
@@ -124,6 +188,12 @@ fn find_sides(triangles: [Triangle]) -> Sides fails PatternError {
 
 fn find_fans(triangles: [Triangle], sides: Sides, corner_count: Size) -> List<Fan>
     fails PatternError {
+  proved require are_sides_of(sides, triangles)
+
+  claim if succeeds {
+    every corner, fan in result { follows_triangles(fan, corner, triangles) }
+  }
+
   // An open fan has to be walked from its end, and a closed one can be walked from anywhere.
   var starts: List<Int?> = List.filled(corner_count, none)
   var triangle_counts = List.filled(corner_count, 0)
@@ -143,10 +213,20 @@ fn find_fans(triangles: [Triangle], sides: Sides, corner_count: Size) -> List<Fa
 }
 
 fn walk_fan(triangles: [Triangle], sides: Sides, corner: Int, start: Int) -> Fan {
+  proved require are_sides_of(sides, triangles)
+
+  claim follows_triangles(result, corner, triangles)
+
   var neighbors: List<Int> = [start], latest = start
   while sides.get((corner, latest)) is some(at) {
+    invariant neighbors.size > 0
+      and neighbors[0] == start
+      and neighbors[neighbors.size - 1] == latest
+    invariant follows_triangles(Fan { neighbors, is_closed: false }, corner, triangles)
+
     [a, b, c] = triangles[at]
-    latest = if corner == a { c } else if corner == b { a } else { b }
+    latest = if (corner, latest) == (a, b) { c } else if (corner, latest) == (b, c) { a } else { b }
+    prove has_triangle(triangles, corner, neighbors[neighbors.size - 1], latest)
     if latest == start { return Fan { neighbors, is_closed: true } }
     neighbors.push(latest)
   }

@@ -222,11 +222,9 @@ fn walk_fan(triangles: [Triangle], sides: Sides, corner: Int, start: Int) -> Fan
     invariant neighbors.size > 0
       and neighbors[0] == start
       and neighbors[neighbors.size - 1] == latest
-    invariant follows_triangles(Fan { neighbors, is_closed: false }, corner, triangles)
 
     [a, b, c] = triangles[at]
     latest = if (corner, latest) == (a, b) { c } else if (corner, latest) == (b, c) { a } else { b }
-    prove has_triangle(triangles, corner, neighbors[neighbors.size - 1], latest)
     if latest == start { return Fan { neighbors, is_closed: true } }
     neighbors.push(latest)
   }

@@ -1,7 +1,7 @@
 # Notes
 
 ## Open questions about the spec
-- **May circles that aren't neighbors overlap?** The spec asks only for contacts and their order, and the boundary can force an overlap, since it decides the whole packing. So such a packing counts as a success.
+- **May circles that aren't neighbors overlap?** The spec asks only for contacts and their order, and the boundary can force an overlap, since it decides the whole packing. So such a packing counts as a success, and `find_overlap` reports it. For the same reason, a boundary circle's neighbors may go more than a full turn around it.
 - **What is the tolerance measured in?** A gap is measured as a share of the two radii added together, so that it means the same for large and small circles. An angle's error is in radians.
 - **Are radii and angles either-or?** Each boundary corner takes one or the other, and a boundary may mix them.
 
@@ -13,3 +13,16 @@
 5. A pattern is refused exactly when it isn't a single patch without holes, and I'm shown a place that's really at fault.
 6. The errors that I'm shown are those of the circles that I got.
 7. Subdividing gives a finer copy of the same patch, in which my corners keep their numbers.
+
+## Other rules
+- A triangle that runs the other way from its neighbor is refused, and not turned over. If all of them are listed clockwise, the packing is the mirror image.
+- Corner numbers can't skip any, since a corner in no triangle isn't part of the patch.
+- Triangles alone don't say which rim is the outside, so the longest is taken to be, and the next longest is reported as the hole.
+- A pattern or a boundary with several faults is refused for one of them.
+- Angles alone have to close the outline within the tolerance. The boundary's first corner takes up the difference.
+- A group of angles that's within one part in 10^12 of being impossible is refused as impossible.
+- The radii are adjusted until they stop improving, whatever the tolerance, which only decides whether the result is accepted.
+- Floats limit what can succeed. At the default tolerance, expect `NotPacked` if circles about 10^10 times smaller than the patch lie in two separate places, or if a thin strip is over about 100,000 circles long. A looser tolerance accepts more.
+- A tolerance that isn't positive and finite, or asking a pattern about a corner that it doesn't have, is the caller's bug, and panics.
+- The boundary's first edge points along the x axis, and y points up.
+- Subdividing halves each given radius and keeps each angle. A new boundary corner gets the mean of its neighbors' halved radii if both have one, and otherwise a straight angle. It doesn't check that the angles are possible together, which `pack` does.

@@ -27,8 +27,7 @@ BoundaryError is Shown {
       :bad_radius(corner) => "the radius at corner {corner} isn't positive and finite"
       :bad_angle(corner) =>
         "the angle at corner {corner} has to be over 0, and under pi for each of its triangles"
-      :outline_open(excess) =>
-        "the angles add up to {excess} radians more than a closed outline's do"
+      :outline_open(excess) => "the angles add up to {excess.abs()} radians too {if excess > 0.0 { "much" } else { "little" }} to close the outline"
       :angles_too_wide(corners) =>
         "no radii can make the angles at corners {corners} that wide together"
       :angles_too_narrow(corners) =>

@@ -34,3 +34,8 @@ test "angles alone have to close the outline, within the tolerance" {
   check_boundary(pattern, boundary, 1e-3)
   expect check_boundary(pattern, boundary, 1e-6) fails :outline_open(_)
 }
+
+test "an open outline's message says which way the angles are off" {
+  expect "{BoundaryError.outline_open(-0.5)}".contains(" 0.5 radians too little ")
+  expect "{BoundaryError.outline_open(0.5)}".contains(" 0.5 radians too much ")
+}

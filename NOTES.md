@@ -21,6 +21,7 @@
 - A pattern or a boundary with several faults is refused for one of them.
 - Angles alone have to close the outline within the tolerance. The boundary's first corner takes up the difference.
 - A group of angles that's within one part in 10^12 of being impossible is refused as impossible.
+- The error in an angle that I gave is measured between the returned centers. An inner corner's is measured from the returned radii, as how far its neighbors are from closing, since centers always make whole turns.
 - The radii are adjusted until they stop improving, whatever the tolerance, which only decides whether the result is accepted.
 - Floats limit what can succeed. At the default tolerance, expect `NotPacked` if circles about 10^10 times smaller than the patch lie in two separate places, or if a thin strip is over about 100,000 circles long. A looser tolerance accepts more.
 - A tolerance that isn't positive and finite, or asking a pattern about a corner that it doesn't have, is the caller's bug, and panics.

@@ -45,7 +45,8 @@ pub data Packing {
   circles: List<Circle>,
   // One for each of the pattern's edges.
   contacts: List<Contact>,
-  // How far each corner's angle is over its target, in radians. It's 0 where the radius was given.
+  // How far each corner's angle is over its target, in radians. A given angle is measured between
+  // the centers, and an inner corner's full turn from the radii. It's 0 where the radius was given.
   angle_errors: List<F64>,
   rounds: Int,
 }

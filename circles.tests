@@ -7,6 +7,8 @@ fn expect_packed(triangles: [Triangle], boundary: Boundary, packing: Packing, sl
   circles = packing.circles
   expect circles.size == Set.of(triangles.flat_map(triangle => triangle)).size
 
+  // A loose tolerance excuses gaps and angles, but never the order.
+  rounding = min(slack, 1e-5)
   var turns = List.filled(circles.size, 0.0), gaps = Map<(Int, Int), F64>()
   for triangle in triangles {
     for at, corner in triangle {
@@ -18,8 +20,8 @@ fn expect_packed(triangles: [Triangle], boundary: Boundary, packing: Packing, sl
 
       // A clockwise triangle would add more than half a turn, and spoil the total.
       turn = (c.y - a.y).atan2(c.x - a.x) - (b.y - a.y).atan2(b.x - a.x)
-      turns[corner] += (turn + slack).floor_mod(tau) - slack
-      expect (turn + slack).floor_mod(tau) < pi + 2.0 * slack
+      turns[corner] += (turn + rounding).floor_mod(tau) - rounding
+      expect (turn + rounding).floor_mod(tau) < pi + 2.0 * rounding
     }
   }
 
@@ -104,6 +106,104 @@ test "two specks that floats can't both place are a failure" {
   // Smaller still, a speck rounds onto the line between its two large neighbors.
   for corner in [0, 6, 5, 11] { boundary[corner] = :radius(1e-30) }
   expect refusal(pattern, boundary, Options {}).flaw == :folded(8)
+}
+
+test "an angle that the radii meet but the centers miss is a failure" {
+  pattern = Pattern([[2, 0, 1], [1, 3, 2], [1, 0, 3]])
+  boundary: Boundary = Map.of_pairs([(0, :radius(20.0)), (3, :radius(1.0)), (2, :angle(2.7))])
+  refused = refusal(pattern, boundary, Options { tolerance: 0.01, max_rounds: 5 })
+  expect refused.flaw is :wrong_angle(2, error) and error.is_near(-0.0121, 1e-4)
+  expect_true_errors(pattern.triangles, boundary, refused.attempt)
+  expect_packed(pattern.triangles, boundary, pack(pattern, boundary, Options { tolerance: 0.01 }))
+}
+
+// The angle between the sides `a` and `b` of a triangle, by the law of cosines.
+fn angle_opposite(c: F64, a: F64, b: F64) -> F64 {
+  ((a * a + b * b - c * c) / (2.0 * a * b)).acos()
+}
+
+// Measures a packing's errors again, however large they are, with none of the package's helpers.
+fn expect_true_errors(triangles: [Triangle], boundary: Boundary, packing: Packing) {
+  circles = packing.circles
+  var angles = List.filled(circles.size, 0.0), gaps = Map<(Int, Int), F64>()
+  for [i, j, k] in triangles {
+    for (corner, next, last) in [(i, j, k), (j, k, i), (k, i, j)] {
+      (a, b, c) = (circles[corner], circles[next], circles[last])
+      gaps[(corner, next)] = (b.x - a.x).hypot(b.y - a.y) / (a.radius + b.radius) - 1.0
+      angles[corner] += angle_opposite(
+        b.radius + c.radius,
+        a.radius + b.radius,
+        a.radius + c.radius,
+      )
+    }
+  }
+
+  edges = Set.of(gaps.keys().map(((a, b)) => (min(a, b), max(a, b))))
+  expect packing.contacts.map(c => (c.first, c.second)).sorted() == edges.keys().sorted()
+  for c in packing.contacts {
+    expect c.gap.is_near(gaps.get((c.first, c.second)) else gaps[(c.second, c.first)], 1e-9)
+  }
+
+  rim = gaps.keys().filter(((a, b)) => not gaps.has((b, a)))
+  (after, before) = (Map.of_pairs(rim), Map.of(rim, ((a, b)) => (b, a)))
+  expect packing.angle_errors.size == circles.size
+  for corner, error in packing.angle_errors {
+    match boundary.get(corner) {
+      none => expect error.is_near(angles[corner] - tau, 1e-6)
+      some(:radius(radius)) => expect error == 0.0 and circles[corner].radius == radius
+      some(:angle(angle)) => expect spans(
+        circles[corner],
+        circles[after[corner]],
+        circles[before[corner]],
+        angle + error,
+      )
+    }
+  }
+}
+
+// Says that turning by this angle at `a`'s center leads from `b`'s center to `c`'s.
+fn spans(a: Circle, b: Circle, c: Circle, angle: F64) -> Bool {
+  (bx, by, cx, cy) = (b.x - a.x, b.y - a.y, c.x - a.x, c.y - a.y)
+  lengths = bx.hypot(by) * cx.hypot(cy)
+  (bx * cx + by * cy).is_near(lengths * angle.cos(), 1e-9 * lengths)
+    and (bx * cy - by * cx).is_near(lengths * angle.sin(), 1e-9 * lengths)
+}
+
+test "an attempt that puts two neighbors on one center still has true errors" {
+  expect_true_at_every_round(2252703461)
+}
+
+test "stopped after any round, the errors are true, and success meets the tolerance" (seed: u32) {
+  expect_true_at_every_round(seed)
+}
+
+test "a tolerance of over half a turn still keeps the order" { expect_true_at_every_round(10715) }
+
+fn expect_true_at_every_round(seed: u32) {
+  var rng = random.new(seed)
+  pattern = Pattern(irregular(rng.between(1, 2), rng.between(1, 2), rng.below(5), edit rng))
+  var boundary =
+    Map.of(pattern.boundary, corner => (corner, Condition.radius(30.0.pow(rng.float()))))
+  exact = pack(pattern, boundary)
+  for corner in pattern.boundary {
+    if rng.chance(0.6) { boundary[corner] = :angle(angle_at(pattern, exact, corner)) }
+  }
+
+  for max_rounds in 0..8 {
+    // The tightest tolerance that the reported errors allow is where an unreported one would show.
+    attempt = pack(pattern, boundary, Options { tolerance: 1e-9, max_rounds }) catch NotPacked(e) {
+      e.attempt
+    }
+
+    expect_true_errors(pattern.triangles, boundary, attempt)
+    tolerance = max(attempt.worst_gap(), attempt.worst_angle_error()) + 1e-9
+    packing = pack(pattern, boundary, Options { tolerance, max_rounds }) catch NotPacked(refused) {
+      expect refused.flaw is :folded(_) | :wrong_turns(_)
+      continue
+    }
+
+    expect_packed(pattern.triangles, boundary, packing, tolerance)
+  }
 }
 
 test "an error that isn't a number shows as the worst" {

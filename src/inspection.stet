@@ -1,9 +1,11 @@
 // Measures finished circles against what was asked for. This alone decides whether packing worked.
 
+import math { pi, tau }
 import ./boundary { Boundary }
 import ./layout { Circle }
 import ./pattern { Pattern, Triangle }
-import ./radii { angle_sum, target_angle }
+import ./radii { angle_sum }
+import ./total { Total }
 
 // A place where circles fall short of being a packing.
 pub type Flaw =
@@ -33,12 +35,33 @@ pub fn gap(a: Circle, b: Circle) -> F64 {
 }
 
 // How far each corner's angle is over its target, in radians. It's 0 where the radius was given.
+//
+// A given angle is measured between the centers, since small gaps can add up to a larger error
+// there than the radii show. Around an inner circle the centers always make whole turns, so its
+// error is how far its neighbors' radii are from closing.
 pub fn angle_errors(pattern: Pattern, boundary: Boundary, circles: [Circle]) -> List<F64> {
   radii = circles.map(circle => circle.radius)
   List.filled_by(circles.size, corner => {
-    target = target_angle(boundary, corner) else return 0.0
-    angle_sum(pattern, radii, corner) - target
+    match boundary.get(corner) {
+      none => angle_sum(pattern, radii, corner) - tau
+      some(:angle(wanted)) => swept_angle(circles, corner, pattern.neighbors(corner)) - wanted
+      some(:radius(_)) => 0.0
+    }
   })
+}
+
+// The angle at a circle's center, from its first neighbor's center past the others to its last's.
+pub fn swept_angle(circles: [Circle], corner: Int, neighbors: [Int]) -> F64 {
+  from = circles[corner]
+  headings = neighbors.map(to => (circles[to].y - from.y).atan2(circles[to].x - from.x))
+  var sum = Total()
+  for at in 1..headings.size {
+    // A triangle's angle can be within rounding of 0 or of pi, so this wraps far from both.
+    step = headings[at] - headings[at - 1]
+    sum.add(if step < -0.5 * pi { step + tau } else if step > 1.5 * pi { step - tau } else { step })
+  }
+
+  sum.value
 }
 
 // Says that the distance between the centers is the sum of the radii, to within a share of that

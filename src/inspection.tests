@@ -1,4 +1,3 @@
-import math { tau }
 import ./boundary { equal_radii }
 import ./samples { flower }
 
@@ -58,4 +57,25 @@ test "an angle that doesn't close is measured and found" {
   errors = angle_errors(pattern, equal_radii(pattern, 1.0), coins(5))
   expect errors[0].is_near(-tau / 6.0, 1e-12) and errors[1..].all(error => error == 0.0)
   expect find_flaw(pattern, coins(5), errors, 1e-9) == :wrong_angle(0, errors[0])
+}
+
+test "an angle is measured between the centers, past a full turn and whichever way they face" {
+  turn = F64(each(0..12)) * tau / 12.0
+  circles = coins(8).map(Circle { x, y, radius } => {
+    Circle { x: x * turn.cos() - y * turn.sin(), y: x * turn.sin() + y * turn.cos(), radius }
+  })
+
+  count = each(2..=8)
+  swept = swept_angle(circles, 0, List.filled_by(count, at => at + 1))
+  expect swept.is_near(F64(count - 1) * tau / 6.0, 1e-12)
+}
+
+test "an angle that rounds just past 0 or pi isn't taken for a whole turn more or less" {
+  (x, y, expected) = each((-1.0, -1e-15, pi), (1.0, -1e-15, 0.0))
+  side = each(1.0, -1.0)
+  circles = [(0.0, 0.0), (side, 0.0), (side * x, side * y)].map(((across, up)) => {
+    Circle { x: across, y: up, radius: 1.0 }
+  })
+
+  expect swept_angle(circles, 0, [1, 2]).is_near(expected, 1e-12)
 }

@@ -71,7 +71,7 @@ fn with_unit_outline(pattern: Pattern, radii: [F64]) -> List<F64> {
 }
 
 // The angle that a corner's triangles should add up to, or none if its radius is given instead.
-pub fn target_angle(boundary: Boundary, corner: Int) -> F64? {
+fn target_angle(boundary: Boundary, corner: Int) -> F64? {
   match boundary.get(corner) {
     none => tau
     some(:angle(wanted)) => wanted

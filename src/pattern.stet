@@ -1,5 +1,7 @@
 // Reads a list of triangles as a contact pattern, and refuses one that isn't a single patch.
 
+part patch, patch_lemmas
+
 import graph { UnionFind }
 
 // Three corners in counterclockwise order. Corners are numbered from 0.
@@ -43,6 +45,8 @@ pub type Pattern {
   pub readonly boundary: List<Int>,
   fans: List<Fan>,
 }
+  claim are_numbered(@triangles, @corner_count) and are_oriented(@triangles)
+  claim @fans.size == @corner_count and are_fans_of(@fans, @triangles)
 
 // The neighbors of one corner, counterclockwise. The fan is closed if the last touches the first
 // across a triangle of this corner's.
@@ -51,55 +55,8 @@ type Fan { neighbors: List<Int>, is_closed: Bool }
 // For each edge and direction, the position of the triangle that lies to its left.
 type Sides = Map<(Int, Int), Int>
 
-// Says that the triangle lies to the left of the edge.
-spec fn has_edge(t: Triangle, edge: (Int, Int)) -> Bool {
-  edge == (t[0], t[1]) or edge == (t[1], t[2]) or edge == (t[2], t[0])
-}
-
-// Says that the corners in use are exactly those from 0 to `count - 1`.
-spec fn are_numbered(triangles: [Triangle], count: Int) -> Bool {
-  (every t in triangles {
-    every corner in t { 0 <= corner < count }
-  })
-    and every corner in 0..count {
-      any t in triangles { t.has(corner) }
-    }
-}
-
-spec fn never_clash(triangles: [Triangle]) -> Bool {
-  every first in 0..triangles.size {
-    every second in 0..first {
-      every edge: (Int, Int) {
-        not (has_edge(triangles[first], edge) and has_edge(triangles[second], edge))
-      }
-    }
-  }
-}
-
-// Says that a triangle has these corners in this order, starting from any of them.
-spec fn has_triangle(triangles: [Triangle], a: Int, b: Int, c: Int) -> Bool {
-  any t in triangles { [(a, b, c), (b, c, a), (c, a, b)].has((t[0], t[1], t[2])) }
-}
-
-// Says that each neighbor makes a triangle with the corner and the next neighbor.
-spec fn follows_triangles(fan: Fan, corner: Int, triangles: [Triangle]) -> Bool {
-  around = fan.neighbors
-  around.size > 0
-    and (every at in 1..around.size { has_triangle(triangles, corner, around[at - 1], around[at]) })
-    and (not fan.is_closed or has_triangle(triangles, corner, around[around.size - 1], around[0]))
-}
-
-spec fn are_sides_of(sides: Sides, triangles: [Triangle]) -> Bool {
-  every edge, at in sides { 0 <= at < triangles.size and has_edge(triangles[at], edge) }
-}
-
 pub fn Pattern.new(triangles: [Triangle]) -> Pattern fails PatternError {
   claim if succeeds { result.triangles == triangles }
-  claim if succeeds { are_numbered(triangles, result.corner_count) }
-  claim if succeeds { never_clash(triangles) }
-  claim if succeeds {
-    every corner, fan in result.fans { follows_triangles(fan, corner, triangles) }
-  }
 
   corner_count = count_corners(triangles)
   sides = find_sides(triangles)
@@ -114,6 +71,14 @@ pub fn Pattern.new(triangles: [Triangle]) -> Pattern fails PatternError {
 // corner along it, and the last is the previous one.
 pub fn Pattern.neighbors(self, corner: Int) -> [Int] {
   require 0 <= corner < @corner_count
+
+  // It has each corner that shares an edge with this one, once, in the order of the triangles.
+  claim every other: Int { result.has(other) == are_joined(@triangles, corner, other) } by {
+    sides_of_fan(@triangles, corner, @fans[corner], other)
+  }
+
+  claim result.all_distinct(other => other)
+  claim every at in 1..result.size { has_triangle(@triangles, corner, result[at - 1], result[at]) }
 
   @fans[corner].neighbors
 }
@@ -132,18 +97,45 @@ pub fn Pattern.triangle_count_at(self, corner: Int) -> Int {
 
 // Each pair of corners that touch, once, with the lower number first.
 pub fn Pattern.edges(self) -> List<(Int, Int)> {
+  claim are_edges_of(result, @triangles)
+
   var edges = List<(Int, Int)>()
   for corner, fan in @fans {
-    for neighbor in fan.neighbors {
+    invariant edges.all_distinct(edge => edge)
+    invariant every a: Int {
+      every b: Int {
+        edges.has((a, b)) == (0 <= a < corner and a < b and @fans[a].neighbors.has(b))
+      }
+    }
+
+    for at, neighbor in fan.neighbors {
+      invariant edges.all_distinct(edge => edge)
+      invariant every a: Int {
+        every b: Int {
+          edges.has((a, b))
+            == (0 <= a <= corner
+              and a < b
+              and if a < corner { @fans[a].neighbors.has(b) } else { fan.neighbors[..at].has(b) })
+        }
+      }
+
       if corner < neighbor { edges.push((corner, neighbor)) }
     }
+  }
+
+  prove every a: Int {
+    every b: Int {
+      edges.has((a, b)) == (a < b and are_joined(@triangles, a, b))
+    }
+  } by {
+    if 0 <= a < @corner_count { sides_of_fan(@triangles, a, @fans[a], b) }
   }
 
   edges
 }
 
 fn count_corners(triangles: [Triangle]) -> Size fails PatternError {
-  claim if succeeds { are_numbered(triangles, result) }
+  claim if succeeds { are_numbered(triangles, result) and are_proper(triangles) }
 
   if triangles.is_empty() { fail :empty }
 
@@ -188,10 +180,10 @@ fn find_sides(triangles: [Triangle]) -> Sides fails PatternError {
 
 fn find_fans(triangles: [Triangle], sides: Sides, corner_count: Size) -> List<Fan>
     fails PatternError {
-  proved require are_sides_of(sides, triangles)
+  proved require are_sides_of(sides, triangles), are_oriented(triangles)
 
   claim if succeeds {
-    every corner, fan in result { follows_triangles(fan, corner, triangles) }
+    result.size == corner_count and are_fans_of(result, triangles)
   }
 
   // An open fan has to be walked from its end, and a closed one can be walked from anywhere.
@@ -202,10 +194,21 @@ fn find_fans(triangles: [Triangle], sides: Sides, corner_count: Size) -> List<Fa
     if starts[from] is none or not sides.has((to, from)) { starts[from] = to }
   }
 
+  prove every corner in 0..corner_count {
+    triangle_counts[corner] == sides_from(sides, corner).size
+  }
+
+  prove every corner, start in starts {
+    if start is some(to) { sides.has((corner, to)) }
+  }
+
   var fans = List<Fan>()
   for corner, start in starts {
+    invariant fans.size == corner and are_fans_of(fans, triangles)
+
     fan = walk_fan(triangles, sides, corner, start else panic("every corner is in a triangle"))
     if fan.triangle_count() != triangle_counts[corner] { fail :pinch(corner) }
+    proof full_count_is_whole_fan(triangles, sides, corner, fan)
     fans.push(fan)
   }
 
@@ -213,7 +216,7 @@ fn find_fans(triangles: [Triangle], sides: Sides, corner_count: Size) -> List<Fa
 }
 
 fn walk_fan(triangles: [Triangle], sides: Sides, corner: Int, start: Int) -> Fan {
-  proved require are_sides_of(sides, triangles)
+  proved require are_sides_of(sides, triangles), are_oriented(triangles)
 
   claim follows_triangles(result, corner, triangles)
 
@@ -223,9 +226,12 @@ fn walk_fan(triangles: [Triangle], sides: Sides, corner: Int, start: Int) -> Fan
       and neighbors[0] == start
       and neighbors[neighbors.size - 1] == latest
 
+    invariant follows_triangles(Fan { neighbors, is_closed: false }, corner, triangles)
+
     [a, b, c] = triangles[at]
     latest = if (corner, latest) == (a, b) { c } else if (corner, latest) == (b, c) { a } else { b }
     if latest == start { return Fan { neighbors, is_closed: true } }
+    proof next_neighbor_is_new(triangles, corner, neighbors, latest)
     neighbors.push(latest)
   }
 

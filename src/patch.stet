@@ -1,0 +1,91 @@
+// What it means for triangles to be a patch, in the words that claims use.
+
+part of pattern
+
+// Says that the triangle lies to the left of the edge.
+spec fn has_edge(t: Triangle, edge: (Int, Int)) -> Bool {
+  edge == (t[0], t[1]) or edge == (t[1], t[2]) or edge == (t[2], t[0])
+}
+
+// Says that a triangle lies to the left of the edge from one corner to the other.
+pub spec fn has_side(triangles: [Triangle], from: Int, to: Int) -> Bool {
+  any t in triangles { has_edge(t, (from, to)) }
+}
+
+// Says that two corners share an edge.
+pub spec fn are_joined(triangles: [Triangle], a: Int, b: Int) -> Bool {
+  has_side(triangles, a, b) or has_side(triangles, b, a)
+}
+
+// Says that a triangle has these corners in this order, starting from any of them.
+pub spec fn has_triangle(triangles: [Triangle], a: Int, b: Int, c: Int) -> Bool {
+  any t in triangles { [(a, b, c), (b, c, a), (c, a, b)].has((t[0], t[1], t[2])) }
+}
+
+// Says that each two corners that share an edge are listed once, with the lower number first.
+pub spec fn are_edges_of(edges: [(Int, Int)], triangles: [Triangle]) -> Bool {
+  edges.all_distinct(edge => edge) and every a: Int {
+    every b: Int { edges.has((a, b)) == (a < b and are_joined(triangles, a, b)) }
+  }
+}
+
+// Says that the corners in use are exactly those from 0 to `count - 1`.
+spec fn are_numbered(triangles: [Triangle], count: Int) -> Bool {
+  (every t in triangles {
+    every corner in t { 0 <= corner < count }
+  })
+    and every corner in 0..count {
+      any t in triangles { t.has(corner) }
+    }
+}
+
+// Says that each triangle has three different corners.
+spec fn are_proper(triangles: [Triangle]) -> Bool {
+  every t in triangles { t[0] != t[1] and t[1] != t[2] and t[2] != t[0] }
+}
+
+spec fn never_clash(triangles: [Triangle]) -> Bool {
+  every first in 0..triangles.size {
+    every second in 0..first {
+      every edge: (Int, Int) {
+        not (has_edge(triangles[first], edge) and has_edge(triangles[second], edge))
+      }
+    }
+  }
+}
+
+spec fn are_oriented(triangles: [Triangle]) -> Bool {
+  are_proper(triangles) and never_clash(triangles)
+}
+
+// Says that each neighbor makes a triangle with the corner and the next, and none comes twice.
+spec fn follows_triangles(fan: Fan, corner: Int, triangles: [Triangle]) -> Bool {
+  around = fan.neighbors
+  around.size > 0
+    and around.all_distinct(neighbor => neighbor)
+    and (every at in 1..around.size { has_triangle(triangles, corner, around[at - 1], around[at]) })
+    and (not fan.is_closed or has_triangle(triangles, corner, around[around.size - 1], around[0]))
+}
+
+// The neighbors at which the fan's triangles start, going counterclockwise.
+spec fn spokes(fan: Fan) -> [Int] {
+  if fan.is_closed { fan.neighbors } else { fan.neighbors[..max(0, fan.neighbors.size - 1)] }
+}
+
+// Says that the fan has every triangle at the corner, in order.
+spec fn is_fan_of(fan: Fan, corner: Int, triangles: [Triangle]) -> Bool {
+  follows_triangles(fan, corner, triangles) and spokes(fan).size > 0 and every to: Int {
+    if has_side(triangles, corner, to) { spokes(fan).has(to) }
+  }
+}
+
+spec fn are_fans_of(fans: [Fan], triangles: [Triangle]) -> Bool {
+  every corner, fan in fans { is_fan_of(fan, corner, triangles) }
+}
+
+spec fn are_sides_of(sides: Sides, triangles: [Triangle]) -> Bool {
+  (every edge, at in sides { 0 <= at < triangles.size and has_edge(triangles[at], edge) })
+    and every t in triangles {
+      sides.has((t[0], t[1])) and sides.has((t[1], t[2])) and sides.has((t[2], t[0]))
+    }
+}

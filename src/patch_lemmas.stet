@@ -1,0 +1,107 @@
+// Facts about triangles that the proofs in pattern.stet use.
+
+part of pattern
+
+spec fn sides_from(sides: Sides, corner: Int) -> [(Int, Int)] {
+  sides.keys().filter(side => side.0 == corner)
+}
+
+// One side of a triangle decides its third corner.
+proof fn side_decides_triangle(triangles: [Triangle], a: Int, b: Int, c: Int, d: Int) {
+  require are_oriented(triangles)
+
+  claim if has_triangle(triangles, a, b, c) and has_triangle(triangles, a, b, d) { c == d }
+
+  prove every i, t in triangles {
+    every j, u in triangles {
+      if has_edge(t, (a, b)) and has_edge(u, (a, b)) { i == j }
+    }
+  }
+}
+
+proof fn triangle_has_sides(triangles: [Triangle], a: Int, b: Int, c: Int) {
+  require has_triangle(triangles, a, b, c)
+
+  claim has_triangle(triangles, b, c, a) and has_triangle(triangles, c, a, b)
+  claim has_side(triangles, a, b) and has_side(triangles, b, c) and has_side(triangles, c, a)
+}
+
+// The corner that's opposite a side.
+spec fn apex(triangles: [Triangle], from: Int, to: Int) -> Int {
+  opaque
+
+  claim if has_side(triangles, from, to) { has_triangle(triangles, from, to, result) }
+
+  t = triangles.first_where(t => has_edge(t, (from, to))) else return 0
+  if (from, to) == (t[0], t[1]) { t[2] } else if (from, to) == (t[1], t[2]) { t[0] } else { t[1] }
+}
+
+// A walk around a corner can only meet itself where it started.
+proof fn next_neighbor_is_new(triangles: [Triangle], corner: Int, around: [Int], next: Int) {
+  require are_oriented(triangles), around.size > 0, around.all_distinct(neighbor => neighbor)
+  require every at in 1..around.size { has_triangle(triangles, corner, around[at - 1], around[at]) }
+  require has_triangle(triangles, corner, around[around.size - 1], next)
+
+  claim every at in 1..around.size { around[at] != next } by {
+    triangle_has_sides(triangles, corner, around[at - 1], around[at])
+    triangle_has_sides(triangles, corner, around[around.size - 1], next)
+    side_decides_triangle(triangles, next, corner, around[at - 1], around[around.size - 1])
+  }
+}
+
+// A fan with as many triangles as its corner has can't have left one out.
+proof fn full_count_is_whole_fan(triangles: [Triangle], sides: Sides, corner: Int, fan: Fan) {
+  require are_sides_of(sides, triangles), follows_triangles(fan, corner, triangles)
+  require spokes(fan).size == sides_from(sides, corner).size > 0
+
+  claim is_fan_of(fan, corner, triangles)
+
+  prove every at, to in spokes(fan) { has_side(triangles, corner, to) } by {
+    prove at + 1 == fan.neighbors.size or has_triangle(triangles, corner, to, fan.neighbors[at + 1])
+  }
+
+  prove every to in spokes(fan) { sides_from(sides, corner).has((corner, to)) }
+
+  pigeonhole(spokes(fan), to => (corner, to), sides_from(sides, corner))
+  prove every to: Int {
+    if has_side(triangles, corner, to) { spokes(fan).has(to) }
+  } by {
+    prove sides_from(sides, corner).has((corner, to))
+  }
+}
+
+// Each neighbor has a side that leads to it, but for an open fan's last, and one that leads back,
+// but for an open fan's first. No other corner has either.
+proof fn sides_of_fan(triangles: [Triangle], corner: Int, fan: Fan, other: Int) {
+  require are_oriented(triangles), is_fan_of(fan, corner, triangles)
+
+  spec around = fan.neighbors
+  claim has_side(triangles, corner, other)
+    == (around.has(other) and (fan.is_closed or other != around[around.size - 1]))
+  claim has_side(triangles, other, corner)
+    == (around.has(other) and (fan.is_closed or other != around[0]))
+
+  last = around.size - 1
+  if around.find(other) is some(at) {
+    if at < last { triangle_has_sides(triangles, corner, other, around[at + 1]) }
+    if at > 0 { triangle_has_sides(triangles, corner, around[at - 1], other) }
+    if fan.is_closed {
+      triangle_has_sides(triangles, corner, around[last], around[0])
+    }
+  }
+
+  if has_side(triangles, other, corner) {
+    before = apex(triangles, other, corner)
+    triangle_has_sides(triangles, other, corner, before)
+    prove spokes(fan).has(before)
+    if spokes(fan).find(before) is some(at) {
+      side_decides_triangle(
+        triangles,
+        corner,
+        before,
+        other,
+        around[if at == last { 0 } else { at + 1 }],
+      )
+    }
+  }
+}

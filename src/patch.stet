@@ -58,6 +58,54 @@ spec fn are_oriented(triangles: [Triangle]) -> Bool {
   are_proper(triangles) and never_clash(triangles)
 }
 
+// Says that the marked corners share no edge with the others.
+spec fn is_cut_off(is_marked: [Bool], triangles: [Triangle]) -> Bool {
+  every a in 0..is_marked.size {
+    every b in 0..is_marked.size {
+      if are_joined(triangles, a, b) { is_marked[a] == is_marked[b] }
+    }
+  }
+}
+
+// Says that there's no way to part the corners into two groups with no edge between them.
+spec fn is_one_piece(triangles: [Triangle], count: Int) -> Bool {
+  every is_marked: List<Bool> {
+    if is_marked.size == count and is_cut_off(is_marked, triangles) {
+      every corner in 0..count { is_marked[corner] == is_marked[0] }
+    }
+  }
+}
+
+// Says that the edge has a triangle on its left, and none on its right.
+pub spec fn is_open_side(triangles: [Triangle], from: Int, to: Int) -> Bool {
+  has_side(triangles, from, to) and not has_side(triangles, to, from)
+}
+
+spec fn is_open_path(path: [Int], triangles: [Triangle]) -> Bool {
+  path.all_distinct(corner => corner)
+    and every at in 1..path.size { is_open_side(triangles, path[at - 1], path[at]) }
+}
+
+// Says that open sides lead through these corners in turn, once each, and back to the first.
+spec fn is_rim(rim: [Int], triangles: [Triangle]) -> Bool {
+  rim.size > 0
+    and is_open_path(rim, triangles)
+    and is_open_side(triangles, rim[rim.size - 1], rim[0])
+}
+
+// Says that each open side leads from a corner of the rim to the next one.
+spec fn holds_every_open_side(rim: [Int], triangles: [Triangle]) -> Bool {
+  every from: Int {
+    every to: Int {
+      if is_open_side(triangles, from, to) {
+        any at in 0..rim.size {
+          rim[at] == from and rim[if at + 1 < rim.size { at + 1 } else { 0 }] == to
+        }
+      }
+    }
+  }
+}
+
 // Says that each neighbor makes a triangle with the corner and the next, and none comes twice.
 spec fn follows_triangles(fan: Fan, corner: Int, triangles: [Triangle]) -> Bool {
   around = fan.neighbors

@@ -105,3 +105,76 @@ proof fn sides_of_fan(triangles: [Triangle], corner: Int, fan: Fan, other: Int) 
     }
   }
 }
+
+// Says that no parting of the corners separates corner 0 from one that has a parent.
+spec fn are_in_first_piece(parents: [Int?], triangles: [Triangle]) -> Bool {
+  every is_marked: List<Bool> {
+    if is_marked.size == parents.size and is_cut_off(is_marked, triangles) {
+      every corner, parent in parents { parent is none or is_marked[corner] == is_marked[0] }
+    }
+  }
+}
+
+// An open side leaves each open fan at its first neighbor, and enters it from its last.
+proof fn open_side_of_fan(triangles: [Triangle], fans: [Fan], from: Int, to: Int) {
+  require are_numbered(triangles, fans.size), are_oriented(triangles), are_fans_of(fans, triangles)
+
+  claim is_open_side(triangles, from, to)
+    == (0 <= from < fans.size and not fans[from].is_closed and fans[from].neighbors.first() == to)
+  claim is_open_side(triangles, from, to)
+    == (0 <= to < fans.size and not fans[to].is_closed and fans[to].neighbors.last() == from)
+
+  if 0 <= from < fans.size { sides_of_fan(triangles, from, fans[from], to) }
+  if 0 <= to < fans.size { sides_of_fan(triangles, to, fans[to], from) }
+}
+
+// A walk along open sides can only meet itself where it started.
+proof fn next_on_rim_is_new(triangles: [Triangle], fans: [Fan], path: [Int], next: Int) {
+  require are_numbered(triangles, fans.size), are_oriented(triangles), are_fans_of(fans, triangles)
+  require path.size > 0,
+    is_open_path(path, triangles),
+    is_open_side(triangles, path[path.size - 1], next)
+
+  claim every at in 1..path.size { path[at] != next } by {
+    open_side_of_fan(triangles, fans, path[at - 1], path[at])
+    open_side_of_fan(triangles, fans, path[path.size - 1], next)
+  }
+}
+
+// A rim that passes every open fan leaves out no open side.
+proof fn rim_of_every_open_fan(triangles: [Triangle], fans: [Fan], rim: [Int]) {
+  require are_numbered(triangles, fans.size), are_oriented(triangles), are_fans_of(fans, triangles)
+  require is_rim(rim, triangles), every corner, fan in fans { fan.is_closed or rim.has(corner) }
+
+  claim holds_every_open_side(rim, triangles)
+
+  prove every from: Int {
+    every to: Int {
+      if is_open_side(triangles, from, to) {
+        any at in 0..rim.size {
+          rim[at] == from and rim[if at + 1 < rim.size { at + 1 } else { 0 }] == to
+        }
+      }
+    }
+  } by {
+    open_side_of_fan(triangles, fans, from, to)
+    if rim.find(from) is some(at) {
+      open_side_of_fan(triangles, fans, from, rim[if at + 1 < rim.size { at + 1 } else { 0 }])
+    }
+  }
+}
+
+proof fn rim_has_open_fans(triangles: [Triangle], fans: [Fan], rim: [Int], corner: Int) {
+  require are_numbered(triangles, fans.size), are_oriented(triangles), are_fans_of(fans, triangles)
+  require is_rim(rim, triangles), holds_every_open_side(rim, triangles)
+
+  claim rim.has(corner) == (0 <= corner < fans.size and not fans[corner].is_closed)
+
+  if 0 <= corner < fans.size {
+    open_side_of_fan(triangles, fans, corner, fans[corner].neighbors[0])
+  }
+
+  if rim.find(corner) is some(at) {
+    open_side_of_fan(triangles, fans, corner, rim[if at + 1 < rim.size { at + 1 } else { 0 }])
+  }
+}

@@ -47,6 +47,8 @@ pub type Pattern {
 }
   claim are_numbered(@triangles, @corner_count) and are_oriented(@triangles)
   claim @fans.size == @corner_count and are_fans_of(@fans, @triangles)
+  claim is_one_piece(@triangles, @corner_count)
+  claim is_rim(@boundary, @triangles) and holds_every_open_side(@boundary, @triangles)
 
 // The neighbors of one corner, counterclockwise. The fan is closed if the last touches the first
 // across a triangle of this corner's.
@@ -61,8 +63,8 @@ pub fn Pattern.new(triangles: [Triangle]) -> Pattern fails PatternError {
   corner_count = count_corners(triangles)
   sides = find_sides(triangles)
   fans = find_fans(triangles, sides, corner_count)
-  parents = spanning_tree(fans)
-  boundary = find_boundary(fans)
+  parents = spanning_tree(fans, proof_only(triangles))
+  boundary = find_boundary(fans, proof_only(triangles))
   if find_handle(sides, triangles.size, parents) is some(ring) { fail :handle(ring) }
   Pattern { triangles, corner_count, boundary, fans }
 }
@@ -86,6 +88,9 @@ pub fn Pattern.neighbors(self, corner: Int) -> [Int] {
 pub fn Pattern.is_inner(self, corner: Int) -> Bool {
   require 0 <= corner < @corner_count
 
+  claim result == not @boundary.has(corner)
+
+  proof rim_has_open_fans(@triangles, @fans, @boundary, corner)
   @fans[corner].is_closed
 }
 
@@ -243,12 +248,27 @@ fn Fan.triangle_count(self) -> Int {
 }
 
 // Returns the next corner on a path from each corner to corner 0, which is its own parent.
-fn spanning_tree(fans: [Fan]) -> List<Int> fails PatternError {
+fn spanning_tree(fans: [Fan], triangles: ProofOnly<List<Triangle>>) -> List<Int>
+    fails PatternError {
+  proved require are_oriented(triangles), are_fans_of(fans, triangles)
+
+  claim if succeeds { is_one_piece(triangles, fans.size) }
+
   var parents: List<Int?> = List.filled(fans.size, none), queue = Deque<Int>()
   parents[0] = 0
   queue.push_back(0)
   while queue.pop_front() is some(corner) {
+    invariant parents.size == fans.size
+    invariant every waiting in queue { 0 <= waiting < fans.size and parents[waiting] is not none }
+    invariant are_in_first_piece(parents, triangles)
+
     for neighbor in fans[corner].neighbors {
+      invariant parents.size == fans.size and parents[corner] is not none
+      invariant every waiting in queue { 0 <= waiting < fans.size and parents[waiting] is not none }
+      invariant are_in_first_piece(parents, triangles)
+
+      proof sides_of_fan(triangles, corner, fans[corner], neighbor)
+      prove are_joined(triangles, corner, neighbor)
       if parents[neighbor] is none {
         parents[neighbor] = corner
         queue.push_back(neighbor)
@@ -261,25 +281,64 @@ fn spanning_tree(fans: [Fan]) -> List<Int> fails PatternError {
   reached
 }
 
-fn find_boundary(fans: [Fan]) -> List<Int> fails PatternError {
+fn find_boundary(fans: [Fan], triangles: ProofOnly<List<Triangle>>) -> List<Int>
+    fails PatternError {
+  proved require are_numbered(triangles, fans.size),
+    are_oriented(triangles),
+    are_fans_of(fans, triangles)
+
+  claim if succeeds {
+    is_rim(result, triangles) and holds_every_open_side(result, triangles)
+  }
+
   var rims = List<List<Int>>(), is_seen = List.filled(fans.size, false)
   for start, fan in fans {
-    if fan.is_closed or is_seen[start] { continue }
-
-    var rim = List<Int>(), corner = start
-    while not is_seen[corner] {
-      is_seen[corner] = true
-      rim.push(corner)
-      corner = fans[corner].neighbors[0]
+    invariant is_seen.size == fans.size
+    invariant every rim in rims { is_rim(rim, triangles) }
+    invariant every corner in 0..fans.size {
+      if is_seen[corner] {
+        any rim in rims { rim.has(corner) }
+      }
     }
 
+    invariant every corner in 0..start { fans[corner].is_closed or is_seen[corner] }
+
+    if fan.is_closed or is_seen[start] { continue }
+
+    rim = walk_rim(fans, start, triangles)
+    for corner in rim { is_seen[corner] = true }
     rims.push(rim)
   }
 
   // Triangles alone don't say which rim is the outside, so the longest is taken to be.
   rims.sort_by(rim => -rim.size)
   if rims.size > 1 { fail :hole(rims[1]) }
-  rims.pop() else fail :no_boundary
+  boundary = rims.pop() else fail :no_boundary
+  proof rim_of_every_open_fan(triangles, fans, boundary)
+  boundary
+}
+
+fn walk_rim(fans: [Fan], start: Int, triangles: ProofOnly<List<Triangle>>) -> List<Int> {
+  proved require are_numbered(triangles, fans.size),
+    are_oriented(triangles),
+    are_fans_of(fans, triangles)
+  proved require 0 <= start < fans.size and not fans[start].is_closed
+
+  claim is_rim(result, triangles) and result[0] == start
+
+  var rim: List<Int> = [start], corner = start
+  loop {
+    invariant rim.size > 0 and rim[0] == start and rim[rim.size - 1] == corner
+    invariant 0 <= corner < fans.size and not fans[corner].is_closed
+    invariant is_open_path(rim, triangles)
+
+    next = fans[corner].neighbors[0]
+    proof open_side_of_fan(triangles, fans, corner, next)
+    if next == start { return rim }
+    proof next_on_rim_is_new(triangles, fans, rim, next)
+    rim.push(next)
+    corner = next
+  }
 }
 
 // Returns a ring of corners that doesn't cut the surface in two, if there is one.

@@ -137,3 +137,60 @@ spec fn are_sides_of(sides: Sides, triangles: [Triangle]) -> Bool {
       sides.has((t[0], t[1])) and sides.has((t[1], t[2])) and sides.has((t[2], t[0]))
     }
 }
+
+// Says that the corners, less the edges, plus the triangles make 1, as they do for a single piece
+// with a single rim unless it has a handle. Each triangle has three edges, and each edge that isn't
+// on the rim is in two triangles.
+spec fn has_no_handle(corners: Int, triangles: Int, rim_edges: Int) -> Bool {
+  twice_edges = 3 * triangles + rim_edges
+  2 * corners - twice_edges + 2 * triangles == 2
+}
+
+spec fn are_apart(a: [Int], b: [Int]) -> Bool {
+  every corner in a { not b.has(corner) }
+}
+
+spec fn is_surface(triangles: [Triangle], count: Int, rim: [Int]) -> Bool {
+  are_numbered(triangles, count)
+    and is_one_piece(triangles, count)
+    and is_rim(rim, triangles)
+    and holds_every_open_side(rim, triangles)
+}
+
+// Says that the triangles have this fault, at the place that it names. Of a handle, it only says
+// that there is one.
+spec fn is_at_fault(triangles: [Triangle], error: PatternError) -> Bool {
+  match error {
+    :empty => triangles.is_empty()
+    :negative_corner(at) => triangles.get(at) is some(t) and any corner in t { corner < 0 }
+    :repeated_corner(at) => triangles.get(at) is some(t) and not t.all_distinct(corner => corner)
+    :unused_corner(corner) => corner >= 0
+      and (every t in triangles { not t.has(corner) })
+      and any t in triangles {
+        any other in t { other > corner }
+      }
+    :clash(first, second, edge) => 0 <= first < second < triangles.size
+      and has_edge(triangles[first], edge)
+      and has_edge(triangles[second], edge)
+    :pinch(corner) => (any t in triangles { t.has(corner) })
+      and every fan: Fan { not is_fan_of(fan, corner, triangles) }
+    :separate_piece(corner) => any is_marked: List<Bool> {
+      are_numbered(triangles, is_marked.size)
+        and is_cut_off(is_marked, triangles)
+        and 0 < corner < is_marked.size
+        and is_marked[0]
+        and not is_marked[corner]
+    }
+    :no_boundary => every from: Int {
+      every to: Int { not is_open_side(triangles, from, to) }
+    }
+    :hole(rim) => is_rim(rim, triangles) and any outside: List<Int> {
+      is_rim(outside, triangles) and outside.size >= rim.size and are_apart(rim, outside)
+    }
+    :handle(_) => any count: Int {
+      any rim: List<Int> {
+        is_surface(triangles, count, rim) and not has_no_handle(count, triangles.size, rim.size)
+      }
+    }
+  }
+}

@@ -178,3 +178,158 @@ proof fn rim_has_open_fans(triangles: [Triangle], fans: [Fan], rim: [Int], corne
     open_side_of_fan(triangles, fans, corner, rim[if at + 1 < rim.size { at + 1 } else { 0 }])
   }
 }
+
+proof fn sides_are_keys(triangles: [Triangle], sides: Sides, a: Int, b: Int) {
+  require are_sides_of(sides, triangles)
+
+  claim sides.has((a, b)) == has_side(triangles, a, b)
+  claim sides.has((b, a)) == has_side(triangles, b, a)
+}
+
+proof fn whole_fan_has_full_count(triangles: [Triangle], sides: Sides, corner: Int, fan: Fan) {
+  require are_sides_of(sides, triangles), are_oriented(triangles), is_fan_of(fan, corner, triangles)
+
+  claim spokes(fan).size == sides_from(sides, corner).size
+
+  prove every to in spokes(fan) { sides_from(sides, corner).has((corner, to)) } by {
+    sides_of_fan(triangles, corner, fan, to)
+    sides_are_keys(triangles, sides, corner, to)
+  }
+
+  pigeonhole(spokes(fan), to => (corner, to), sides_from(sides, corner))
+  prove every side in sides_from(sides, corner) { spokes(fan).has(side.1) } by {
+    sides_are_keys(triangles, sides, corner, side.1)
+  }
+
+  pigeonhole(sides_from(sides, corner), side => side.1, spokes(fan))
+}
+
+// Says that the walk went on until it closed, or ran out of triangles.
+spec fn is_finished_walk(walk: Fan, corner: Int, triangles: [Triangle]) -> Bool {
+  follows_triangles(walk, corner, triangles)
+    and (walk.is_closed or not has_side(triangles, corner, walk.neighbors[walk.neighbors.size - 1]))
+}
+
+proof fn walk_goes_on(triangles: [Triangle], corner: Int, walk: Fan, from: Int, to: Int) {
+  require are_oriented(triangles), is_finished_walk(walk, corner, triangles)
+  require walk.neighbors.has(from), has_triangle(triangles, corner, from, to)
+
+  claim walk.neighbors.has(to)
+
+  triangle_has_sides(triangles, corner, from, to)
+  if walk.neighbors.find(from) is some(at) {
+    side_decides_triangle(
+      triangles,
+      corner,
+      from,
+      to,
+      walk.neighbors[if at + 1 < walk.neighbors.size { at + 1 } else { 0 }],
+    )
+  }
+}
+
+proof fn walk_follows_fan(
+  triangles: [Triangle],
+  corner: Int,
+  walk: Fan,
+  fan: Fan,
+  from: Int,
+  to: Int,
+) {
+  require are_oriented(triangles),
+    is_finished_walk(walk, corner, triangles),
+    follows_triangles(fan, corner, triangles)
+  require 0 <= from <= to < fan.neighbors.size, walk.neighbors.has(fan.neighbors[from])
+  decreases to - from
+
+  claim walk.neighbors.has(fan.neighbors[to])
+
+  if from < to {
+    walk_follows_fan(triangles, corner, walk, fan, from, to - 1)
+    walk_goes_on(triangles, corner, walk, fan.neighbors[to - 1], fan.neighbors[to])
+  }
+}
+
+// If a corner has a fan at all, a walk that starts at an open side, where there is one, finds it.
+proof fn walk_finds_whole_fan(triangles: [Triangle], corner: Int, walk: Fan, fan: Fan) {
+  require are_oriented(triangles),
+    is_finished_walk(walk, corner, triangles),
+    is_fan_of(fan, corner, triangles)
+  require has_side(triangles, corner, walk.neighbors[0])
+  require fan.is_closed or is_open_side(triangles, corner, walk.neighbors[0])
+
+  claim is_fan_of(walk, corner, triangles)
+
+  last = fan.neighbors.size - 1
+  sides_of_fan(triangles, corner, fan, walk.neighbors[0])
+  if fan.is_closed and fan.neighbors.find(walk.neighbors[0]) is some(at) {
+    walk_follows_fan(triangles, corner, walk, fan, at, last)
+    walk_goes_on(triangles, corner, walk, fan.neighbors[last], fan.neighbors[0])
+  }
+
+  prove every at, neighbor in fan.neighbors { walk.neighbors.has(neighbor) } by {
+    walk_follows_fan(triangles, corner, walk, fan, 0, at)
+  }
+}
+
+spec fn has_parents(corners: [Int], parents: [Int?]) -> Bool {
+  every corner in corners { 0 <= corner < parents.size and parents[corner] is not none }
+}
+
+// Once the search has ended, any corner that it didn't reach is in another piece.
+proof fn reached_corners_are_cut_off(triangles: [Triangle], fans: [Fan], parents: [Int?]) {
+  require are_numbered(triangles, fans.size), are_oriented(triangles), are_fans_of(fans, triangles)
+  require parents.size == fans.size, 0 < fans.size <= 1 << 48, parents[0] is not none
+  require every corner, parent in parents {
+    parent is none or has_parents(fans[corner].neighbors, parents)
+  }
+
+  claim every corner, parent in parents {
+    parent is not none or is_at_fault(triangles, :separate_piece(corner))
+  }
+
+  is_marked = parents.map(parent => parent is not none)
+  prove every a in 0..fans.size {
+    every b in 0..fans.size {
+      if are_joined(triangles, a, b) { is_marked[a] == is_marked[b] }
+    }
+  } by {
+    sides_of_fan(triangles, a, fans[a], b)
+    sides_of_fan(triangles, b, fans[b], a)
+  }
+
+  prove is_cut_off(is_marked, triangles)
+}
+
+// A rim that has one corner of another has those that follow, and then the other's first.
+proof fn rim_follows_rim(triangles: [Triangle], fans: [Fan], rim: [Int], other: [Int], from: Int) {
+  require are_numbered(triangles, fans.size), are_oriented(triangles), are_fans_of(fans, triangles)
+  require is_rim(rim, triangles),
+    is_rim(other, triangles),
+    0 <= from < rim.size,
+    other.has(rim[from])
+  decreases rim.size - from
+
+  claim other.has(rim[0])
+
+  open_side_of_fan(triangles, fans, rim[from], rim[if from + 1 < rim.size { from + 1 } else { 0 }])
+  if other.find(rim[from]) is some(at) {
+    open_side_of_fan(
+      triangles,
+      fans,
+      rim[from],
+      other[if at + 1 < other.size { at + 1 } else { 0 }],
+    )
+  }
+
+  if from + 1 < rim.size { rim_follows_rim(triangles, fans, rim, other, from + 1) }
+}
+
+proof fn rims_are_apart(triangles: [Triangle], fans: [Fan], rim: [Int], other: [Int]) {
+  require are_numbered(triangles, fans.size), are_oriented(triangles), are_fans_of(fans, triangles)
+  require is_rim(rim, triangles), is_rim(other, triangles), not other.has(rim[0])
+
+  claim every at, corner in rim { not other.has(corner) } by {
+    if other.has(corner) { rim_follows_rim(triangles, fans, rim, other, at) }
+  }
+}

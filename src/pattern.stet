@@ -49,6 +49,7 @@ pub type Pattern {
   claim @fans.size == @corner_count and are_fans_of(@fans, @triangles)
   claim is_one_piece(@triangles, @corner_count)
   claim is_rim(@boundary, @triangles) and holds_every_open_side(@boundary, @triangles)
+  claim has_no_handle(@corner_count, @triangles.size, @boundary.size)
 
 // The neighbors of one corner, counterclockwise. The fan is closed if the last touches the first
 // across a triangle of this corner's.
@@ -59,13 +60,22 @@ type Sides = Map<(Int, Int), Int>
 
 pub fn Pattern.new(triangles: [Triangle]) -> Pattern fails PatternError {
   claim if succeeds { result.triangles == triangles }
+  claim if fails PatternError(error) { is_at_fault(triangles, error) }
 
   corner_count = count_corners(triangles)
   sides = find_sides(triangles)
   fans = find_fans(triangles, sides, corner_count)
   parents = spanning_tree(fans, proof_only(triangles))
   boundary = find_boundary(fans, proof_only(triangles))
-  if find_handle(sides, triangles.size, parents) is some(ring) { fail :handle(ring) }
+
+  // This is Euler's formula, where each triangle has three edges and shares all but the rim's.
+  if 2 * corner_count != triangles.size + boundary.size + 2 {
+    prove is_surface(triangles, corner_count, boundary)
+    ring =
+      find_handle(sides, triangles.size, parents) else panic("only a handle breaks the formula")
+    fail :handle(ring)
+  }
+
   Pattern { triangles, corner_count, boundary, fans }
 }
 
@@ -140,6 +150,7 @@ pub fn Pattern.edges(self) -> List<(Int, Int)> {
 }
 
 fn count_corners(triangles: [Triangle]) -> Size fails PatternError {
+  claim if fails PatternError(error) { is_at_fault(triangles, error) }
   claim if succeeds { are_numbered(triangles, result) and are_proper(triangles) }
 
   if triangles.is_empty() { fail :empty }
@@ -160,7 +171,14 @@ fn count_corners(triangles: [Triangle]) -> Size fails PatternError {
   }
 
   for corner in 0..used.size {
-    if not used.has(corner) { fail :unused_corner(corner) }
+    if not used.has(corner) {
+      // The set has too many numbers for all of them to be lower.
+      proof if used.all(other => 0 <= other < corner) {
+        pigeonhole_in_range(used.keys(), other => other, 0, corner)
+      }
+
+      fail :unused_corner(corner)
+    }
   }
 
   // Those numbers fill the set, so it has no others.
@@ -169,6 +187,9 @@ fn count_corners(triangles: [Triangle]) -> Size fails PatternError {
 }
 
 fn find_sides(triangles: [Triangle]) -> Sides fails PatternError {
+  proved require are_proper(triangles)
+
+  claim if fails PatternError(error) { is_at_fault(triangles, error) }
   claim if succeeds { never_clash(triangles) }
   claim if succeeds { are_sides_of(result, triangles) }
 
@@ -191,6 +212,8 @@ fn find_fans(triangles: [Triangle], sides: Sides, corner_count: Size) -> List<Fa
     result.size == corner_count and are_fans_of(result, triangles)
   }
 
+  claim if fails PatternError(error) { is_at_fault(triangles, error) }
+
   // An open fan has to be walked from its end, and a closed one can be walked from anywhere.
   var starts: List<Int?> = List.filled(corner_count, none)
   var triangle_counts = List.filled(corner_count, 0)
@@ -207,12 +230,29 @@ fn find_fans(triangles: [Triangle], sides: Sides, corner_count: Size) -> List<Fa
     if start is some(to) { sides.has((corner, to)) }
   }
 
+  prove every (from, to), _ in sides {
+    sides.has((to, from)) or (starts[from] is some(start) and not sides.has((start, from)))
+  }
+
   var fans = List<Fan>()
   for corner, start in starts {
     invariant fans.size == corner and are_fans_of(fans, triangles)
 
     fan = walk_fan(triangles, sides, corner, start else panic("every corner is in a triangle"))
-    if fan.triangle_count() != triangle_counts[corner] { fail :pinch(corner) }
+    if fan.triangle_count() != triangle_counts[corner] {
+      prove every whole: Fan { not is_fan_of(whole, corner, triangles) } by {
+        if is_fan_of(whole, corner, triangles) {
+          sides_of_fan(triangles, corner, whole, whole.neighbors[0])
+          sides_are_keys(triangles, sides, corner, whole.neighbors[0])
+          sides_are_keys(triangles, sides, corner, fan.neighbors[0])
+          walk_finds_whole_fan(triangles, corner, fan, whole)
+          whole_fan_has_full_count(triangles, sides, corner, fan)
+        }
+      }
+
+      fail :pinch(corner)
+    }
+
     proof full_count_is_whole_fan(triangles, sides, corner, fan)
     fans.push(fan)
   }
@@ -223,7 +263,9 @@ fn find_fans(triangles: [Triangle], sides: Sides, corner_count: Size) -> List<Fa
 fn walk_fan(triangles: [Triangle], sides: Sides, corner: Int, start: Int) -> Fan {
   proved require are_sides_of(sides, triangles), are_oriented(triangles)
 
-  claim follows_triangles(result, corner, triangles)
+  claim follows_triangles(result, corner, triangles) and result.neighbors[0] == start
+  claim result.is_closed
+    or not has_side(triangles, corner, result.neighbors[result.neighbors.size - 1])
 
   var neighbors: List<Int> = [start], latest = start
   while sides.get((corner, latest)) is some(at) {
@@ -250,20 +292,35 @@ fn Fan.triangle_count(self) -> Int {
 // Returns the next corner on a path from each corner to corner 0, which is its own parent.
 fn spanning_tree(fans: [Fan], triangles: ProofOnly<List<Triangle>>) -> List<Int>
     fails PatternError {
-  proved require are_oriented(triangles), are_fans_of(fans, triangles)
+  proved require are_numbered(triangles, fans.size),
+    are_oriented(triangles),
+    are_fans_of(fans, triangles)
 
   claim if succeeds { is_one_piece(triangles, fans.size) }
+  claim if fails PatternError(error) { is_at_fault(triangles, error) }
 
   var parents: List<Int?> = List.filled(fans.size, none), queue = Deque<Int>()
   parents[0] = 0
   queue.push_back(0)
   while queue.pop_front() is some(corner) {
-    invariant parents.size == fans.size
+    invariant parents.size == fans.size and parents[0] is not none
+    invariant every done, parent in parents {
+      parent is none or queue.items().has(done) or has_parents(fans[done].neighbors, parents)
+    }
+
     invariant every waiting in queue { 0 <= waiting < fans.size and parents[waiting] is not none }
     invariant are_in_first_piece(parents, triangles)
 
-    for neighbor in fans[corner].neighbors {
-      invariant parents.size == fans.size and parents[corner] is not none
+    for at, neighbor in fans[corner].neighbors {
+      invariant parents.size == fans.size and parents[0] is not none and parents[corner] is not none
+      invariant every done, parent in parents {
+        parent is none
+          or done == corner
+          or queue.items().has(done)
+          or has_parents(fans[done].neighbors, parents)
+      }
+
+      invariant has_parents(fans[corner].neighbors[..at], parents)
       invariant every waiting in queue { 0 <= waiting < fans.size and parents[waiting] is not none }
       invariant are_in_first_piece(parents, triangles)
 
@@ -275,6 +332,8 @@ fn spanning_tree(fans: [Fan], triangles: ProofOnly<List<Triangle>>) -> List<Int>
       }
     }
   }
+
+  proof reached_corners_are_cut_off(triangles, fans, parents)
 
   var reached = List<Int>()
   for corner, parent in parents { reached.push(parent else fail :separate_piece(corner)) }
@@ -291,10 +350,20 @@ fn find_boundary(fans: [Fan], triangles: ProofOnly<List<Triangle>>) -> List<Int>
     is_rim(result, triangles) and holds_every_open_side(result, triangles)
   }
 
+  claim if fails PatternError(error) { is_at_fault(triangles, error) }
+
   var rims = List<List<Int>>(), is_seen = List.filled(fans.size, false)
   for start, fan in fans {
     invariant is_seen.size == fans.size
     invariant every rim in rims { is_rim(rim, triangles) }
+    invariant every rim in rims {
+      every corner in rim { 0 <= corner < fans.size and is_seen[corner] }
+    }
+
+    invariant every i in 0..rims.size {
+      every j in 0..i { are_apart(rims[i], rims[j]) }
+    }
+
     invariant every corner in 0..fans.size {
       if is_seen[corner] {
         any rim in rims { rim.has(corner) }
@@ -306,13 +375,33 @@ fn find_boundary(fans: [Fan], triangles: ProofOnly<List<Triangle>>) -> List<Int>
     if fan.is_closed or is_seen[start] { continue }
 
     rim = walk_rim(fans, start, triangles)
+    prove every other in rims { are_apart(rim, other) } by {
+      rims_are_apart(triangles, fans, rim, other)
+    }
+
     for corner in rim { is_seen[corner] = true }
     rims.push(rim)
   }
 
   // Triangles alone don't say which rim is the outside, so the longest is taken to be.
+  spec unsorted = rims
   rims.sort_by(rim => -rim.size)
-  if rims.size > 1 { fail :hole(rims[1]) }
+  if rims.size > 1 {
+    proof permutation_all_pairs(rims, unsorted, (a, b) => are_apart(a, b))
+    prove are_apart(rims[1], rims[0])
+    prove rims[0].size >= rims[1].size
+    prove is_rim(rims[0], triangles) and is_rim(rims[1], triangles)
+    fail :hole(rims[1])
+  }
+
+  if rims.is_empty() {
+    prove every from: Int {
+      every to: Int { not is_open_side(triangles, from, to) }
+    } by {
+      open_side_of_fan(triangles, fans, from, to)
+    }
+  }
+
   boundary = rims.pop() else fail :no_boundary
   proof rim_of_every_open_fan(triangles, fans, boundary)
   boundary

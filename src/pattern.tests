@@ -1,3 +1,4 @@
+import random
 import ./samples { flower, grid }
 
 test "neighbors are listed counterclockwise" {
@@ -196,6 +197,44 @@ test "a torus with triangles missing agrees with the model" (missing: List<u8>) 
   var triangles = torus(4)
   for at in missing.first_items(31) { _ = triangles.remove(Int(at) % triangles.size) }
   expect agrees_with_model(renumbered(triangles))
+}
+
+// Adds a strip of triangles to an open side, and gives corner 0 to its far end.
+fn with_tail(triangles: [Triangle], length: Int) -> List<Triangle> {
+  var grown = renumbered(triangles), side = open_sides(grown)[0]
+  first = Set.of(grown.flat_map(triangle => triangle)).size
+  for added in first..first + length {
+    grown.push([side.1, side.0, added])
+    side = if added % 2 == 0 { (side.0, added) } else { (added, side.1) }
+  }
+
+  renumbered(grown.reversed())
+}
+
+test "a handle's ring leaves out the way to it from corner 0" (seed: u32) {
+  var rng = random.new(seed), triangles = torus(rng.between(3, 4))
+  rng.shuffle(edit triangles)
+  tailed = with_tail(triangles[1..], rng.between(1, 9))
+  expect Pattern(tailed) fails :handle(_)
+  expect agrees_with_model(tailed)
+}
+
+test "each refusal's message names its place" {
+  (error, place) = each(
+    (PatternError.negative_corner(7), "triangle 7 "),
+    (PatternError.repeated_corner(7), "triangle 7 "),
+    (PatternError.unused_corner(7), "corner 7 "),
+    (
+      PatternError.clash(1, 2, (3, 4)),
+      "triangles 1 and 2 both lie to the left of the edge from 3 to 4",
+    ),
+    (PatternError.pinch(7), "corner 7 "),
+    (PatternError.separate_piece(7), "corner 7 "),
+    (PatternError.hole([5, 9, 6]), "[5, 9, 6] surround a hole"),
+    (PatternError.handle([5, 9, 6]), "[5, 9, 6] goes around a handle"),
+  )
+
+  expect "{error}".contains(place)
 }
 
 type SmallCorner = Int where -1 <= it <= 5

@@ -120,6 +120,10 @@ pub fn pack(pattern: Pattern, boundary: Boundary, options: Options = Options {})
     }
   }
 
+  // A boundary is only used if it fits the pattern, and a corner that's blamed is at fault.
+  claim fails BoundaryError or boundaries.fits(pattern, boundary)
+  claim if fails BoundaryError(error) { boundaries.is_at_fault(pattern, boundary, error) }
+
   boundaries.check_boundary(pattern, boundary, options.tolerance)
   settled = radii.settle(pattern, boundary, options.max_rounds)
   circles = layout.lay_out(pattern, settled.radii)

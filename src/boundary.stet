@@ -36,6 +36,40 @@ BoundaryError is Shown {
   }
 }
 
+// Says that the corners on the boundary, and no others, each have a condition that's in range.
+pub spec fn fits(pattern: Pattern, boundary: Boundary) -> Bool {
+  (every corner in pattern.boundary { boundary.has(corner) })
+    and every corner, condition in boundary {
+      0 <= corner < pattern.corner_count
+        and pattern.boundary.has(corner)
+        and is_in_range(pattern, corner, condition)
+    }
+}
+
+spec fn is_in_range(pattern: Pattern, corner: Int, condition: Condition) -> Bool {
+  match condition {
+    :radius(radius) => radius > 0.0 and radius.is_finite()
+    :angle(angle) => 0 <= corner < pattern.corner_count
+      and 0.0 < angle < pi * F64(pattern.triangle_count_at(corner))
+  }
+}
+
+// Says that the corner which the error names has that fault. Angles that are only wrong together
+// have no such corner, and of those it says that each condition is right by itself.
+pub spec fn is_at_fault(pattern: Pattern, boundary: Boundary, error: BoundaryError) -> Bool {
+  match error {
+    :missing_condition(corner) => pattern.boundary.has(corner) and not boundary.has(corner)
+    :not_on_boundary(corner) => boundary.has(corner) and not pattern.boundary.has(corner)
+    :bad_radius(corner) => boundary.get(corner) is some(condition)
+      and condition is :radius(_)
+      and not is_in_range(pattern, corner, condition)
+    :bad_angle(corner) => boundary.get(corner) is some(condition)
+      and condition is :angle(_)
+      and not is_in_range(pattern, corner, condition)
+    :outline_open(_) | :angles_too_wide(_) | :angles_too_narrow(_) => fits(pattern, boundary)
+  }
+}
+
 // Gives every corner on the boundary the same radius.
 pub fn equal_radii(pattern: Pattern, radius: F64) -> Boundary {
   Map.of(pattern.boundary, corner => (corner, Condition.radius(radius)))
@@ -47,6 +81,9 @@ pub fn has_only_angles(boundary: Boundary) -> Bool {
 }
 
 pub fn check_boundary(pattern: Pattern, boundary: Boundary, tolerance: F64) fails BoundaryError {
+  claim if succeeds { fits(pattern, boundary) }
+  claim if fails BoundaryError(error) { is_at_fault(pattern, boundary, error) }
+
   check_conditions(pattern, boundary)
   if has_only_angles(boundary) {
     excess = excess_angle(boundary)
@@ -56,6 +93,9 @@ pub fn check_boundary(pattern: Pattern, boundary: Boundary, tolerance: F64) fail
 
 // Checks each corner's condition by itself.
 pub fn check_conditions(pattern: Pattern, boundary: Boundary) fails BoundaryError {
+  claim succeeds == fits(pattern, boundary)
+  claim if fails BoundaryError(error) { is_at_fault(pattern, boundary, error) }
+
   for corner, condition in boundary {
     if not (0 <= corner < pattern.corner_count) or pattern.is_inner(corner) {
       fail :not_on_boundary(corner)

@@ -39,3 +39,13 @@ test "an open outline's message says which way the angles are off" {
   expect "{BoundaryError.outline_open(-0.5)}".contains(" 0.5 radians too little ")
   expect "{BoundaryError.outline_open(0.5)}".contains(" 0.5 radians too much ")
 }
+
+test "an open outline is refused with the amount that its angles are over" {
+  pattern = Pattern(flower(4))
+  over = each(0.3, -0.3)
+  var boundary = Map.of(pattern.boundary, corner => (corner, Condition.angle(pi / 2.0)))
+  boundary[3] = :angle(pi / 2.0 + over)
+  expect check_boundary(pattern, boundary, 0.31) succeeds
+  expect check_boundary(pattern, boundary, 0.29) fails BoundaryError.outline_open(excess)
+    and excess.is_near(over, 1e-12)
+}

@@ -48,6 +48,7 @@ pub type Pattern {
   claim are_numbered(@triangles, @corner_count) and are_oriented(@triangles)
   claim @fans.size == @corner_count and are_fans_of(@fans, @triangles)
   claim is_one_piece(@triangles, @corner_count)
+  claim every corner in @boundary { 0 <= corner < @corner_count }
   claim is_rim(@boundary, @triangles) and holds_every_open_side(@boundary, @triangles)
   claim has_no_handle(@corner_count, @triangles.size, @boundary.size)
 
@@ -106,6 +107,8 @@ pub fn Pattern.is_inner(self, corner: Int) -> Bool {
 
 pub fn Pattern.triangle_count_at(self, corner: Int) -> Int {
   require 0 <= corner < @corner_count
+
+  claim result == @neighbors(corner).size - if @is_inner(corner) { 0 } else { 1 }
 
   @fans[corner].triangle_count()
 }

@@ -42,6 +42,7 @@ pub fn settle(pattern: Pattern, boundary: Boundary, max_rounds: Size) -> Settled
   require boundary.all((corner, _) => 0 <= corner < pattern.corner_count)
 
   claim if succeeds { keeps_given(boundary, result.radii) }
+  claim if fails BoundaryError(error) { error is :angles_too_wide(_) | :angles_too_narrow(_) }
 
   var targets = List.filled_by(pattern.corner_count, corner => target_angle(boundary, corner))
 

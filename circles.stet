@@ -105,19 +105,24 @@ pub fn pack(pattern: Pattern, boundary: Boundary, options: Options = Options {})
     }
   }
 
-  // The radii that were given come back as they were.
+  // Each angle that was given is met by the centers.
   claim if succeeds {
-    radii.keeps_given(boundary, result.circles.map(circle => circle.radius))
+    every corner, condition in boundary {
+      if condition is :angle(given) {
+        (inspection.swept_angle(result.circles, corner, pattern.neighbors(corner)) - given).abs()
+          <= options.tolerance
+      }
+    }
   }
 
-  // The gaps that are reported are those of the circles that are returned.
-  claim if succeeds {
-    every contact in result.contacts {
-      identical(
-        contact.gap,
-        inspection.gap(result.circles[contact.first], result.circles[contact.second]),
-      )
-    }
+  // Whether it works or not, what comes back is a true report, and so is the flaw.
+  claim if succeeds { is_true_report(result, pattern, boundary) }
+  claim if fails NotPacked(refused) { is_true_report(refused.attempt, pattern, boundary) }
+  claim if fails NotPacked(refused) {
+    inspection.has_flaw(
+      pattern, refused.attempt.circles, refused.attempt.angle_errors, options.tolerance,
+      refused.flaw,
+    )
   }
 
   // A boundary is only used if it fits the pattern, and a corner that's blamed is at fault.
@@ -132,10 +137,39 @@ pub fn pack(pattern: Pattern, boundary: Boundary, options: Options = Options {})
     Contact { first, second, gap: inspection.gap(circles[first], circles[second]) }
   })
 
+  prove every corner, condition in boundary {
+    if condition is :angle(given) {
+      0 <= corner < pattern.corner_count
+        and not pattern.is_inner(corner)
+        and identical(
+          angle_errors[corner],
+          inspection.swept_angle(circles, corner, pattern.neighbors(corner)) - given,
+        )
+    }
+  }
+
   found = inspection.find_flaw(pattern, circles, angle_errors, options.tolerance)
   packing = Packing { circles, contacts, angle_errors, rounds: settled.rounds }
   if found is some(flaw) { fail NotPacked { flaw, attempt: packing } }
   packing
+}
+
+// Says that a packing has a circle for each corner, with the radius that was given, if any, and one
+// contact for each edge, and that its gaps and angle errors are those of its own circles.
+pub spec fn is_true_report(packing: Packing, pattern: Pattern, boundary: Boundary) -> Bool {
+  circles = packing.circles
+  circles.size == pattern.corner_count
+    and radii.keeps_given(boundary, circles.map(circle => circle.radius))
+    and patterns.are_edges_of(
+      packing.contacts.map(contact => (contact.first, contact.second)),
+      pattern.triangles,
+    )
+    and (every contact in packing.contacts {
+      circles.get(contact.first) is some(a)
+        and circles.get(contact.second) is some(b)
+        and identical(contact.gap, inspection.true_gap(a, b))
+    })
+    and inspection.are_true_angle_errors(pattern, boundary, circles, packing.angle_errors)
 }
 
 // Cuts each triangle into four, and returns the finer pattern with a boundary to pack it by, at
@@ -147,15 +181,26 @@ pub fn subdivide(pattern: Pattern, boundary: Boundary) -> Subdivision fails Boun
 
 // The size of the largest gap or overlap among the contacts.
 pub fn Packing.worst_gap(self) -> F64 {
+  claim is_worst(result, @contacts.map(contact => contact.gap))
+
   var worst = 0.0
   for contact in @contacts { worst = max(worst, contact.gap.abs()) }
   worst
 }
 
 pub fn Packing.worst_angle_error(self) -> F64 {
+  claim is_worst(result, @angle_errors)
+
   var worst = 0.0
   for error in @angle_errors { worst = max(worst, error.abs()) }
   worst
+}
+
+// Says that this is the size of the largest error, where one that isn't a number counts as that.
+pub spec fn is_worst(worst: F64, errors: [F64]) -> Bool {
+  if errors.any(error => error.is_nan()) { return worst.is_nan() }
+  errors.all(error => error.abs() <= worst)
+    and (worst == 0.0 or errors.any(error => error.abs() == worst))
 }
 
 // The smallest upright rectangle that holds every circle.

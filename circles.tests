@@ -43,6 +43,8 @@ test "six coins fit around a seventh" {
   packing = pack(pattern, equal_radii(pattern, 2.5))
   expect packing.circles[0].radius.is_near(2.5, 1e-12)
   expect packing.contacts.size == 12 and packing.worst_gap() < 1e-14
+  box = packing.bounds()
+  expect (box.max_x - box.min_x).is_near(15.0, 1e-12)
 }
 
 test "a pattern with no inner corner is only laid out" {

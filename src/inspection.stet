@@ -1,9 +1,9 @@
 // Measures finished circles against what was asked for. This alone decides whether packing worked.
 
 import math { pi, tau }
-import ./boundary { Boundary }
+import ./boundary { Boundary, fits }
 import ./layout { Circle }
-import ./pattern { Pattern, Triangle }
+import ./pattern { Pattern, Triangle, has_side }
 import ./radii { angle_sum }
 import ./total { Total }
 
@@ -40,6 +40,10 @@ pub fn gap(a: Circle, b: Circle) -> F64 {
 // there than the radii show. Around an inner circle the centers always make whole turns, so its
 // error is how far its neighbors' radii are from closing.
 pub fn angle_errors(pattern: Pattern, boundary: Boundary, circles: [Circle]) -> List<F64> {
+  proved require fits(pattern, boundary), circles.size == pattern.corner_count
+
+  claim are_true_angle_errors(pattern, boundary, circles, result)
+
   radii = circles.map(circle => circle.radius)
   List.filled_by(circles.size, corner => {
     match boundary.get(corner) {
@@ -64,11 +68,34 @@ pub fn swept_angle(circles: [Circle], corner: Int, neighbors: [Int]) -> F64 {
   sum.value
 }
 
-// Says that the distance between the centers is the sum of the radii, to within a share of that
-// sum.
-pub spec fn touch(a: Circle, b: Circle, tolerance: F64) -> Bool {
+// The distance between the centers, less the sum of the radii, as a share of that sum.
+pub spec fn true_gap(a: Circle, b: Circle) -> F64 {
   distance = (b.x - a.x).hypot(b.y - a.y)
-  ((distance - (a.radius + b.radius)) / (a.radius + b.radius)).abs() <= tolerance
+  (distance - (a.radius + b.radius)) / (a.radius + b.radius)
+}
+
+pub spec fn touch(a: Circle, b: Circle, tolerance: F64) -> Bool {
+  true_gap(a, b).abs() <= tolerance
+}
+
+// Says that there's an error for each corner, and that it's the one that these circles have.
+pub spec fn are_true_angle_errors(
+  pattern: Pattern,
+  boundary: Boundary,
+  circles: [Circle],
+  errors: [F64],
+) -> Bool {
+  circles.size == pattern.corner_count
+    and errors.size == pattern.corner_count
+    and every corner, error in errors {
+      if pattern.is_inner(corner) {
+        identical(error, angle_sum(pattern, circles.map(circle => circle.radius), corner) - tau)
+      } else if boundary.get(corner) is some(:angle(wanted)) {
+        identical(error, swept_angle(circles, corner, pattern.neighbors(corner)) - wanted)
+      } else {
+        error == 0.0
+      }
+    }
 }
 
 pub spec fn all_touch(triangles: [Triangle], circles: [Circle], tolerance: F64) -> Bool {
@@ -85,6 +112,35 @@ pub spec fn is_real(circle: Circle) -> Bool {
     and circle.y.is_finite()
     and circle.radius.is_finite()
     and circle.radius > 0.0
+}
+
+// Says that the circles have this flaw, at the place that it names.
+pub spec fn has_flaw(
+  pattern: Pattern,
+  circles: [Circle],
+  errors: [F64],
+  tolerance: F64,
+  flaw: Flaw,
+) -> Bool {
+  match flaw {
+    :out_of_range(corner) => circles.get(corner) is some(circle) and not is_real(circle)
+    :wrong_angle(corner, error) => errors.get(corner) is some(listed)
+      and identical(listed, error)
+      and not (error.abs() <= tolerance)
+    :no_contact(first, second, gap) => has_side(pattern.triangles, first, second)
+      and circles.get(first) is some(a)
+      and circles.get(second) is some(b)
+      and identical(gap, true_gap(a, b))
+      and not touch(a, b, tolerance)
+    :folded(at) => pattern.triangles.get(at) is some(t)
+      and circles.get(t[0]) is some(a)
+      and circles.get(t[1]) is some(b)
+      and circles.get(t[2]) is some(c)
+      and not is_counterclockwise(a, b, c)
+    :wrong_turns(corner) => 0 <= corner < pattern.corner_count
+      and pattern.is_inner(corner)
+      and turns_around(circles, corner, pattern.neighbors(corner)) != 1
+  }
 }
 
 // Each test is written so that a NaN fails it.
@@ -113,6 +169,8 @@ pub fn find_flaw(pattern: Pattern, circles: [Circle], errors: [F64], tolerance: 
       }
     }
   }
+
+  claim if result is some(flaw) { has_flaw(pattern, circles, errors, tolerance, flaw) }
 
   for corner, circle in circles {
     if not (0.0 < circle.radius < F64.infinity()

@@ -1,3 +1,4 @@
+import random
 import ./boundary { equal_radii }
 import ./samples { flower }
 
@@ -78,4 +79,45 @@ test "an angle that rounds just past 0 or pi isn't taken for a whole turn more o
   })
 
   expect swept_angle(circles, 0, [1, 2]).is_near(expected, 1e-12)
+}
+
+// With whole numbers and radii that are powers of two, floats are exact, even for ties.
+type Coordinate = Int where -3 <= it <= 3
+type Spot = (Coordinate, Coordinate)
+
+fn Circle.on_spot(spot: Spot, radius: F64) -> Circle {
+  Circle { x: F64(spot.0), y: F64(spot.1), radius }
+}
+
+fn twice_area(a: Spot, b: Spot, c: Spot) -> Int {
+  (b.0 - a.0) * (c.1 - a.1) - (b.1 - a.1) * (c.0 - a.0)
+}
+
+test "circles are counterclockwise exactly when their area is positive" (spots: [Spot; 3]) {
+  [a, b, c] =
+    spots.map(spot => Circle.on_spot(spot, each(0.5, 1.0, 2.0))) else panic("there are three")
+  expect is_counterclockwise(a, b, c) == (twice_area(spots[0], spots[1], spots[2]) > 0)
+}
+
+test "turns are counted as the angles add up, even with neighbors level with the center" (
+  seed: u32,
+) {
+  var rng = random.new(seed), ring: List<Spot> = [each((1, 0), (-2, 0), (1, 2), (0, -1))]
+  center: Spot = (0, 0)
+  least = rng.between(3, 12)
+  while ring.size < least or twice_area(center, ring[ring.size - 1], ring[0]) <= 0 {
+    spot: Spot = (rng.between(-3, 3), rng.between(-3, 3))
+    if twice_area(center, ring[ring.size - 1], spot) > 0 { ring.push(spot) }
+  }
+
+  var angle = 0.0
+  for at, (x, y) in ring {
+    (next_x, next_y) = ring[(at + 1) % ring.size]
+    angle += F64(x * next_y - y * next_x).atan2(F64(x * next_x + y * next_y))
+  }
+
+  circles = (ring + [center]).map(spot => Circle.on_spot(spot, 1.0))
+  neighbors = List.filled_by(ring.size, at => at)
+  expect F64(turns_around(circles, ring.size, neighbors)).is_near(angle / tau, 1e-9)
+  expect swept_angle(circles, ring.size, neighbors + [0]).is_near(angle, 1e-9)
 }

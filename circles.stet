@@ -176,6 +176,11 @@ pub spec fn is_true_report(packing: Packing, pattern: Pattern, boundary: Boundar
 // about the same size. Corners keep their numbers, and the new one in the middle of
 // `pattern.edges()[i]` is number `pattern.corner_count + i`.
 pub fn subdivide(pattern: Pattern, boundary: Boundary) -> Subdivision fails BoundaryError {
+  claim succeeds == boundaries.fits(pattern, boundary)
+  claim if succeeds {
+    subdivision.is_finer_copy(result, pattern, boundary, pattern.edges())
+  }
+
   subdivision.subdivide(pattern, boundary)
 }
 

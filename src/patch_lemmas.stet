@@ -333,3 +333,14 @@ proof fn rims_are_apart(triangles: [Triangle], fans: [Fan], rim: [Int], other: [
     if other.has(corner) { rim_follows_rim(triangles, fans, rim, other, at) }
   }
 }
+
+// The open sides are the edges that lead from each corner of the boundary to its first neighbor.
+pub proof fn open_side_is_on_boundary(pattern: Pattern, from: Int, to: Int) {
+  claim is_open_side(pattern.triangles, from, to)
+    == (pattern.boundary.has(from) and pattern.neighbors(from)[0] == to)
+  claim if is_open_side(pattern.triangles, from, to) { pattern.boundary.has(to) }
+
+  open_side_of_fan(pattern.triangles, pattern.fans, from, to)
+  rim_has_open_fans(pattern.triangles, pattern.fans, pattern.boundary, from)
+  rim_has_open_fans(pattern.triangles, pattern.fans, pattern.boundary, to)
+}

@@ -93,6 +93,18 @@ pub fn Pattern.neighbors(self, corner: Int) -> [Int] {
   claim result.all_distinct(other => other)
   claim every at in 1..result.size { has_triangle(@triangles, corner, result[at - 1], result[at]) }
 
+  // It closes around an inner corner, and otherwise runs from one open side to another.
+  claim result.size > 0
+  claim if @is_inner(corner) {
+    has_triangle(@triangles, corner, result[result.size - 1], result[0])
+  } else {
+    is_open_side(@triangles, corner, result[0])
+      and is_open_side(@triangles, result[result.size - 1], corner)
+  } by {
+    open_side_of_fan(@triangles, @fans, corner, result[0])
+    open_side_of_fan(@triangles, @fans, result[result.size - 1], corner)
+  }
+
   @fans[corner].neighbors
 }
 

@@ -1,32 +1,167 @@
 // Makes a finer pattern, by cutting each triangle into four.
 
+part subdivision_lemmas
+
 import math { pi }
-import ./boundary { Boundary, BoundaryError, Condition, check_conditions }
-import ./pattern { Pattern, Triangle }
+import ./boundary { Boundary, BoundaryError, Condition, check_conditions, fits }
+import ./pattern {
+  Pattern, Triangle, are_edges_of, are_joined, has_side, is_open_side, open_side_is_on_boundary,
+}
 
 pub data Subdivision { pattern: Pattern, boundary: Boundary }
 
+// The number of the new corner in the middle of the edge between two corners.
+spec fn middle(edges: [(Int, Int)], count: Int, a: Int, b: Int) -> Int {
+  count + (edges.find((min(a, b), max(a, b))) else 0)
+}
+
+// Says that each coarse triangle has become four, in its place and with the same direction: one at
+// each of its corners, and one between those.
+spec fn are_quarters(
+  fine: [Triangle],
+  coarse: [Triangle],
+  edges: [(Int, Int)],
+  count: Int,
+) -> Bool {
+  fine.size == 4 * coarse.size
+    and every at, t in coarse { is_quartered(fine, 4 * at, t, edges, count) }
+}
+
+spec fn is_quartered(
+  fine: [Triangle],
+  at: Int,
+  t: Triangle,
+  edges: [(Int, Int)],
+  count: Int,
+) -> Bool {
+  (ab, bc, ca) = (
+    middle(edges, count, t[0], t[1]),
+    middle(edges, count, t[1], t[2]),
+    middle(edges, count, t[2], t[0]),
+  )
+  0 <= at
+    and at + 3 < fine.size
+    and is_triangle(fine[at], t[0], ab, ca)
+    and is_triangle(fine[at + 1], t[1], bc, ab)
+    and is_triangle(fine[at + 2], t[2], ca, bc)
+    and is_triangle(fine[at + 3], ab, bc, ca)
+}
+
+spec fn is_triangle(t: Triangle, a: Int, b: Int, c: Int) -> Bool {
+  t[0] == a and t[1] == b and t[2] == c
+}
+
+// Says that a corner of the boundary keeps its angle, or half its radius, and that the new corner
+// after it gets the mean of two halved radii, or else a straight angle.
+spec fn is_carried_over(
+  fine: Boundary,
+  coarse: Boundary,
+  corner: Int,
+  halfway: Int,
+  next: Int,
+) -> Bool {
+  kept = fine.get(corner) else return false
+  added = fine.get(halfway) else return false
+  match coarse.get(corner) {
+    none => false
+    some(:angle(angle)) => kept == :angle(angle) and added == :angle(pi)
+    some(:radius(a)) => kept is :radius(half)
+      and identical(half, a / 2.0)
+      and if coarse.get(next) is some(:radius(b)) {
+        added is :radius(mean) and identical(mean, a / 4.0 + b / 4.0)
+      } else {
+        added == :angle(pi)
+      }
+  }
+}
+
+// Says that each triangle has become four, with a new corner for each of these edges, and that the
+// finer boundary has the conditions that carry over, for just the corners that need one.
+pub spec fn is_finer_copy(
+  finer: Subdivision,
+  pattern: Pattern,
+  boundary: Boundary,
+  edges: [(Int, Int)],
+) -> Bool {
+  count = pattern.corner_count
+  finer.pattern.corner_count == count + edges.size
+    and are_quarters(finer.pattern.triangles, pattern.triangles, edges, count)
+    and (every corner: Int {
+      finer.boundary.has(corner) == finer.pattern.boundary.has(corner)
+    })
+    and every corner in pattern.boundary {
+      next = pattern.neighbors(corner)[0]
+      is_carried_over(finer.boundary, boundary, corner, middle(edges, count, corner, next), next)
+    }
+}
+
 pub fn subdivide(pattern: Pattern, boundary: Boundary) -> Subdivision fails BoundaryError {
+  claim succeeds == fits(pattern, boundary)
+  claim if succeeds { is_finer_copy(result, pattern, boundary, pattern.edges()) }
+
   check_conditions(pattern, boundary)
 
-  var midpoints = Map<(Int, Int), Int>()
-  for at, edge in pattern.edges() { midpoints[edge] = pattern.corner_count + at }
+  edges = pattern.edges()
+  midpoints = number_midpoints(edges, pattern.corner_count)
 
   var triangles = List<Triangle>()
-  for [a, b, c] in pattern.triangles {
+  for at, [a, b, c] in pattern.triangles {
+    invariant are_quarters(triangles, pattern.triangles[..at], edges, pattern.corner_count)
+
     (ab, bc, ca) = (midpoint(midpoints, a, b), midpoint(midpoints, b, c), midpoint(midpoints, c, a))
     triangles.extend([[a, ab, ca], [b, bc, ab], [c, ca, bc], [ab, bc, ca]])
   }
 
   var conditions = Boundary()
-  for corner in pattern.boundary {
+  for at, corner in pattern.boundary {
+    invariant every done in pattern.boundary[..at] {
+      is_carried_over(
+        conditions,
+        boundary,
+        done,
+        middle_after(pattern, edges, done),
+        pattern.neighbors(done)[0],
+      )
+    }
+
+    invariant every key, _ in conditions {
+      any done in pattern.boundary[..at] {
+        key == done or key == middle_after(pattern, edges, done)
+      }
+    }
+
     next = pattern.neighbors(corner)[0]
+    prove every done in pattern.boundary[..at] {
+      done != corner
+        and done != middle_after(pattern, edges, corner)
+        and corner != middle_after(pattern, edges, done)
+        and middle_after(pattern, edges, done) != middle_after(pattern, edges, corner)
+    } by {
+      middles_on_rim_differ(pattern, edges, done, corner)
+    }
+
+    proof middles_on_rim_differ(pattern, edges, corner, corner)
     conditions[corner] = halved(boundary[corner])
     conditions[midpoint(midpoints, corner, next)] = between(boundary[corner], boundary[next])
   }
 
   finer = Pattern(triangles) catch error { panic("a subdivided patch is a patch, but {error}") }
+  proof corners_of_quarters(pattern, finer, edges)
+  prove every corner: Int { conditions.has(corner) == finer.boundary.has(corner) } by {
+    rim_of_quarters(pattern, finer, edges, corner)
+  }
+
   Subdivision { pattern: finer, boundary: conditions }
+}
+
+fn number_midpoints(edges: [(Int, Int)], corner_count: Size) -> Map<(Int, Int), Int> {
+  proved require edges.all_distinct(edge => edge)
+
+  claim every edge, number in result { edges.find(edge) == number - corner_count }
+
+  var midpoints = Map<(Int, Int), Int>()
+  for at, edge in edges { midpoints[edge] = corner_count + at }
+  midpoints
 }
 
 fn midpoint(midpoints: Map<(Int, Int), Int>, a: Int, b: Int) -> Int {

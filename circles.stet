@@ -172,9 +172,13 @@ pub spec fn is_true_report(packing: Packing, pattern: Pattern, boundary: Boundar
     and inspection.are_true_angle_errors(pattern, boundary, circles, packing.angle_errors)
 }
 
-// Cuts each triangle into four, and returns the finer pattern with a boundary to pack it by, at
-// about the same size. Corners keep their numbers, and the new one in the middle of
-// `pattern.edges()[i]` is number `pattern.corner_count + i`.
+// Cuts each triangle into four, and returns the finer pattern with a boundary to pack it by.
+// Corners keep their numbers, and the new one in the middle of `pattern.edges()[i]` is number
+// `pattern.corner_count + i`.
+//
+// If the boundary has only radii or only angles, the outline through its centers keeps its length.
+// If it mixes them, only an edge between two given radii does, and the packing as a whole can
+// shrink by much, so scale it by its `bounds`.
 pub fn subdivide(pattern: Pattern, boundary: Boundary) -> Subdivision fails BoundaryError {
   claim succeeds == boundaries.fits(pattern, boundary)
   claim if succeeds {

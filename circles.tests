@@ -348,6 +348,56 @@ test "a triangle's outline stays the same as it's subdivided" {
   }
 }
 
+fn Packing.distance(self, a: Int, b: Int) -> F64 {
+  (@circles[b].x - @circles[a].x).hypot(@circles[b].y - @circles[a].y)
+}
+
+fn outline_length(pattern: Pattern, packing: Packing) -> F64 {
+  math.sum_of(pattern.boundary, corner => packing.distance(corner, pattern.neighbors(corner)[0]))
+}
+
+test "subdividing keeps an edge between two radii, and an unmixed outline, as long" (seed: u32) {
+  var rng = random.new(seed)
+  pattern = Pattern(irregular(rng.between(1, 3), rng.between(1, 3), rng.below(5), edit rng))
+  var boundary =
+    Map.of(pattern.boundary, corner => (corner, Condition.radius(100.0.pow(rng.float()))))
+  by_radii = pack(pattern, boundary)
+  share = each(0.0, 0.4, 1.0)
+  for corner in pattern.boundary {
+    if rng.chance(share) {
+      boundary[corner] = :angle(angle_at(pattern, by_radii, corner))
+    }
+  }
+
+  finer = subdivide(pattern, boundary)
+  (coarse, fine) = (pack(pattern, boundary), pack(finer.pattern, finer.boundary))
+  for corner in pattern.boundary {
+    (next, middle) = (pattern.neighbors(corner)[0], finer.pattern.neighbors(corner)[0])
+    if boundary[corner] is :radius(_) and boundary[next] is :radius(_) {
+      halves = fine.distance(corner, middle) + fine.distance(middle, next)
+      expect (halves / coarse.distance(corner, next)).is_near(1.0, 1e-9)
+    }
+  }
+
+  if share != 0.4 {
+    expect (outline_length(finer.pattern, fine) / outline_length(pattern, coarse)).is_near(
+      1.0,
+      1e-9,
+    )
+  }
+}
+
+test "a triangle with one radius and two angles keeps its shape, but shrinks" {
+  boundary: Boundary = Map.of_pairs([(0, :radius(1.0)), (1, :angle(1.4)), (2, :angle(1.4))])
+  var level = Subdivision { pattern: Pattern([[0, 1, 2]]), boundary }
+  expect pack(level.pattern, level.boundary).distance(0, 1).is_near(1.205, 1e-3)
+
+  for _ in 0..3 { level = subdivide(level.pattern, level.boundary) }
+  packing = pack(level.pattern, level.boundary)
+  expect packing.circles[0].radius == 0.125 and packing.distance(0, 1).is_near(0.296, 1e-3)
+  expect (packing.distance(1, 2) / packing.distance(0, 1)).is_near(2.0 * 1.4.cos(), 1e-9)
+}
+
 test "thousands of neighbors close around one circle without drifting" {
   pattern = Pattern(flower(10_000))
   expect pack(pattern, equal_radii(pattern, 1.0)).worst_gap() < 1e-10

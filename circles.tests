@@ -99,6 +99,15 @@ test "running out of rounds is a failure, which shows what's left" {
   )
 }
 
+test "the options have the defaults that the README gives, and rounds stop at their limit" {
+  expect Options {} == Options { tolerance: 1e-6, max_rounds: 500 }
+
+  pattern = Pattern(flower(50))
+  max_rounds = each(1, 2)
+  expect refusal(pattern, equal_radii(pattern, 1.0), Options { max_rounds }).attempt.rounds
+    == max_rounds
+}
+
 test "two specks that floats can't both place are a failure" {
   pattern = Pattern(grid(5, 1))
   var boundary = equal_radii(pattern, 1.0)
@@ -240,6 +249,16 @@ test "angles alone make a rectangle, whose outline is 1 long" {
   expect (high.x - low.x + high.y - low.y).is_near(0.5, 1e-12)
 }
 
+test "angles that nearly close the outline leave the difference at its first corner" {
+  pattern = Pattern(flower(4))
+  boundary = Map.of(pattern.boundary, corner => (corner, Condition.angle(1.571)))
+  expect pack(pattern, boundary) fails BoundaryError.outline_open(_)
+
+  for corner, error in pack(pattern, boundary, Options { tolerance: 1e-3 }).angle_errors {
+    expect error.is_near(if corner == 1 { tau - 4.0 * 1.571 } else { 0.0 }, 1e-12)
+  }
+}
+
 fn angle_at(pattern: Pattern, packing: Packing, corner: Int) -> F64 {
   radii.angle_sum(pattern, packing.circles.map(circle => circle.radius), corner)
 }
@@ -269,6 +288,13 @@ test "two angles that can't both be met are refused" {
   boundary: Boundary =
     Map.of_pairs([(0, :radius(1.0)), (1, :angle(pi / 2.0)), (2, :angle(each(pi / 2.0, 3.0)))])
   expect pack(pattern, boundary) fails BoundaryError.angles_too_wide([1, 2])
+}
+
+test "two angles that can only just be met are met" {
+  pattern = Pattern([[0, 1, 2]])
+  boundary: Boundary =
+    Map.of_pairs([(0, :radius(1.0)), (1, :angle(pi / 2.0)), (2, :angle(pi / 2.0 - 1e-9))])
+  expect_packed(pattern.triangles, boundary, pack(pattern, boundary))
 }
 
 test "angles that leave their own triangle less than half a turn are refused" {
@@ -410,4 +436,10 @@ test "a boundary can force circles that aren't neighbors to overlap" {
 
   boundary[0] = :radius(0.9)
   expect pack(pattern, boundary).find_overlap() == (1, 6)
+}
+
+test "an overlap counts only if it's over the tolerance" {
+  circles = [0.0, 1.98].map(x => Circle { x, y: 0.0, radius: 1.0 })
+  packing = Packing { circles, contacts: [], angle_errors: [], rounds: 0 }
+  expect packing.find_overlap(0.009) == (0, 1) and packing.find_overlap(0.011) is none
 }

@@ -3,6 +3,7 @@ import random
 test "the bounds hold each whole circle" {
   circles = [Circle { x: 0.0, y: 0.0, radius: 1.0 }, Circle { x: 4.0, y: 1.0, radius: 3.0 }]
   expect bounds(circles) == Bounds { min_x: -1.0, min_y: -2.0, max_x: 7.0, max_y: 4.0 }
+  expect bounds(circles.reversed()) == bounds(circles)
 }
 
 test "an overlap is found exactly when trying every pair finds one" (seed: u32) {

@@ -72,13 +72,18 @@ test "an angle is measured between the centers, past a full turn and whichever w
 }
 
 test "an angle that rounds just past 0 or pi isn't taken for a whole turn more or less" {
-  (x, y, expected) = each((-1.0, -1e-15, pi), (1.0, -1e-15, 0.0))
-  side = each(1.0, -1.0)
-  circles = [(0.0, 0.0), (side, 0.0), (side * x, side * y)].map(((across, up)) => {
-    Circle { x: across, y: up, radius: 1.0 }
-  })
+  start = F64(each(0..8)) * tau / 8.0
+  angle = each(-1e-14, pi + 1e-14)
+  rim = [start, start + angle].map(turn => Circle { x: turn.cos(), y: turn.sin(), radius: 0.5 })
+  circles = [Circle { x: 0.0, y: 0.0, radius: 0.5 }] + rim
+  expect swept_angle(circles, 0, [1, 2]).is_near(angle, 1e-12)
+}
 
-  expect swept_angle(circles, 0, [1, 2]).is_near(expected, 1e-12)
+test "two specks beside a huge circle keep their order, whichever comes first" {
+  huge = Circle { x: 1e20, y: 1e20, radius: 2.0.sqrt() * 1e20 }
+  (left, right) = (Circle { x: -1.0, y: 1.0, radius: 1.0 }, Circle { x: 1.0, y: -1.0, radius: 1.8 })
+  (a, b, c) = each((huge, left, right), (left, right, huge), (right, huge, left))
+  expect is_counterclockwise(a, b, c) and not is_counterclockwise(a, c, b)
 }
 
 // With whole numbers and radii that are powers of two, floats are exact, even for ties.

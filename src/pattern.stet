@@ -210,7 +210,23 @@ fn find_sides(triangles: [Triangle]) -> Sides fails PatternError {
 
   var sides = Sides()
   for at, [a, b, c] in triangles {
-    for edge in [(a, b), (b, c), (c, a)] {
+    // These spell out a proof that the prover only sometimes finds by itself.
+    invariant are_sides_of(sides, triangles[..at]) and never_clash(triangles[..at])
+
+    spec before = sides
+    for done, edge in [(a, b), (b, c), (c, a)] {
+      // Each of the triangle's edges so far was new, and nothing else has changed.
+      invariant every other: (Int, Int) {
+        is_added = (done > 0 and other == (a, b))
+          or (done > 1 and other == (b, c))
+          or (done > 2 and other == (c, a))
+        if is_added {
+          sides.get(other) == at and not before.has(other)
+        } else {
+          sides.get(other) == before.get(other)
+        }
+      }
+
       if sides.get(edge) is some(first) { fail :clash(first, at, edge) }
       sides[edge] = at
     }

@@ -190,6 +190,10 @@ pub fn find_flaw(pattern: Pattern, circles: [Circle], errors: [F64], tolerance: 
       if not (error.abs() <= tolerance) { return :no_contact(first, second, error) }
     }
 
+    // Without this, the proof takes a long search.
+    prove touch(circles[a], circles[b], tolerance)
+      and touch(circles[b], circles[c], tolerance)
+      and touch(circles[c], circles[a], tolerance)
     if not is_counterclockwise(circles[a], circles[b], circles[c]) { return :folded(at) }
   }
 

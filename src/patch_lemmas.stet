@@ -43,6 +43,7 @@ proof fn next_neighbor_is_new(triangles: [Triangle], corner: Int, around: [Int],
   require has_triangle(triangles, corner, around[around.size - 1], next)
 
   claim every at in 1..around.size { around[at] != next } by {
+    // Otherwise two triangles would share the side that leads from `next` back to the corner.
     triangle_has_sides(triangles, corner, around[at - 1], around[at])
     triangle_has_sides(triangles, corner, around[around.size - 1], next)
     side_decides_triangle(triangles, next, corner, around[at - 1], around[around.size - 1])
@@ -84,16 +85,11 @@ proof fn sides_of_fan(triangles: [Triangle], corner: Int, fan: Fan, other: Int) 
   last = around.size - 1
   if around.find(other) is some(at) {
     if at < last { triangle_has_sides(triangles, corner, other, around[at + 1]) }
-    if at > 0 { triangle_has_sides(triangles, corner, around[at - 1], other) }
-    if fan.is_closed {
-      triangle_has_sides(triangles, corner, around[last], around[0])
-    }
   }
 
   if has_side(triangles, other, corner) {
     before = apex(triangles, other, corner)
     triangle_has_sides(triangles, other, corner, before)
-    prove spokes(fan).has(before)
     if spokes(fan).find(before) is some(at) {
       side_decides_triangle(
         triangles,
@@ -217,14 +213,11 @@ proof fn walk_goes_on(triangles: [Triangle], corner: Int, walk: Fan, from: Int, 
   claim walk.neighbors.has(to)
 
   triangle_has_sides(triangles, corner, from, to)
+
+  // The walk's own next step is across the only triangle that has this side.
   if walk.neighbors.find(from) is some(at) {
-    side_decides_triangle(
-      triangles,
-      corner,
-      from,
-      to,
-      walk.neighbors[if at + 1 < walk.neighbors.size { at + 1 } else { 0 }],
-    )
+    next = walk.neighbors[if at + 1 < walk.neighbors.size { at + 1 } else { 0 }]
+    side_decides_triangle(triangles, corner, from, to, next)
   }
 }
 
@@ -297,8 +290,6 @@ proof fn reached_corners_are_cut_off(triangles: [Triangle], fans: [Fan], parents
     sides_of_fan(triangles, a, fans[a], b)
     sides_of_fan(triangles, b, fans[b], a)
   }
-
-  prove is_cut_off(is_marked, triangles)
 }
 
 // A rim that has one corner of another has those that follow, and then the other's first.
@@ -342,5 +333,4 @@ pub proof fn open_side_is_on_boundary(pattern: Pattern, from: Int, to: Int) {
 
   open_side_of_fan(pattern.triangles, pattern.fans, from, to)
   rim_has_open_fans(pattern.triangles, pattern.fans, pattern.boundary, from)
-  rim_has_open_fans(pattern.triangles, pattern.fans, pattern.boundary, to)
 }

@@ -71,7 +71,6 @@ pub fn Pattern.new(triangles: [Triangle]) -> Pattern fails PatternError {
 
   // This is Euler's formula, where each triangle has three edges and shares all but the rim's.
   if 2 * corner_count != triangles.size + boundary.size + 2 {
-    prove is_surface(triangles, corner_count, boundary)
     ring =
       find_handle(sides, triangles.size, parents) else panic("only a handle breaks the formula")
     fail :handle(ring)
@@ -102,7 +101,6 @@ pub fn Pattern.neighbors(self, corner: Int) -> [Int] {
       and is_open_side(@triangles, result[result.size - 1], corner)
   } by {
     open_side_of_fan(@triangles, @fans, corner, result[0])
-    open_side_of_fan(@triangles, @fans, result[result.size - 1], corner)
   }
 
   @fans[corner].neighbors
@@ -131,7 +129,6 @@ pub fn Pattern.edges(self) -> List<(Int, Int)> {
 
   var edges = List<(Int, Int)>()
   for corner, fan in @fans {
-    invariant edges.all_distinct(edge => edge)
     invariant every a: Int {
       every b: Int {
         edges.has((a, b)) == (0 <= a < corner and a < b and @fans[a].neighbors.has(b))
@@ -334,16 +331,13 @@ fn spanning_tree(fans: [Fan], triangles: ProofOnly<List<Triangle>>) -> List<Int>
   parents[0] = 0
   queue.push_back(0)
   while queue.pop_front() is some(corner) {
-    invariant parents.size == fans.size and parents[0] is not none
     invariant every done, parent in parents {
       parent is none or queue.items().has(done) or has_parents(fans[done].neighbors, parents)
     }
 
     invariant every waiting in queue { 0 <= waiting < fans.size and parents[waiting] is not none }
-    invariant are_in_first_piece(parents, triangles)
 
     for at, neighbor in fans[corner].neighbors {
-      invariant parents.size == fans.size and parents[0] is not none and parents[corner] is not none
       invariant every done, parent in parents {
         parent is none
           or done == corner
@@ -352,11 +346,9 @@ fn spanning_tree(fans: [Fan], triangles: ProofOnly<List<Triangle>>) -> List<Int>
       }
 
       invariant has_parents(fans[corner].neighbors[..at], parents)
-      invariant every waiting in queue { 0 <= waiting < fans.size and parents[waiting] is not none }
       invariant are_in_first_piece(parents, triangles)
 
       proof sides_of_fan(triangles, corner, fans[corner], neighbor)
-      prove are_joined(triangles, corner, neighbor)
       if parents[neighbor] is none {
         parents[neighbor] = corner
         queue.push_back(neighbor)
@@ -450,6 +442,8 @@ fn walk_rim(fans: [Fan], start: Int, triangles: ProofOnly<List<Triangle>>) -> Li
   loop {
     invariant rim.size > 0 and rim[0] == start and rim[rim.size - 1] == corner
     invariant 0 <= corner < fans.size and not fans[corner].is_closed
+
+    // No corner comes twice, so the walk has to get back to its start.
     invariant is_open_path(rim, triangles)
 
     next = fans[corner].neighbors[0]

@@ -53,6 +53,9 @@ pub fn settle(pattern: Pattern, boundary: Boundary, max_rounds: Size) -> Settled
   var trial = measure(pattern, targets, first_radii(pattern, boundary))
   var least_error = trial.typical_error, rounds = 0
   while rounds < max_rounds and trial.typical_error > rounding {
+    // A given radius has no target, so no step changes it.
+    invariant keeps_given(boundary, trial.radii) and trial.radii.size == pattern.corner_count
+
     step = newton_step(pattern, targets, trial)
     trial = go_downhill(pattern, targets, trial, step, least_error) else break
     rounds += 1

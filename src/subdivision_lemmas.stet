@@ -14,8 +14,6 @@ proof fn middle_of_edge(coarse: Pattern, edges: [(Int, Int)], a: Int, b: Int) {
   spec count = coarse.corner_count
   claim 0 <= a < count and 0 <= b < count and a != b
   claim edges.get(middle(edges, count, a, b) - count) == (min(a, b), max(a, b))
-
-  prove edges.has((min(a, b), max(a, b)))
 }
 
 proof fn corners_of_quarters(coarse: Pattern, fine: Pattern, edges: [(Int, Int)]) {
@@ -29,9 +27,6 @@ proof fn corners_of_quarters(coarse: Pattern, fine: Pattern, edges: [(Int, Int)]
   } by {
     whole = coarse.triangles[at / 4]
     prove is_quartered(fine.triangles, 4 * (at / 4), whole, edges, count)
-    middle_of_edge(coarse, edges, whole[0], whole[1])
-    middle_of_edge(coarse, edges, whole[1], whole[2])
-    middle_of_edge(coarse, edges, whole[2], whole[0])
   }
 
   first = coarse.triangles[0]
@@ -41,7 +36,6 @@ proof fn corners_of_quarters(coarse: Pattern, fine: Pattern, edges: [(Int, Int)]
   prove middle(edges, count, a, b) == count + edges.size - 1
   side_is_halved(coarse, fine, edges, a, b)
   side_is_halved(coarse, fine, edges, b, a)
-  prove fine.corner_count >= count + edges.size
   prove any t in fine.triangles { t.has(fine.corner_count - 1) }
 }
 
@@ -72,6 +66,7 @@ proof fn middles_on_rim_differ(coarse: Pattern, edges: [(Int, Int)], a: Int, b: 
     and middle_after(coarse, edges, b) >= coarse.corner_count
   claim a == b or middle_after(coarse, edges, a) != middle_after(coarse, edges, b)
 
+  // An edge is open in only one direction, so two corners can't lead along the same one.
   open_side_is_on_boundary(coarse, a, coarse.neighbors(a)[0])
   open_side_is_on_boundary(coarse, b, coarse.neighbors(b)[0])
   middle_of_edge(coarse, edges, a, coarse.neighbors(a)[0])
@@ -116,6 +111,8 @@ proof fn open_side_is_halved(coarse: Pattern, fine: Pattern, edges: [(Int, Int)]
   middle_of_edge(coarse, edges, a, b)
   side_is_halved(coarse, fine, edges, a, b)
   side_is_halved(coarse, fine, edges, b, a)
+
+  // A side that runs back along either half would be half of one from b to a.
   if has_side(fine.triangles, halfway, a) { side_is_half(coarse, fine, edges, halfway, a) }
   if has_side(fine.triangles, b, halfway) { side_is_half(coarse, fine, edges, b, halfway) }
 }
@@ -131,14 +128,11 @@ proof fn rim_of_quarters(coarse: Pattern, fine: Pattern, edges: [(Int, Int)], co
   prove every a in coarse.boundary {
     fine.boundary.has(a) and fine.boundary.has(middle_after(coarse, edges, a))
   } by {
-    open_side_is_on_boundary(coarse, a, coarse.neighbors(a)[0])
     open_side_is_halved(coarse, fine, edges, a, coarse.neighbors(a)[0])
-    open_side_is_on_boundary(fine, a, middle_after(coarse, edges, a))
   }
 
   if fine.boundary.has(corner) {
     next = fine.neighbors(corner)[0]
-    open_side_is_on_boundary(fine, corner, next)
     side_is_half(coarse, fine, edges, corner, next)
     if edges.get(max(corner, next) - coarse.corner_count) is some((low, high)) {
       (a, b) = if is_half(coarse, edges, corner, next, low, high) {
@@ -149,7 +143,6 @@ proof fn rim_of_quarters(coarse: Pattern, fine: Pattern, edges: [(Int, Int)], co
 
       open_side_is_halved(coarse, fine, edges, a, b)
       open_side_is_on_boundary(coarse, a, b)
-      prove coarse.boundary.has(a) and (corner == a or corner == middle_after(coarse, edges, a))
     }
   }
 }

@@ -32,7 +32,7 @@ demo/main.stet draws one pattern packed three ways. Build it with `stet build de
 | `Pattern(triangles)` | Checks the triangles. The result has `corner_count`, `boundary`, `neighbors(corner)`, `is_inner(corner)` and `edges()`. |
 | `pack(pattern, boundary)` | Returns a `Packing`, with `circles`, `contacts` and their gaps, `angle_errors` and `rounds`. A third argument, as in `Options { tolerance: 1e-9, max_rounds: 50 }`, changes the defaults of 1e-6 and 500. |
 | `equal_radii(pattern, radius)` | Makes the simplest boundary. In general, a boundary is a Map from each boundary corner to `:radius(r)` or `:angle(radians)`. |
-| `subdivide(pattern, boundary)` | Cuts each triangle into four, and returns the finer pattern and its boundary. |
+| `subdivide(pattern, boundary)` | Cuts each triangle into four, and returns the finer pattern and its boundary. If that mixes radii and angles, the finer packing can be much smaller. |
 | `packing.worst_gap()`, `worst_angle_error()` | The largest errors. A gap is a share of the two circles' radii added together. |
 | `packing.bounds()` | The rectangle that holds the circles. The smallest circle is at the origin, and angles alone give an outline that's 1 long, so move and scale the result to suit. |
 | `packing.find_overlap()` | Two circles that overlap, if any do. Those that aren't neighbors can, when the boundary curls the patch onto itself. |
@@ -45,17 +45,25 @@ Each failure prints as a sentence, and says where the trouble is.
 On one core, 100,000 circles in a grid take about half a second to pack, and a million take 5 to 8 seconds.
 
 ## What's proved, checked and tested
-**Proved,** for calls that succeed:
-- A pattern keeps the triangles that you gave, its corners are exactly those that they name, and no two of them lie on the same side of an edge.
-- Each neighbor in a corner's list makes one of your triangles with the corner and the next neighbor, in the order that you gave.
-- Every corner gets exactly one circle, and the radii that you gave come back unchanged.
+**Proved,** for every call that returns or fails:
+- An accepted pattern keeps your triangles, and is a single patch without holes. Its corners are exactly those that the triangles name, no two triangles lie on the same side of an edge, and those at each corner form one fan. It's one piece, `boundary` is its only rim, and it meets Euler's formula, which rules out a handle.
+- A refused pattern really has the fault that's reported, at the place that's named. For a handle, the proof stops at Euler's formula, and the ring is only tested.
+- A corner's list has all of its neighbors, each once, in the order that you gave. `edges()` has each edge once.
+- A packing has exactly one circle for each corner, and one contact for each edge. The radii that you gave come back unchanged. Each gap is that of the returned circles, and each angle error is the result of measuring them. `worst_gap` and `worst_angle_error` are the largest of those. All of this holds of a failed attempt too, and its flaw is a check that it really fails.
+- `pack` and `subdivide` refuse a boundary with a condition that's missing, stray or out of range, and a corner that they blame for one is at fault. `subdivide` refuses nothing else.
+- `subdivide` cuts each triangle into four that run the same way, keeps your corners' numbers, and adds one corner for each edge. The finer boundary has a condition for exactly the corners on it, by the rule in NOTES.md.
 
-**Checked on every call** of `pack`, with a proof that it can't succeed otherwise:
+**Checked on every call.** It's proved that `pack` can't succeed unless:
 - Every circle has a finite center and a finite, positive radius.
-- The circles on each edge of each triangle touch within the tolerance, as measured in floats from the centers and radii that you get.
-- Every reported angle error is within the tolerance, every triangle passes a test for being counterclockwise, and each inner circle's neighbors pass one for going around it once. Those three measurements are themselves only tested.
+- The circles on each edge touch within the tolerance, as measured in floats from the centers and radii that you get.
+- Each angle that you gave is met within the tolerance, as measured between the centers, and so is each inner corner's full turn, as measured from the radii.
+- Every triangle passes a test for being counterclockwise, and each inner circle's neighbors pass one for going around it once.
+
+`subdivide` also checks that what it made is a single patch, and would panic if it weren't.
 
 **Only tested:**
-- That a pattern is refused exactly when it isn't a single patch without holes, that the place named is at fault, and that no neighbor or contact is left out of a list. These are compared with a slow model.
+- The two ways of measuring an angle, and the two tests of order, which the proofs take as they are. They're compared with other formulas, and with exact arithmetic.
 - That `pack` succeeds when it should, and finds the right radii. They're compared with known packings, and with a plain version that adjusts one radius at a time.
-- That angles are refused exactly when they're impossible, the errors that a failed attempt reports, subdivision, bounds and overlaps.
+- That angles which are each in range are refused exactly when they're impossible together.
+- That a call ends, and doesn't panic. Many indexes are only checked as they're used.
+- The ring around a handle, where the boundary starts, how a packing is placed and scaled, the lengths that subdividing keeps, bounds and overlaps.

@@ -181,6 +181,7 @@ pub spec fn is_true_report(packing: Packing, pattern: Pattern, boundary: Boundar
 // shrink by much, so scale it by its `bounds`.
 pub fn subdivide(pattern: Pattern, boundary: Boundary) -> Subdivision fails BoundaryError {
   claim succeeds == boundaries.fits(pattern, boundary)
+  claim if fails BoundaryError(error) { boundaries.is_at_fault(pattern, boundary, error) }
   claim if succeeds {
     subdivision.is_finer_copy(result, pattern, boundary, pattern.edges())
   }

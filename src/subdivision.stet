@@ -3,7 +3,7 @@
 part subdivision_lemmas
 
 import math { pi }
-import ./boundary { Boundary, BoundaryError, Condition, check_conditions, fits }
+import ./boundary { Boundary, BoundaryError, Condition, check_conditions, fits, is_at_fault }
 import ./pattern {
   Pattern, Triangle, are_edges_of, are_joined, has_side, is_open_side, open_side_is_on_boundary,
 }
@@ -97,6 +97,7 @@ pub spec fn is_finer_copy(
 
 pub fn subdivide(pattern: Pattern, boundary: Boundary) -> Subdivision fails BoundaryError {
   claim succeeds == fits(pattern, boundary)
+  claim if fails BoundaryError(error) { is_at_fault(pattern, boundary, error) }
   claim if succeeds { is_finer_copy(result, pattern, boundary, pattern.edges()) }
 
   check_conditions(pattern, boundary)

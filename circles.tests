@@ -259,6 +259,19 @@ test "angles that nearly close the outline leave the difference at its first cor
   }
 }
 
+test "a gear's angles close its outline, though all of its notches come before its tips" {
+  teeth = 2000
+  tips = List.filled_by(teeth, i => [i + 1, teeth + 1 + i, (i + 1) % teeth + 1])
+  pattern = Pattern(flower(teeth) + tips)
+  notch = 5.0 * pi / 3.0 - tau / F64(teeth)
+  boundary = Map.of(pattern.boundary.sorted(), corner => {
+    (corner, Condition.angle(if corner <= teeth { notch } else { pi / 3.0 }))
+  })
+
+  packing = pack(pattern, boundary, Options { tolerance: 1e-10 })
+  expect_packed(pattern.triangles, boundary, packing, 1e-10)
+}
+
 fn angle_at(pattern: Pattern, packing: Packing, corner: Int) -> F64 {
   radii.angle_sum(pattern, packing.circles.map(circle => circle.radius), corner)
 }
@@ -302,6 +315,17 @@ test "angles that leave their own triangle less than half a turn are refused" {
   var boundary = Map.of(pattern.boundary, corner => (corner, Condition.angle(1.0)))
   boundary[3] = :radius(1.0)
   expect pack(pattern, boundary) fails BoundaryError.angles_too_narrow([0, 1, 2])
+}
+
+test "two long parallel sides can't meet at a corner" {
+  set_time_limit(120s)
+
+  length = 100_000
+  pattern = Pattern(grid(length, 1))
+  var boundary = rectangle(pattern, length)
+  boundary[length] = :angle(pi)
+  boundary[2 * length + 1] = :radius(1.0)
+  expect pack(pattern, boundary) fails BoundaryError.angles_too_wide(_)
 }
 
 // The model tries every group of corners whose radii are free. It returns the boundary corners of

@@ -1,3 +1,4 @@
+import random
 import ./samples { flower }
 
 test "each boundary corner needs a condition, and no other may have one" {
@@ -48,4 +49,23 @@ test "an open outline is refused with the amount that its angles are over" {
   expect check_boundary(pattern, boundary, 0.31) succeeds
   expect check_boundary(pattern, boundary, 0.29) fails BoundaryError.outline_open(excess)
     and excess.is_near(over, 1e-12)
+}
+
+// Turns that are whole multiples of this have a sum that integers give exactly.
+const grain = 1.0 / F64(1 << 48)
+
+test "an outline's excess is that of its exact sum, in whatever order it's listed" (seed: u32) {
+  var rng = random.new(seed)
+  pattern = Pattern(flower(rng.between(3, 1000)))
+  var turns = pattern.boundary.map(_ => rng.between(-3 << 48, 3 << 48))
+  if rng.chance(0.5) { turns.sort() }
+
+  var boundary = Boundary()
+  for at, turn in turns {
+    boundary[pattern.boundary[at]] = :angle(pi - F64(turn) * grain)
+  }
+
+  exact = tau - F64(turns.sum()) * grain
+  expect check_boundary(pattern, boundary, 1e-6) fails BoundaryError.outline_open(excess)
+    and excess.is_near(exact, 1e-15 * (tau + exact.abs()))
 }

@@ -115,12 +115,13 @@ pub fn check_conditions(pattern: Pattern, boundary: Boundary) fails BoundaryErro
   }
 }
 
-// A walk around a closed outline makes one full turn.
+// A walk around a closed outline makes one full turn. The sum is exact, since a great many turns to
+// the left can come before those to the right that cancel them.
 fn excess_angle(boundary: Boundary) -> F64 {
-  var turned = 0.0
+  var turned = math.ExactSum()
   for _, condition in boundary {
-    if condition is :angle(angle) { turned += pi - angle }
+    if condition is :angle(angle) { turned.add(pi - angle) }
   }
 
-  tau - turned
+  tau - turned.value()
 }

@@ -9,6 +9,7 @@
 import math { pi }
 import ./boundary { Boundary, BoundaryError }
 import ./pattern { Pattern }
+import ./total { Total }
 
 // Angles this near their limit, as a share of it, count as being at it. A designer's pi is rounded.
 const rounding = 1e-12
@@ -44,22 +45,22 @@ fn first_group_beyond(
   order: [Int],
 ) -> List<Int>? {
   var is_member = List.filled(pattern.corner_count, false), with_angles = List<Int>()
-  var asked = 0.0, half_turns = 0
+  var asked = Total(), half_turns = 0
 
   // All of the corners together are always exactly at both limits.
   for corner in order.first_items(pattern.corner_count - 1) {
     is_member[corner] = true
     half_turns += triangles_gained(limit, pattern, is_member, corner)
     if boundary.get(corner) is some(:angle(angle)) {
-      asked += angle
+      asked.add(angle)
       with_angles.push(corner)
     } else {
       half_turns -= 2  // An inner corner takes a full turn.
     }
 
     is_beyond = match limit {
-      :upper => asked >= pi * F64(half_turns) * (1.0 - rounding)
-      :lower => asked <= pi * F64(half_turns) * (1.0 + rounding)
+      :upper => asked.value >= pi * F64(half_turns) * (1.0 - rounding)
+      :lower => asked.value <= pi * F64(half_turns) * (1.0 + rounding)
     }
 
     if is_beyond { return with_angles.sorted() }

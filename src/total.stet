@@ -1,5 +1,5 @@
 // A running sum that carries its rounding forward (Kahan's method). A circle can have a great many
-// neighbors, and a plain sum of their angles would drift.
+// neighbors, and a boundary a great many corners, and a plain sum of their angles would drift.
 
 pub type Total { pub readonly value: F64 = 0.0, surplus: F64 = 0.0 }
 

@@ -230,6 +230,12 @@ test "whatever the radii, success means that the circles touch" (given: [F64; 5]
   expect_packed(pattern.triangles, boundary, packing, 1e-5)
 }
 
+test "circles too small for floats to place are a failure" {
+  pattern = Pattern([[0, 1, 2]])
+  boundary = equal_radii(pattern, each(5e-324, 1e-320))
+  expect refusal(pattern, boundary, Options {}).flaw == :out_of_range(0)
+}
+
 // Right angles at the four corners of `grid(columns, rows)`, and straight sides between them.
 fn rectangle(pattern: Pattern, columns: Int) -> Boundary {
   last = pattern.corner_count - 1

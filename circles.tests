@@ -236,6 +236,25 @@ test "circles too small for floats to place are a failure" {
   expect refusal(pattern, boundary, Options {}).flaw == :out_of_range(0)
 }
 
+// Multiplying by a power of two is exact, so this measures where floats have all of their digits.
+test "in any unit, success means that the circles touch once they're enlarged" (seed: u32) {
+  var rng = random.new(seed)
+  pattern = Pattern(irregular(rng.between(1, 2), 1, rng.below(2), edit rng))
+  half_power = -rng.between(490, 537)
+  (down, up) = (2.0.powi(half_power), 2.0.powi(-half_power))
+  size = F64(rng.between(1, 9))
+  packing = pack(pattern, equal_radii(pattern, size * down * down)) catch NotPacked(refused) {
+    expect refused.attempt.circles.any(circle => circle.radius < F64.smallest_normal())
+    return
+  }
+
+  circles = packing.circles.map(Circle { x, y, radius } => {
+    Circle { x: x * up * up, y: y * up * up, radius: radius * up * up }
+  })
+
+  expect_packed(pattern.triangles, equal_radii(pattern, size), Packing { ..packing, circles })
+}
+
 // Right angles at the four corners of `grid(columns, rows)`, and straight sides between them.
 fn rectangle(pattern: Pattern, columns: Int) -> Boundary {
   last = pattern.corner_count - 1

@@ -107,11 +107,12 @@ pub spec fn all_touch(triangles: [Triangle], circles: [Circle], tolerance: F64) 
   }
 }
 
+// Below the smallest normal float, a distance has too few digits for a gap to show in it.
 pub spec fn is_real(circle: Circle) -> Bool {
   circle.x.is_finite()
     and circle.y.is_finite()
     and circle.radius.is_finite()
-    and circle.radius > 0.0
+    and circle.radius >= F64.smallest_normal()
 }
 
 // Says that the circles have this flaw, at the place that it names.

@@ -24,6 +24,7 @@
 - The error in an angle that I gave is measured between the returned centers. An inner corner's is measured from the returned radii, as how far its neighbors are from closing, since centers always make whole turns.
 - The radii are adjusted until they stop improving, whatever the tolerance, which only decides whether the result is accepted.
 - Floats limit what can succeed. At the default tolerance, expect `NotPacked` if circles about 10^10 times smaller than the patch lie in two separate places, or if a thin strip is over about 100,000 circles long. A looser tolerance accepts more.
+- A radius under 2.2e-308, whether given or found, has too few digits to check, so the result is `NotPacked`.
 - A tolerance that isn't positive and finite, or asking a pattern about a corner that it doesn't have, is the caller's bug, and panics.
 - The boundary's first edge points along the x axis, and y points up.
 - Subdividing halves each given radius and keeps each angle. A new boundary corner gets the mean of its neighbors' halved radii if both have one, and otherwise a straight angle. So the outline keeps its length if it has only radii or only angles, but a boundary that mixes them can shrink with each subdivision. It doesn't check that the angles are possible together, which `pack` does.

@@ -54,7 +54,7 @@ On one core, 100,000 circles in a grid take about half a second to pack, and a m
 - `subdivide` cuts each triangle into four that run the same way, keeps your corners' numbers, and adds one corner for each edge. The finer boundary has a condition for exactly the corners on it, by the rule in NOTES.md.
 
 **Checked on every call.** It's proved that `pack` can't succeed unless:
-- Every circle has a finite center and a finite, positive radius.
+- Every circle has a finite center, and a finite radius that's large enough for floats to measure a gap by.
 - The circles on each edge touch within the tolerance, as measured in floats from the centers and radii that you get.
 - Each angle that you gave is met within the tolerance, as measured between the centers, and so is each inner corner's full turn, as measured from the radii.
 - Every triangle passes a test for being counterclockwise, and each inner circle's neighbors pass one for going around it once.

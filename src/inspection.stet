@@ -174,7 +174,7 @@ pub fn find_flaw(pattern: Pattern, circles: [Circle], errors: [F64], tolerance: 
   claim if result is some(flaw) { has_flaw(pattern, circles, errors, tolerance, flaw) }
 
   for corner, circle in circles {
-    if not (0.0 < circle.radius < F64.infinity()
+    if not (F64.smallest_normal() <= circle.radius < F64.infinity()
         and circle.x.is_finite()
         and circle.y.is_finite()) {
       return :out_of_range(corner)

@@ -150,11 +150,14 @@ spec fn are_apart(a: [Int], b: [Int]) -> Bool {
   every corner in a { not b.has(corner) }
 }
 
-spec fn is_surface(triangles: [Triangle], count: Int, rim: [Int]) -> Bool {
-  are_numbered(triangles, count)
-    and is_one_piece(triangles, count)
-    and is_rim(rim, triangles)
-    and holds_every_open_side(rim, triangles)
+// Says that the triangles make one sheet, with a single fan at each corner. Only then does a second
+// rim mean a hole, or a break of Euler's formula a handle.
+spec fn is_surface(triangles: [Triangle], fans: [Fan]) -> Bool {
+  fans.size > 0
+    and are_numbered(triangles, fans.size)
+    and are_oriented(triangles)
+    and are_fans_of(fans, triangles)
+    and is_one_piece(triangles, fans.size)
 }
 
 // Says that the triangles have this fault, at the place that it names. Of a handle, it only says
@@ -181,15 +184,20 @@ spec fn is_at_fault(triangles: [Triangle], error: PatternError) -> Bool {
         and is_marked[0]
         and not is_marked[corner]
     }
-    :no_boundary => every from: Int {
+    :no_boundary => (any fans: List<Fan> { is_surface(triangles, fans) }) and every from: Int {
       every to: Int { not is_open_side(triangles, from, to) }
     }
-    :hole(rim) => is_rim(rim, triangles) and any outside: List<Int> {
-      is_rim(outside, triangles) and outside.size >= rim.size and are_apart(rim, outside)
-    }
-    :handle(_) => any count: Int {
+    :hole(rim) => (any fans: List<Fan> { is_surface(triangles, fans) })
+      and is_rim(rim, triangles)
+      and any outside: List<Int> {
+        is_rim(outside, triangles) and outside.size >= rim.size and are_apart(rim, outside)
+      }
+    :handle(_) => any fans: List<Fan> {
       any rim: List<Int> {
-        is_surface(triangles, count, rim) and not has_no_handle(count, triangles.size, rim.size)
+        is_surface(triangles, fans)
+          and is_rim(rim, triangles)
+          and holds_every_open_side(rim, triangles)
+          and not has_no_handle(fans.size, triangles.size, rim.size)
       }
     }
   }

@@ -163,7 +163,9 @@ pub fn Pattern.edges(self) -> List<(Int, Int)> {
 
 fn count_corners(triangles: [Triangle]) -> Size fails PatternError {
   claim if fails PatternError(error) { is_at_fault(triangles, error) }
-  claim if succeeds { are_numbered(triangles, result) and are_proper(triangles) }
+  claim if succeeds {
+    result > 0 and are_numbered(triangles, result) and are_proper(triangles)
+  }
 
   if triangles.is_empty() { fail :empty }
 
@@ -365,9 +367,7 @@ fn spanning_tree(fans: [Fan], triangles: ProofOnly<List<Triangle>>) -> List<Int>
 
 fn find_boundary(fans: [Fan], triangles: ProofOnly<List<Triangle>>) -> List<Int>
     fails PatternError {
-  proved require are_numbered(triangles, fans.size),
-    are_oriented(triangles),
-    are_fans_of(fans, triangles)
+  proved require is_surface(triangles, fans)
 
   claim if succeeds {
     is_rim(result, triangles) and holds_every_open_side(result, triangles)

@@ -50,7 +50,7 @@ On one core, 100,000 circles in a grid take about half a second to pack, and a m
 - A refused pattern really has the fault that's reported, at the place that's named. For a handle, the proof stops at Euler's formula, and the ring is only tested.
 - A corner's list has all of its neighbors, each once, in the order that you gave. `edges()` has each edge once.
 - A packing has exactly one circle for each corner, and one contact for each edge. The radii that you gave come back unchanged. Each gap is that of the returned circles, and each angle error is the result of measuring them. `worst_gap` and `worst_angle_error` are the largest of those. All of this holds of a failed attempt too, and its flaw is a check that it really fails.
-- `pack` and `subdivide` refuse a boundary with a condition that's missing, stray or out of range, and a corner that they blame for one is at fault. `subdivide` refuses nothing else.
+- `pack` and `subdivide` refuse a boundary with a condition that's missing, stray or out of range, and a corner that they blame for one is at fault. `subdivide` refuses nothing else. Any other `BoundaryError` from `pack` is about angles that you gave, so radii alone never get one.
 - `subdivide` cuts each triangle into four that run the same way, keeps your corners' numbers, and adds one corner for each edge. The finer boundary has a condition for exactly the corners on it, by the rule in NOTES.md.
 
 **Checked on every call.** It's proved that `pack` can't succeed unless:

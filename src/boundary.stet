@@ -54,8 +54,8 @@ spec fn is_in_range(pattern: Pattern, corner: Int, condition: Condition) -> Bool
   }
 }
 
-// Says that the corner which the error names has that fault. Angles that are only wrong together
-// have no such corner, and of those it says that each condition is right by itself.
+// Says that the corner which the error names has that fault. Of angles that are only wrong
+// together, it says that each condition is right by itself, and that nothing but angles is blamed.
 pub spec fn is_at_fault(pattern: Pattern, boundary: Boundary, error: BoundaryError) -> Bool {
   match error {
     :missing_condition(corner) => pattern.boundary.has(corner) and not boundary.has(corner)
@@ -66,8 +66,22 @@ pub spec fn is_at_fault(pattern: Pattern, boundary: Boundary, error: BoundaryErr
     :bad_angle(corner) => boundary.get(corner) is some(condition)
       and condition is :angle(_)
       and not is_in_range(pattern, corner, condition)
-    :outline_open(_) | :angles_too_wide(_) | :angles_too_narrow(_) => fits(pattern, boundary)
+    :outline_open(_) => fits(pattern, boundary)
+      and every _, condition in boundary { condition is :angle(_) }
+    :angles_too_wide(_) | :angles_too_narrow(_) =>
+      fits(pattern, boundary) and blames_given_angles(boundary, error)
   }
+}
+
+// Says that the boundary has angles, and that the error names a group of them.
+pub spec fn blames_given_angles(boundary: Boundary, error: BoundaryError) -> Bool {
+  (any _, condition in boundary { condition is :angle(_) })
+    and error is :angles_too_wide(corners) | :angles_too_narrow(corners)
+    and have_angles(boundary, corners)
+}
+
+pub spec fn have_angles(boundary: Boundary, corners: [Int]) -> Bool {
+  every corner in corners { boundary.get(corner) is some(:angle(_)) }
 }
 
 // Gives every corner on the boundary the same radius.

@@ -7,7 +7,7 @@
 // were.
 
 import math { pi }
-import ./boundary { Boundary, BoundaryError }
+import ./boundary { Boundary, BoundaryError, blames_given_angles, have_angles }
 import ./pattern { Pattern }
 import ./total { Total }
 
@@ -17,6 +17,8 @@ const rounding = 1e-12
 type Limit = upper | lower
 
 pub fn check_angles(pattern: Pattern, boundary: Boundary, radii: [F64]) fails BoundaryError {
+  claim if fails BoundaryError(error) { blames_given_angles(boundary, error) }
+
   if not boundary.any((_, condition) => condition is :angle(_)) { return }
 
   var free = List<Int>()
@@ -44,6 +46,8 @@ fn first_group_beyond(
   boundary: Boundary,
   order: [Int],
 ) -> List<Int>? {
+  claim if result is some(corners) { have_angles(boundary, corners) }
+
   var is_member = List.filled(pattern.corner_count, false), with_angles = List<Int>()
   var asked = Total(), half_turns = 0
 

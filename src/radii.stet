@@ -5,7 +5,7 @@
 // 1991), so there's at most one answer, and going downhill leads to it from any start.
 
 import math { tau }
-import ./boundary { Boundary, BoundaryError, has_only_angles }
+import ./boundary { Boundary, BoundaryError, blames_given_angles, has_only_angles }
 import ./linear { Link, Matrix }
 import ./obstruction { check_angles }
 import ./pattern { Pattern }
@@ -42,7 +42,7 @@ pub fn settle(pattern: Pattern, boundary: Boundary, max_rounds: Size) -> Settled
   require boundary.all((corner, _) => 0 <= corner < pattern.corner_count)
 
   claim if succeeds { keeps_given(boundary, result.radii) }
-  claim if fails BoundaryError(error) { error is :angles_too_wide(_) | :angles_too_narrow(_) }
+  claim if fails BoundaryError(error) { blames_given_angles(boundary, error) }
 
   var targets = List.filled_by(pattern.corner_count, corner => target_angle(boundary, corner))
 

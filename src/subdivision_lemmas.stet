@@ -16,6 +16,18 @@ proof fn middle_of_edge(coarse: Pattern, edges: [(Int, Int)], a: Int, b: Int) {
   claim edges.get(middle(edges, count, a, b) - count) == (min(a, b), max(a, b))
 }
 
+// Each edge in the list is one of the pattern's, and its position gives its middle's number.
+proof fn middle_of_listed_edge(triangles: [Triangle], edges: [(Int, Int)], count: Int, at: Int) {
+  require are_edges_of(edges, triangles), 0 <= at < edges.size
+
+  spec a = edges[at].0
+  spec b = edges[at].1
+  claim are_joined(triangles, a, b)
+  claim middle(edges, count, a, b) == count + at and middle(edges, count, b, a) == count + at
+
+  prove edges.has((a, b))
+}
+
 proof fn corners_of_quarters(coarse: Pattern, fine: Pattern, edges: [(Int, Int)]) {
   require is_subdivision(coarse, fine, edges)
 
@@ -32,8 +44,7 @@ proof fn corners_of_quarters(coarse: Pattern, fine: Pattern, edges: [(Int, Int)]
   first = coarse.triangles[0]
   middle_of_edge(coarse, edges, first[0], first[1])
   (a, b) = edges[edges.size - 1]
-  prove edges.has((a, b))
-  prove middle(edges, count, a, b) == count + edges.size - 1
+  middle_of_listed_edge(coarse.triangles, edges, count, edges.size - 1)
   side_is_halved(coarse, fine, edges, a, b)
   side_is_halved(coarse, fine, edges, b, a)
   prove any t in fine.triangles { t.has(fine.corner_count - 1) }

@@ -1,9 +1,11 @@
 # Notes
 
 ## Open questions about the spec
-- **May circles that aren't neighbors overlap?** The spec asks only for contacts and their order, and the boundary can force an overlap, since it decides the whole packing. So such a packing counts as a success, and `find_overlap` reports it. For the same reason, a boundary circle's neighbors may go more than a full turn around it.
-- **What is the tolerance measured in?** A gap is measured as a share of the two radii added together, so that it means the same for large and small circles. An angle's error is in radians.
+- **May circles that aren't neighbors overlap?** The spec asks only for contacts and their order, and the boundary can force an overlap, since it decides the whole packing. So such a packing counts as a success, and `find_overlap` reports it. For the same reason, a boundary circle's neighbors may go more than a full turn around it, and then the last ones lie among the first. The alternative is to fail in both cases.
+- **What is the tolerance measured in?** A gap is measured as a share of the two radii added together, so that it means the same for large and small circles. So a circle that's under a millionth of its neighbor's size can miss it by more than its own radius, and still count as touching. A share of the smaller radius would be stricter, and would fail more often. An angle's error is in radians.
 - **Are radii and angles either-or?** Each boundary corner takes one or the other, and a boundary may mix them.
+- **Should a mixed boundary keep its size when it's subdivided?** Today it can shrink each time, by over a third for a triangle with one radius and two angles. Keeping the size would mean packing the coarse pattern first, and changing the radii that were given.
+- **How long a strip has to pack?** A thin strip's two sides are laid out separately, and can drift apart by the square of its length. Then it's `NotPacked` from about 100,000 circles long at the default tolerance, or 3,000 at 1e-9. Floats could hold far longer ones, but that needs another way of laying out.
 
 ## Rules that must always hold
 1. Every corner gets exactly one circle, of a real, positive size.
@@ -20,10 +22,11 @@
 - Triangles alone don't say which rim is the outside, so the longest is taken to be, and the next longest is reported as the hole.
 - A pattern or a boundary with several faults is refused for one of them.
 - Angles alone have to close the outline within the tolerance. The boundary's first corner takes up the difference.
+- Angles that are impossible together are found as the radii are adjusted, so with too low a `max_rounds` they give `NotPacked` instead.
 - A group of angles that's within one part in 10^12 of being impossible is refused as impossible.
 - The error in an angle that I gave is measured between the returned centers. An inner corner's is measured from the returned radii, as how far its neighbors are from closing, since centers always make whole turns.
 - The radii are adjusted until they stop improving, whatever the tolerance, which only decides whether the result is accepted.
-- Floats limit what can succeed. At the default tolerance, expect `NotPacked` if circles about 10^10 times smaller than the patch lie in two separate places, or if a thin strip is over about 100,000 circles long. A looser tolerance accepts more.
+- Floats limit what can succeed. At the default tolerance, expect `NotPacked` if circles about 10^10 times smaller than the patch lie in two separate places. A looser tolerance accepts more.
 - A radius under 2.2e-308, whether given or found, has too few digits to check, so the result is `NotPacked`.
 - A tolerance that isn't positive and finite, or asking a pattern about a corner that it doesn't have, is the caller's bug, and panics.
 - The boundary's first edge points along the x axis, and y points up.

@@ -212,8 +212,6 @@ proof fn walk_goes_on(triangles: [Triangle], corner: Int, walk: Fan, from: Int, 
 
   claim walk.neighbors.has(to)
 
-  triangle_has_sides(triangles, corner, from, to)
-
   // The walk's own next step is across the only triangle that has this side.
   if walk.neighbors.find(from) is some(at) {
     next = walk.neighbors[if at + 1 < walk.neighbors.size { at + 1 } else { 0 }]

@@ -24,8 +24,6 @@ proof fn middle_of_listed_edge(triangles: [Triangle], edges: [(Int, Int)], count
   spec b = edges[at].1
   claim are_joined(triangles, a, b)
   claim middle(edges, count, a, b) == count + at and middle(edges, count, b, a) == count + at
-
-  prove edges.has((a, b))
 }
 
 proof fn corners_of_quarters(coarse: Pattern, fine: Pattern, edges: [(Int, Int)]) {
@@ -45,6 +43,8 @@ proof fn corners_of_quarters(coarse: Pattern, fine: Pattern, edges: [(Int, Int)]
   middle_of_edge(coarse, edges, first[0], first[1])
   (a, b) = edges[edges.size - 1]
   middle_of_listed_edge(coarse.triangles, edges, count, edges.size - 1)
+
+  // The last edge is a side in one direction or the other, so its middle is in use.
   side_is_halved(coarse, fine, edges, a, b)
   side_is_halved(coarse, fine, edges, b, a)
   prove any t in fine.triangles { t.has(fine.corner_count - 1) }

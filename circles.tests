@@ -492,3 +492,20 @@ test "an overlap counts only if it's over the tolerance" {
   packing = Packing { circles, contacts: [], angle_errors: [], rounds: 0 }
   expect packing.find_overlap(0.009) == (0, 1) and packing.find_overlap(0.011) is none
 }
+
+// Corner 0 is on the boundary, and its neighbors are 1 to `count + 1`.
+fn fan(count: Int) -> Pattern { Pattern(List.filled_by(count, i => [0, i + 1, i + 2])) }
+
+test "neighbors that go past a full turn are a failure, which can still be drawn" {
+  count = each(7, 13)
+  pattern = fan(count)
+  boundary = equal_radii(pattern, 1.0)
+  refused = refusal(pattern, boundary, Options {})
+  expect "{refused}"
+    == "no packing after 0 rounds: the neighbors of circle 0 go a full turn or more around it"
+
+  attempt = refused.attempt
+  expect attempt.circles.map(circle => circle.radius) == List.filled(count + 2, 1.0)
+  expect attempt.worst_gap() <= 1e-6
+  expect_true_errors(pattern.triangles, boundary, attempt)
+}

@@ -86,7 +86,8 @@ pub fn pack(pattern: Pattern, boundary: Boundary, options: Options = Options {})
       and every error in result.angle_errors { error.abs() <= options.tolerance }
   }
 
-  // Neighbors are in the given order, and go around an inner circle once.
+  // Neighbors are in the given order. They go around an inner circle once, and around a boundary
+  // circle less than once.
   claim if succeeds {
     every t in pattern.triangles {
       inspection.is_counterclockwise(
@@ -102,6 +103,14 @@ pub fn pack(pattern: Pattern, boundary: Boundary, options: Options = Options {})
       if pattern.is_inner(corner) {
         inspection.turns_around(result.circles, corner, pattern.neighbors(corner)) == 1
       }
+    }
+  }
+
+  claim if succeeds {
+    every corner in pattern.boundary {
+      boundaries.is_short_of_a_turn(
+        inspection.swept_angle(result.circles, corner, pattern.neighbors(corner))
+      )
     }
   }
 

@@ -1,6 +1,6 @@
 import math { pi, tau }
 import random
-import ./src/samples { flower, grid, irregular }
+import ./src/samples { flower, grid, irregular, ragged }
 
 // Checks a packing against the spec from its centers and radii, with none of the package's helpers.
 fn expect_packed(triangles: [Triangle], boundary: Boundary, packing: Packing, slack: F64 = 1e-6) {
@@ -508,4 +508,25 @@ test "neighbors that go past a full turn are a failure, which can still be drawn
   expect attempt.circles.map(circle => circle.radius) == List.filled(count + 2, 1.0)
   expect attempt.worst_gap() <= 1e-6
   expect_true_errors(pattern.triangles, boundary, attempt)
+}
+
+// Says that going once around a circle from its first neighbor meets the others in the given order.
+// It adds up no angles, and only compares directions.
+fn meets_in_order(pattern: Pattern, packing: Packing, corner: Int) -> Bool {
+  from = packing.circles[corner]
+  headings = pattern.neighbors(corner).map(neighbor => {
+    (packing.circles[neighbor].y - from.y).atan2(packing.circles[neighbor].x - from.x)
+  })
+
+  headings.map(heading => (heading - headings[0]).floor_mod(tau)).is_sorted()
+}
+
+test "on a ragged coast, success means that every circle's neighbors are in order" (seed: u32) {
+  var rng = random.new(seed)
+  pattern = Pattern(ragged(rng.between(3, 80), edit rng))
+  spread = each(1.0, 3.0)
+  boundary = Map.of(pattern.boundary, corner => (corner, Condition.radius(spread.pow(rng.float()))))
+  options = Options { tolerance: 0.1.powi(rng.between(0, 9)), max_rounds: rng.between(0, 20) }
+  packing = pack(pattern, boundary, options) catch NotPacked(_) { return }
+  for corner in 0..pattern.corner_count { expect meets_in_order(pattern, packing, corner) }
 }

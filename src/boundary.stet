@@ -36,6 +36,9 @@ BoundaryError is Shown {
   }
 }
 
+// Says that an angle is short of a full turn by more than a millionth of a radian.
+pub spec fn is_short_of_a_turn(angle: F64) -> Bool { angle < tau - 1e-6 }
+
 // Says that the corners on the boundary, and no others, each have a condition that's in range.
 pub spec fn fits(pattern: Pattern, boundary: Boundary) -> Bool {
   (every corner in pattern.boundary { boundary.has(corner) })

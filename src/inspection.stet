@@ -1,7 +1,7 @@
 // Measures finished circles against what was asked for. This alone decides whether packing worked.
 
 import math { pi, tau }
-import ./boundary { Boundary, fits }
+import ./boundary { Boundary, fits, is_short_of_a_turn }
 import ./layout { Circle }
 import ./pattern { Pattern, Triangle, has_side }
 import ./radii { angle_sum }
@@ -168,6 +168,12 @@ pub fn find_flaw(pattern: Pattern, circles: [Circle], errors: [F64], tolerance: 
       if pattern.is_inner(corner) {
         turns_around(circles, corner, pattern.neighbors(corner)) == 1
       }
+    }
+  }
+
+  claim if result is none {
+    every corner in pattern.boundary {
+      is_short_of_a_turn(swept_angle(circles, corner, pattern.neighbors(corner)))
     }
   }
 

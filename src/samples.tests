@@ -42,3 +42,23 @@ pub fn irregular(columns: Int, rows: Int, extra: Int, edit rng: random.Rng) -> L
 
   triangles
 }
+
+// A patch with a ragged coast. Each step adds a triangle on the coast, either with a new corner or
+// across a corner that then lies inland.
+pub fn ragged(corner_count: Int, edit rng: random.Rng) -> List<Triangle> {
+  var triangles: List<Triangle> = [[0, 1, 2]], coast: List<Int> = [0, 1, 2], added = 3
+  while added < corner_count {
+    at = rng.below(coast.size)
+    (a, b, c) = (coast[at], coast[(at + 1) % coast.size], coast[(at + 2) % coast.size])
+    if rng.chance(0.5) and not triangles.any(triangle => triangle.has(a) and triangle.has(c)) {
+      triangles.push([a, c, b])
+      _ = coast.remove((at + 1) % coast.size)
+    } else {
+      triangles.push([a, added, b])
+      coast.insert(at + 1, added)
+      added += 1
+    }
+  }
+
+  triangles
+}

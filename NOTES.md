@@ -1,7 +1,7 @@
 # Notes
 
 ## Open questions about the spec
-- **May circles that aren't neighbors overlap?** The spec asks only for contacts and their order, and the boundary can force an overlap, since it decides the whole packing. So such a packing counts as a success, and `find_overlap` reports it. For the same reason, a boundary circle's neighbors may go more than a full turn around it, and then the last ones lie among the first. The alternative is to fail in both cases.
+- **May circles that aren't neighbors overlap?** The spec asks only for contacts and their order, and the boundary can force an overlap, since it decides the whole packing. So such a packing counts as a success, and `find_overlap` reports it. The alternative is to fail.
 - **What is the tolerance measured in?** A gap is measured as a share of the two radii added together, so that it means the same for large and small circles. So a circle that's under a millionth of its neighbor's size can miss it by more than its own radius, and still count as touching. A share of the smaller radius would be stricter, and would fail more often. An angle's error is in radians.
 - **Are radii and angles either-or?** Each boundary corner takes one or the other, and a boundary may mix them.
 - **Should a mixed boundary keep its size when it's subdivided?** Today it can shrink each time, by over a third for a triangle with one radius and two angles. Keeping the size would mean packing the coarse pattern first, and changing the radii that were given.
@@ -9,7 +9,7 @@
 
 ## Rules that must always hold
 1. Every corner gets exactly one circle, of a real, positive size.
-2. A circle's neighbors go around it in the order that I gave, and around an inner circle exactly once.
+2. If I'm told that it worked, every circle's neighbors are in the order that I gave: exactly once around an inner circle, and less than once around a boundary circle.
 3. If I'm told that it worked, every two circles that should touch do, within my tolerance.
 4. The radii that I gave come back unchanged, and the angles that I gave are met within my tolerance.
 5. A pattern is refused exactly when it isn't a single patch without holes, and I'm shown a place that's really at fault.

@@ -51,7 +51,8 @@ pub data Packing {
   rounds: Int,
 }
 
-// The circles missed the tolerance. `attempt` is how far they got, with its errors.
+// The circles missed the tolerance, or are out of order. `attempt` is how far they got, with its
+// errors.
 pub data NotPacked { flaw: Flaw, attempt: Packing }
 
 NotPacked is Shown {

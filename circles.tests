@@ -2,8 +2,22 @@ import math { pi, tau }
 import random
 import ./src/samples { flower, grid, irregular, ragged }
 
+const nearly_a_turn = tau - 1e-6
+
 // Checks a packing against the spec from its centers and radii, with none of the package's helpers.
 fn expect_packed(triangles: [Triangle], boundary: Boundary, packing: Packing, slack: F64 = 1e-6) {
+  angles = checked_angles(triangles, boundary, packing, slack)
+  for corner, _ in boundary { expect angles[corner] < nearly_a_turn }
+}
+
+// Checks all but how far the neighbors go around each boundary circle, and returns every corner's
+// angle, as measured between the centers.
+fn checked_angles(
+  triangles: [Triangle],
+  boundary: Boundary,
+  packing: Packing,
+  slack: F64,
+) -> List<F64> {
   circles = packing.circles
   expect circles.size == Set.of(triangles.flat_map(triangle => triangle)).size
 
@@ -36,6 +50,32 @@ fn expect_packed(triangles: [Triangle], boundary: Boundary, packing: Packing, sl
   expect packing.contacts.map(c => (c.first, c.second)).sorted() == gaps.keys().sorted()
   for c in packing.contacts { expect c.gap.is_near(gaps[(c.first, c.second)], 1e-15) }
   expect packing.angle_errors.size == circles.size and packing.worst_angle_error() <= slack
+  turns
+}
+
+// Checks that the corner which is blamed has a full turn, and that the attempt is otherwise packed.
+fn expect_full_turn(
+  triangles: [Triangle],
+  boundary: Boundary,
+  refused: NotPacked,
+  slack: F64 = 1e-6,
+) {
+  angles = checked_angles(triangles, boundary, refused.attempt, slack)
+  expect refused.flaw is :full_turn(corner)
+    and boundary.has(corner)
+    and angles[corner] >= nearly_a_turn
+}
+
+// A drawn boundary can force a full turn. This checks that packing fails exactly then, and returns
+// the circles either way.
+fn checked_attempt(pattern: Pattern, boundary: Boundary) -> Packing {
+  packing = pack(pattern, boundary) catch NotPacked(refused) {
+    expect_full_turn(pattern.triangles, boundary, refused)
+    return refused.attempt
+  }
+
+  expect_packed(pattern.triangles, boundary, packing)
+  packing
 }
 
 test "six coins fit around a seventh" {
@@ -61,7 +101,7 @@ test "an irregular pattern packs, with uneven radii in any unit" (seed: u32) {
   unit = 10.0.powi(rng.between(-200, 200))
   boundary =
     Map.of(pattern.boundary, corner => (corner, Condition.radius(unit * 1000.0.pow(rng.float()))))
-  expect_packed(pattern.triangles, boundary, pack(pattern, boundary))
+  _ = checked_attempt(pattern, boundary)
 }
 
 // Each ring of three corners lies inside the last, and is about a tenth of its size.
@@ -195,7 +235,7 @@ fn expect_true_at_every_round(seed: u32) {
   pattern = Pattern(irregular(rng.between(1, 2), rng.between(1, 2), rng.below(5), edit rng))
   var boundary =
     Map.of(pattern.boundary, corner => (corner, Condition.radius(30.0.pow(rng.float()))))
-  exact = pack(pattern, boundary)
+  exact = checked_attempt(pattern, boundary)
   for corner in pattern.boundary {
     if rng.chance(0.6) { boundary[corner] = :angle(angle_at(pattern, exact, corner)) }
   }
@@ -209,7 +249,10 @@ fn expect_true_at_every_round(seed: u32) {
     expect_true_errors(pattern.triangles, boundary, attempt)
     tolerance = max(attempt.worst_gap(), attempt.worst_angle_error()) + 1e-9
     packing = pack(pattern, boundary, Options { tolerance, max_rounds }) catch NotPacked(refused) {
-      expect refused.flaw is :folded(_) | :wrong_turns(_)
+      if refused.flaw is not :folded(_) | :wrong_turns(_) {
+        expect_full_turn(pattern.triangles, boundary, refused, tolerance)
+      }
+
       continue
     }
 
@@ -306,15 +349,14 @@ test "a packing's own angles, in place of some or all of its radii, give it back
   pattern = Pattern(irregular(rng.between(1, 6), rng.between(1, 6), rng.below(30), edit rng))
   var boundary =
     Map.of(pattern.boundary, corner => (corner, Condition.radius(100.0.pow(rng.float()))))
-  first = pack(pattern, boundary)
+  first = checked_attempt(pattern, boundary)
 
   share = if rng.chance(0.3) { 1.0 } else { rng.float() }
   for corner in pattern.boundary {
     if rng.chance(share) { boundary[corner] = :angle(angle_at(pattern, first, corner)) }
   }
 
-  second = pack(pattern, boundary)
-  expect_packed(pattern.triangles, boundary, second)
+  second = checked_attempt(pattern, boundary)
   scale = second.circles[0].radius / first.circles[0].radius
   for corner, circle in second.circles {
     expect (circle.radius / first.circles[corner].radius / scale).is_near(1.0, 1e-9)
@@ -398,17 +440,16 @@ test "angles are refused exactly when some group of them is impossible" (seed: u
   var boundary = equal_radii(pattern, 1.0)
   for corner, count in twelfths { boundary[corner] = :angle(F64(count) * pi / 12.0) }
   impossible = impossible_groups(pattern, twelfths)
-  packing = pack(pattern, boundary) catch BoundaryError(error) {
+  _ = checked_attempt(pattern, boundary) catch BoundaryError(error) {
     expect impossible.has(error)
     return
   }
 
   expect impossible.is_empty()
-  expect_packed(pattern.triangles, boundary, packing)
 
-  // What can be packed can still be packed once it's subdivided.
+  // Angles that can be met can still be met once they're subdivided.
   finer = subdivide(pattern, boundary)
-  expect_packed(finer.pattern.triangles, finer.boundary, pack(finer.pattern, finer.boundary))
+  _ = checked_attempt(finer.pattern, finer.boundary)
 }
 
 test "a triangle's outline stays the same as it's subdivided" {
@@ -436,7 +477,7 @@ test "subdividing keeps an edge between two radii, and an unmixed outline, as lo
   pattern = Pattern(irregular(rng.between(1, 3), rng.between(1, 3), rng.below(5), edit rng))
   var boundary =
     Map.of(pattern.boundary, corner => (corner, Condition.radius(100.0.pow(rng.float()))))
-  by_radii = pack(pattern, boundary)
+  by_radii = checked_attempt(pattern, boundary)
   share = each(0.0, 0.4, 1.0)
   for corner in pattern.boundary {
     if rng.chance(share) {
@@ -445,7 +486,8 @@ test "subdividing keeps an edge between two radii, and an unmixed outline, as lo
   }
 
   finer = subdivide(pattern, boundary)
-  (coarse, fine) = (pack(pattern, boundary), pack(finer.pattern, finer.boundary))
+  coarse = checked_attempt(pattern, boundary)
+  fine = checked_attempt(finer.pattern, finer.boundary)
   for corner in pattern.boundary {
     (next, middle) = (pattern.neighbors(corner)[0], finer.pattern.neighbors(corner)[0])
     if boundary[corner] is :radius(_) and boundary[next] is :radius(_) {
@@ -510,6 +552,60 @@ test "neighbors that go past a full turn are a failure, which can still be drawn
   expect_true_errors(pattern.triangles, boundary, attempt)
 }
 
+test "exactly one turn is a failure, whatever the tolerance" {
+  pattern = fan(6)
+  options = Options { tolerance: each(1e-12, 1e-6, 0.1) }
+  expect refusal(pattern, equal_radii(pattern, 1.0), options).flaw == :full_turn(0)
+}
+
+test "a fan that's well short of a turn packs, with no overlap" {
+  pattern = fan(5)
+  expect pack(pattern, equal_radii(pattern, 1.0)).find_overlap() is none
+}
+
+test "a loose tolerance neither excuses a full turn, nor counts against less than one" {
+  pattern = fan(7)
+  options = Options { tolerance: 0.1 }
+  var boundary = equal_radii(pattern, 1.0)
+  boundary[0] = :radius(1.3)
+  expect refusal(pattern, boundary, options).flaw == :full_turn(0)
+
+  boundary[0] = :radius(1.31)
+  expect pack(pattern, boundary, options).find_overlap() == (1, 8)
+}
+
+test "the margin is a millionth of a radian, whatever the tolerance" {
+  count = each(3, 7, 1000)
+  pattern = fan(count)
+  options = Options { tolerance: each(1e-10, 1e-6, 0.1) }
+  short_by = each(0.999e-6, 1.001e-6)
+  var boundary = equal_radii(pattern, 1.0)
+  boundary[0] = :radius(1.0 / ((tau - short_by) / F64(2 * count)).sin() - 1.0)
+  if short_by > 1e-6 {
+    expect pack(pattern, boundary, options) succeeds
+  } else {
+    expect refusal(pattern, boundary, options).flaw == :full_turn(0)
+  }
+}
+
+test "a given angle that's met within the tolerance, but by a full turn, is a failure" {
+  pattern = fan(6)
+  var boundary = equal_radii(pattern, 1.0)
+  boundary[0] = :angle(6.2)
+  expect refusal(pattern, boundary, Options { tolerance: 0.1, max_rounds: 0 }).flaw == :full_turn(0)
+}
+
+test "a strip that curls onto itself packs, since each circle's neighbors are in order" {
+  pattern = Pattern(grid(11, 1))
+  boundary = Map.of(pattern.boundary, corner => {
+    (corner, Condition.radius(if corner < 12 { 1.0 } else { 3.0 }))
+  })
+
+  packing = pack(pattern, boundary)
+  expect_packed(pattern.triangles, boundary, packing)
+  expect packing.find_overlap() is not none
+}
+
 // Says that going once around a circle from its first neighbor meets the others in the given order.
 // It adds up no angles, and only compares directions.
 fn meets_in_order(pattern: Pattern, packing: Packing, corner: Int) -> Bool {
@@ -521,12 +617,22 @@ fn meets_in_order(pattern: Pattern, packing: Packing, corner: Int) -> Bool {
   headings.map(heading => (heading - headings[0]).floor_mod(tau)).is_sorted()
 }
 
-test "on a ragged coast, success means that every circle's neighbors are in order" (seed: u32) {
+test "on a ragged coast, neighbors are in order in a success, and out of it where blamed" (
+  seed: u32,
+) {
   var rng = random.new(seed)
   pattern = Pattern(ragged(rng.between(3, 80), edit rng))
   spread = each(1.0, 3.0)
   boundary = Map.of(pattern.boundary, corner => (corner, Condition.radius(spread.pow(rng.float()))))
   options = Options { tolerance: 0.1.powi(rng.between(0, 9)), max_rounds: rng.between(0, 20) }
-  packing = pack(pattern, boundary, options) catch NotPacked(_) { return }
+  packing = pack(pattern, boundary, options) catch NotPacked(refused) {
+    if refused.flaw is :full_turn(_) {
+      expect_full_turn(pattern.triangles, boundary, refused, options.tolerance)
+    }
+
+    return
+  }
+
+  expect_packed(pattern.triangles, boundary, packing, options.tolerance)
   for corner in 0..pattern.corner_count { expect meets_in_order(pattern, packing, corner) }
 }

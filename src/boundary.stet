@@ -7,6 +7,10 @@ import ./pattern { Pattern }
 // neighbors on the boundary. So pi makes a straight side.
 pub type Condition = radius(F64) | angle(F64)
 
+// Every angle on the boundary has to be under this, so that a circle's last neighbors don't lie
+// among its first. The margin keeps rounding from deciding one that's exactly a full turn.
+pub const angle_limit = tau - 1e-6
+
 // A condition for each corner on the boundary, and for no other.
 pub type Boundary = Map<Int, Condition>
 

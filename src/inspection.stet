@@ -1,7 +1,7 @@
 // Measures finished circles against what was asked for. This alone decides whether packing worked.
 
 import math { pi, tau }
-import ./boundary { Boundary, fits, is_short_of_a_turn }
+import ./boundary { Boundary, angle_limit, fits, is_short_of_a_turn }
 import ./layout { Circle }
 import ./pattern { Pattern, Triangle, has_side }
 import ./radii { angle_sum }
@@ -14,6 +14,7 @@ pub type Flaw =
   | no_contact(first: Int, second: Int, gap: F64)
   | folded(triangle: Int)
   | wrong_turns(corner: Int)
+  | full_turn(corner: Int)
 
 Flaw is Shown {
   fn text(self) -> Text {
@@ -24,6 +25,7 @@ Flaw is Shown {
         "circles {first} and {second} have a gap of {gap} times their radii"
       :folded(triangle) => "the circles of triangle {triangle} aren't in counterclockwise order"
       :wrong_turns(corner) => "the neighbors of circle {corner} don't go around it exactly once"
+      :full_turn(corner) => "the neighbors of circle {corner} go a full turn or more around it"
     }
   }
 }
@@ -107,6 +109,13 @@ pub spec fn all_touch(triangles: [Triangle], circles: [Circle], tolerance: F64) 
   }
 }
 
+spec fn all_counterclockwise(triangles: [Triangle], circles: [Circle]) -> Bool {
+  every t in triangles {
+    (every corner in t { 0 <= corner < circles.size })
+      and is_counterclockwise(circles[t[0]], circles[t[1]], circles[t[2]])
+  }
+}
+
 // Below the smallest normal float, a distance has too few digits for a gap to show in it.
 pub spec fn is_real(circle: Circle) -> Bool {
   circle.x.is_finite()
@@ -115,7 +124,8 @@ pub spec fn is_real(circle: Circle) -> Bool {
     and circle.radius >= F64.smallest_normal()
 }
 
-// Says that the circles have this flaw, at the place that it names.
+// Says that the circles have this flaw, at the place that it names. A folded triangle can measure
+// as most of a turn, so a full turn only counts where there's none.
 pub spec fn has_flaw(
   pattern: Pattern,
   circles: [Circle],
@@ -141,6 +151,10 @@ pub spec fn has_flaw(
     :wrong_turns(corner) => 0 <= corner < pattern.corner_count
       and pattern.is_inner(corner)
       and turns_around(circles, corner, pattern.neighbors(corner)) != 1
+    :full_turn(corner) => 0 <= corner < pattern.corner_count
+      and pattern.boundary.has(corner)
+      and not is_short_of_a_turn(swept_angle(circles, corner, pattern.neighbors(corner)))
+      and all_counterclockwise(pattern.triangles, circles)
   }
 }
 
@@ -207,6 +221,12 @@ pub fn find_flaw(pattern: Pattern, circles: [Circle], errors: [F64], tolerance: 
   for corner in 0..pattern.corner_count {
     if pattern.is_inner(corner) and turns_around(circles, corner, pattern.neighbors(corner)) != 1 {
       return :wrong_turns(corner)
+    }
+  }
+
+  for corner in pattern.boundary {
+    if not (swept_angle(circles, corner, pattern.neighbors(corner)) < angle_limit) {
+      return :full_turn(corner)
     }
   }
 

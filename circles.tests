@@ -221,7 +221,7 @@ fn spans(a: Circle, b: Circle, c: Circle, angle: F64) -> Bool {
 }
 
 test "an attempt that puts two neighbors on one center still has true errors" {
-  expect_true_at_every_round(2252703461)
+  expect_true_at_every_round(1089)
 }
 
 test "stopped after any round, the errors are true, and success meets the tolerance" (seed: u32) {
@@ -237,7 +237,7 @@ fn expect_true_at_every_round(seed: u32) {
     Map.of(pattern.boundary, corner => (corner, Condition.radius(30.0.pow(rng.float()))))
   exact = checked_attempt(pattern, boundary)
   for corner in pattern.boundary {
-    if rng.chance(0.6) { boundary[corner] = :angle(angle_at(pattern, exact, corner)) }
+    if rng.chance(0.6) { give_angle(edit boundary, pattern, exact, corner) }
   }
 
   for max_rounds in 0..8 {
@@ -340,8 +340,15 @@ test "a gear's angles close its outline, though all of its notches come before i
   expect_packed(pattern.triangles, boundary, packing, 1e-10)
 }
 
-fn angle_at(pattern: Pattern, packing: Packing, corner: Int) -> F64 {
-  radii.angle_sum(pattern, packing.circles.map(circle => circle.radius), corner)
+// Asks for the angle that a corner has in this packing. A full turn has to be refused, and then the
+// corner keeps its radius.
+fn give_angle(edit boundary: Boundary, pattern: Pattern, packing: Packing, corner: Int) {
+  angle = radii.angle_sum(pattern, packing.circles.map(circle => circle.radius), corner)
+  before = replace(edit boundary[corner], :angle(angle))
+  if angle >= nearly_a_turn {
+    expect pack(pattern, boundary) fails BoundaryError.bad_angle(blamed) and blamed == corner
+    boundary[corner] = before
+  }
 }
 
 test "a packing's own angles, in place of some or all of its radii, give it back" (seed: u32) {
@@ -353,7 +360,7 @@ test "a packing's own angles, in place of some or all of its radii, give it back
 
   share = if rng.chance(0.3) { 1.0 } else { rng.float() }
   for corner in pattern.boundary {
-    if rng.chance(share) { boundary[corner] = :angle(angle_at(pattern, first, corner)) }
+    if rng.chance(share) { give_angle(edit boundary, pattern, first, corner) }
   }
 
   second = checked_attempt(pattern, boundary)
@@ -418,6 +425,11 @@ fn impossible_groups(pattern: Pattern, twelfths: Map<Int, Int>) -> List<Boundary
   found
 }
 
+// The widest angle that's in range by itself is under pi for each triangle, and under a full turn.
+fn most_twelfths(pattern: Pattern, corner: Int) -> Int {
+  min(12 * pattern.triangle_count_at(corner), 24) - 1
+}
+
 test "angles are refused exactly when some group of them is impossible" (seed: u32) {
   var rng = random.new(seed)
   pattern = Pattern(irregular(rng.between(1, 3), 1, rng.below(3), edit rng))
@@ -425,7 +437,7 @@ test "angles are refused exactly when some group of them is impossible" (seed: u
   var twelfths = Map<Int, Int>()
   for corner in pattern.boundary {
     if rng.chance(share) {
-      twelfths[corner] = 1 + rng.below(12 * pattern.triangle_count_at(corner) - 1)
+      twelfths[corner] = 1 + rng.below(most_twelfths(pattern, corner))
     }
   }
 
@@ -434,7 +446,7 @@ test "angles are refused exactly when some group of them is impossible" (seed: u
   while twelfths.size == pattern.boundary.size and twelfths.values().sum() != total {
     corner = pattern.boundary[rng.below(pattern.boundary.size)]
     nudged = twelfths[corner] + (total - twelfths.values().sum()).sign()
-    if 0 < nudged < 12 * pattern.triangle_count_at(corner) { twelfths[corner] = nudged }
+    if 0 < nudged <= most_twelfths(pattern, corner) { twelfths[corner] = nudged }
   }
 
   var boundary = equal_radii(pattern, 1.0)
@@ -480,9 +492,7 @@ test "subdividing keeps an edge between two radii, and an unmixed outline, as lo
   by_radii = checked_attempt(pattern, boundary)
   share = each(0.0, 0.4, 1.0)
   for corner in pattern.boundary {
-    if rng.chance(share) {
-      boundary[corner] = :angle(angle_at(pattern, by_radii, corner))
-    }
+    if rng.chance(share) { give_angle(edit boundary, pattern, by_radii, corner) }
   }
 
   finer = subdivide(pattern, boundary)
@@ -496,7 +506,7 @@ test "subdividing keeps an edge between two radii, and an unmixed outline, as lo
     }
   }
 
-  if share != 0.4 {
+  if share == 0.0 or boundary.all((_, condition) => condition is :angle(_)) {
     expect (outline_length(finer.pattern, fine) / outline_length(pattern, coarse)).is_near(
       1.0,
       1e-9,
@@ -586,6 +596,28 @@ test "the margin is a millionth of a radian, whatever the tolerance" {
   } else {
     expect refusal(pattern, boundary, options).flaw == :full_turn(0)
   }
+}
+
+test "a given angle that isn't short of a full turn by over the margin is refused" {
+  pattern = fan(7)
+  var boundary = equal_radii(pattern, 1.0)
+  boundary[0] = :angle(each(7.0, tau, tau - 1e-7, tau - 1e-6))
+  options = Options { tolerance: each(1e-12, 1e-6, 0.1) }
+  expect pack(pattern, boundary, options) fails BoundaryError.bad_angle(0)
+  expect subdivide(pattern, boundary) fails BoundaryError.bad_angle(0)
+}
+
+test "a given angle that's just short of a full turn is met, and can be subdivided" {
+  pattern = fan(7)
+  (angle, radius) = each((6.0, 1.40632), (tau - 1e-5, 1.30477), (tau - 1.001e-6, 1.30477))
+  var boundary = equal_radii(pattern, 1.0)
+  boundary[0] = :angle(angle)
+  packing = pack(pattern, boundary)
+  expect_packed(pattern.triangles, boundary, packing)
+  expect packing.circles[0].radius.is_near(radius, 5e-6)
+
+  finer = subdivide(pattern, boundary)
+  expect_packed(finer.pattern.triangles, finer.boundary, pack(finer.pattern, finer.boundary))
 }
 
 test "a given angle that's met within the tolerance, but by a full turn, is a failure" {

@@ -29,8 +29,7 @@ BoundaryError is Shown {
       :missing_condition(corner) => "boundary corner {corner} has no condition"
       :not_on_boundary(corner) => "corner {corner} has a condition, but isn't on the boundary"
       :bad_radius(corner) => "the radius at corner {corner} isn't positive and finite"
-      :bad_angle(corner) =>
-        "the angle at corner {corner} has to be over 0, and under pi for each of its triangles"
+      :bad_angle(corner) => "the angle at corner {corner} has to be over 0, under pi for each of its triangles, and short of a full turn by more than a millionth of a radian"
       :outline_open(excess) => "the angles add up to {excess.abs()} radians too {if excess > 0.0 { "much" } else { "little" }} to close the outline"
       :angles_too_wide(corners) =>
         "no radii can make the angles at corners {corners} that wide together"
@@ -58,6 +57,7 @@ spec fn is_in_range(pattern: Pattern, corner: Int, condition: Condition) -> Bool
     :radius(radius) => radius > 0.0 and radius.is_finite()
     :angle(angle) => 0 <= corner < pattern.corner_count
       and 0.0 < angle < pi * F64(pattern.triangle_count_at(corner))
+      and is_short_of_a_turn(angle)
   }
 }
 
@@ -126,7 +126,7 @@ pub fn check_conditions(pattern: Pattern, boundary: Boundary) fails BoundaryErro
       :radius(radius) => if not (0.0 < radius < F64.infinity()) { fail :bad_radius(corner) }
       :angle(angle) => {
         widest = pi * F64(pattern.triangle_count_at(corner))
-        if not (0.0 < angle < widest) { fail :bad_angle(corner) }
+        if not (0.0 < angle < widest and angle < angle_limit) { fail :bad_angle(corner) }
       }
     }
   }

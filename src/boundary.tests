@@ -28,6 +28,11 @@ test "an angle has to be one that its triangles can make" {
   expect check_boundary(pattern, boundary, 1e-6) fails :bad_angle(2)
 }
 
+test "a bad angle's message gives each of its limits" {
+  expect "{BoundaryError.bad_angle(3)}"
+    == "the angle at corner 3 has to be over 0, under pi for each of its triangles, and short of a full turn by more than a millionth of a radian"
+}
+
 test "angles alone have to close the outline, within the tolerance" {
   pattern = Pattern(flower(4))
   typed = each(1.5708, 1.5707)

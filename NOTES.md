@@ -15,12 +15,16 @@
 5. A pattern is refused exactly when it isn't a single patch without holes, and I'm shown a place that's really at fault.
 6. The errors that I'm shown are those of the circles that I got.
 7. Subdividing gives a finer copy of the same patch, in which my corners keep their numbers.
+8. A corner that's blamed for its neighbors or its angle really has that fault.
 
 ## Other rules
 - A triangle that runs the other way from its neighbor is refused, and not turned over. If all of them are listed clockwise, the packing is the mirror image.
 - Corner numbers can't skip any, since a corner in no triangle isn't part of the patch.
 - Triangles alone don't say which rim is the outside, so the longest is taken to be, and the next longest is reported as the hole.
 - A pattern or a boundary with several faults is refused for one of them.
+- An angle written as `2 pi - 1e-6` counts as being at the limit, and is refused.
+- A given angle that's in range still fails as a full turn if the centers put it at the limit or over, even within the tolerance.
+- A full turn is only reported if the attempt has no other flaw. It names the first such corner along the boundary.
 - Angles alone have to close the outline within the tolerance. The boundary's first corner takes up the difference.
 - Angles that are impossible together are found as the radii are adjusted, so with too low a `max_rounds` they give `NotPacked` instead.
 - A group of angles that's within one part in 10^12 of being impossible is refused as impossible.

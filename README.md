@@ -40,7 +40,9 @@ demo/main.stet draws one pattern packed three ways. Build it with `stet build de
 Each failure prints as a sentence, and says where the trouble is.
 - `PatternError`: a badly numbered corner, two triangles that clash on an edge, a pinch, a separate piece, a hole, a handle or a closed surface.
 - `BoundaryError`: a condition that's missing, stray or out of range, or angles that can't all be met.
-- `NotPacked`: the circles missed the tolerance. It holds the `flaw`, and the `attempt` with its errors.
+- `NotPacked`: the circles missed the tolerance, or some circle's neighbors are out of order. It holds the `flaw`, and the `attempt` with its errors.
+
+The angle at a boundary corner runs inside the patch, from its first neighbor past the others to its last. It has to be short of a full turn by more than a millionth of a radian, whatever the tolerance. If you give one that isn't, `pack` and `subdivide` refuse it as a `bad_angle`. If one comes out that wide, as equal radii on a ragged coast often make it, the result is `NotPacked` with the flaw `full_turn`.
 
 On one core, 100,000 circles in a grid take about half a second to pack, and a million take 5 to 8 seconds.
 
@@ -49,8 +51,8 @@ On one core, 100,000 circles in a grid take about half a second to pack, and a m
 - An accepted pattern keeps your triangles, and is a single patch without holes. Its corners are exactly those that the triangles name, no two triangles lie on the same side of an edge, and those at each corner form one fan. It's one piece, `boundary` is its only rim, and it meets Euler's formula, which rules out a handle.
 - A refused pattern really has the fault that's reported, at the place that's named. For a handle, the proof stops at Euler's formula, and the ring is only tested.
 - A corner's list has all of its neighbors, each once, in the order that you gave. `edges()` has each edge once.
-- A packing has exactly one circle for each corner, and one contact for each edge. The radii that you gave come back unchanged. Each gap is that of the returned circles, and each angle error is the result of measuring them. `worst_gap` and `worst_angle_error` are the largest of those. All of this holds of a failed attempt too, and its flaw is a check that it really fails.
-- `pack` and `subdivide` refuse a boundary with a condition that's missing, stray or out of range, and a corner that they blame for one is at fault. `subdivide` refuses nothing else. Any other `BoundaryError` from `pack` is about angles that you gave, so radii alone never get one.
+- A packing has exactly one circle for each corner, and one contact for each edge. The radii that you gave come back unchanged. Each gap is that of the returned circles, and each angle error is the result of measuring them. `worst_gap` and `worst_angle_error` are the largest of those. All of this holds of a failed attempt too, and its flaw is a check that it really fails. Only a boundary corner is blamed for a full turn, and only when every triangle has passed the test for being counterclockwise.
+- `pack` and `subdivide` refuse a boundary with a condition that's missing, stray or out of range, as an angle is that isn't short of a full turn by the margin. A corner that they blame for one is at fault. `subdivide` refuses nothing else. Any other `BoundaryError` from `pack` is about angles that you gave, so radii alone never get one.
 - `subdivide` cuts each triangle into four that run the same way, keeps your corners' numbers, and adds one corner for each edge. The finer boundary has a condition for exactly the corners on it, by the rule in NOTES.md.
 
 **Checked on every call.** It's proved that `pack` can't succeed unless:
@@ -58,11 +60,12 @@ On one core, 100,000 circles in a grid take about half a second to pack, and a m
 - The circles on each edge touch within the tolerance, as measured in floats from the centers and radii that you get.
 - Each angle that you gave is met within the tolerance, as measured between the centers, and so is each inner corner's full turn, as measured from the radii.
 - Every triangle passes a test for being counterclockwise, and each inner circle's neighbors pass one for going around it once.
+- The angle at every boundary corner, as measured between the centers, is short of a full turn by more than a millionth of a radian.
 
 `subdivide` also checks that what it made is a single patch, and would panic if it weren't.
 
 **Only tested:**
-- The two ways of measuring an angle, and the two tests of order, which the proofs take as they are. They're compared with other formulas, and with exact arithmetic.
+- The two ways of measuring an angle, and the two tests of order, which the proofs take as they are. They're compared with other formulas, and with exact arithmetic. So it's only tested that passing them puts the neighbors in order, by sorting each circle's neighbors by direction on ragged coasts.
 - That `pack` succeeds when it should, and finds the right radii. They're compared with known packings, and with a plain version that adjusts one radius at a time.
 - That angles which are each in range are refused exactly when they're impossible together.
 - That a call ends, and doesn't panic. Many indexes are only checked as they're used.

@@ -1,11 +1,7 @@
 # Notes
 
 ## Open questions about the spec
-- **May circles that aren't neighbors overlap?** The spec asks only for contacts and their order, and the boundary can force an overlap, since it decides the whole packing. So such a packing counts as a success, and `find_overlap` reports it. The alternative is to fail.
-- **What is the tolerance measured in?** A gap is measured as a share of the two radii added together, so that it means the same for large and small circles. So a circle that's under a millionth of its neighbor's size can miss it by more than its own radius, and still count as touching. A share of the smaller radius would be stricter, and would fail more often. An angle's error is in radians.
-- **Are radii and angles either-or?** Each boundary corner takes one or the other, and a boundary may mix them.
-- **Should a mixed boundary keep its size when it's subdivided?** Today it can shrink each time, by over a third for a triangle with one radius and two angles. Keeping the size would mean packing the coarse pattern first, and changing the radii that were given.
-- **How long a strip has to pack?** A thin strip's two sides are laid out separately, and can drift apart by the square of its length. Then it's `NotPacked` from about 100,000 circles long at the default tolerance, or 3,000 at 1e-9. Floats could hold far longer ones, but that needs another way of laying out.
+None.
 
 ## Rules that must always hold
 1. Every corner gets exactly one circle, of a real, positive size.
@@ -18,6 +14,11 @@
 8. A corner that's blamed for its neighbors or its angle really has that fault.
 
 ## Other rules
+- Circles that aren't neighbors may overlap in a success, so long as every circle's neighbors are in order. `find_overlap` reports it.
+- The tolerance on a gap is a share of the two radii added together, though a speck can then miss a huge neighbor by more than its own radius. An angle's error is in radians.
+- Each boundary corner takes a radius or an angle, and a boundary may mix them.
+- A mixed boundary may shrink each time that it's subdivided.
+- A very long, thin strip may be `NotPacked`, since its two sides are laid out separately and can drift apart. The owner doesn't want a new way of laying out for it.
 - A triangle that runs the other way from its neighbor is refused, and not turned over. If all of them are listed clockwise, the packing is the mirror image.
 - Corner numbers can't skip any, since a corner in no triangle isn't part of the patch.
 - Triangles alone don't say which rim is the outside, so the longest is taken to be, and the next longest is reported as the hole.
@@ -34,4 +35,4 @@
 - A radius under 2.2e-308, whether given or found, has too few digits to check, so the result is `NotPacked`.
 - A tolerance that isn't positive and finite, or asking a pattern about a corner that it doesn't have, is the caller's bug, and panics.
 - The boundary's first edge points along the x axis, and y points up.
-- Subdividing halves each given radius and keeps each angle. A new boundary corner gets the mean of its neighbors' halved radii if both have one, and otherwise a straight angle. So the outline keeps its length if it has only radii or only angles, but a boundary that mixes them can shrink with each subdivision. It doesn't check that the angles are possible together, which `pack` does.
+- Subdividing halves each given radius and keeps each angle. A new boundary corner gets the mean of its neighbors' halved radii if both have one, and otherwise a straight angle. So the outline keeps its length if it has only radii or only angles. It doesn't check that the angles are possible together, which `pack` does.

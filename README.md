@@ -57,7 +57,7 @@ On one core, 100,000 circles in a grid take about half a second to pack, and a m
 - A refused pattern really has the fault that's reported, at the place that's named. For a handle, the proof stops at Euler's formula, and the ring is only tested.
 - A corner's list has all of its neighbors, each once, in the order that you gave. `edges()` has each edge once.
 - A packing has exactly one circle for each corner, and one contact for each edge. The radii that you gave come back unchanged. Each gap is that of the returned circles, and each angle error is the result of measuring them. `worst_gap` and `worst_angle_error` are the largest of those. All of this holds of a failed attempt too, and its flaw is a check that it really fails. Only a boundary corner is blamed for a full turn, and only when every triangle has passed the test for being counterclockwise.
-- `pack` and `subdivide` refuse a boundary with a condition that's missing, stray or out of range, as an angle is that isn't short of a full turn by the margin. A corner that they blame for one is at fault. `subdivide` refuses nothing else. Any other `BoundaryError` from `pack` is about angles that you gave, so radii alone never get one.
+- `pack` and `subdivide` refuse a boundary with a condition that's missing, stray or out of range, and a corner that they blame for one is at fault. An angle that's within a millionth of a radian of a full turn, or over one, is out of range. `subdivide` refuses nothing else. Any other `BoundaryError` from `pack` is about angles that you gave, so radii alone never get one.
 - `subdivide` cuts each triangle into four that run the same way, keeps your corners' numbers, and adds one corner for each edge. The finer boundary has a condition for exactly the corners on it, by the rule in NOTES.md.
 
 **Checked on every call.** It's proved that `pack` can't succeed unless:
@@ -70,7 +70,7 @@ On one core, 100,000 circles in a grid take about half a second to pack, and a m
 `subdivide` also checks that what it made is a single patch, and would panic if it weren't.
 
 **Only tested:**
-- The two ways of measuring an angle, and the two tests of order, which the proofs take as they are. They're compared with other formulas, and with exact arithmetic. So it's only tested that passing them puts the neighbors in order, by sorting each circle's neighbors by direction on ragged coasts.
+- The two ways of measuring an angle, and the two tests of order, which the proofs take as they are. They're compared with other formulas, and with exact arithmetic. That passing them puts the neighbors in order is tested on ragged coasts, by comparing the directions to each circle's neighbors.
 - That `pack` succeeds when it should, and finds the right radii. They're compared with known packings, and with a plain version that adjusts one radius at a time.
 - That angles which are each in range are refused exactly when they're impossible together.
 - That a call ends, and doesn't panic. Many indexes are only checked as they're used.

@@ -206,6 +206,9 @@ pub fn find_flaw(pattern: Pattern, circles: [Circle], errors: [F64], tolerance: 
   }
 
   for at, [a, b, c] in pattern.triangles {
+    // Without this, blaming a full turn takes a long search to prove.
+    invariant all_counterclockwise(pattern.triangles[..at], circles)
+
     for (first, second) in [(a, b), (b, c), (c, a)] {
       error = gap(circles[first], circles[second])
       if not (error.abs() <= tolerance) { return :no_contact(first, second, error) }

@@ -12,11 +12,19 @@ None.
 6. The errors that I'm shown are those of the circles that I got.
 7. Subdividing gives a finer copy of the same patch, in which my corners keep their numbers.
 8. A corner that's blamed for its neighbors or its angle really has that fault.
+9. If I'm told that packing without overlap worked, no two circles overlap, and all that holds of any other success holds too.
+10. No circle is ever under its least radius, even in a failed attempt. In a success, each angle keeps its limit, and a circle has grown only if its angle is at the limit that was used, both within my tolerance.
 
 ## Other rules
-- Circles that aren't neighbors may overlap in a success, so long as every circle's neighbors are in order. `find_overlap` reports it.
+- Circles that aren't neighbors may overlap in a success of ordinary packing, so long as every circle's neighbors are in order. `find_overlap` reports it.
 - The tolerance on a gap is a share of the two radii added together, though a speck can then miss a huge neighbor by more than its own radius. An angle's error is in radians.
-- Each boundary corner takes a radius or an angle, and a boundary may mix them.
+- Each boundary corner takes a plain radius, an angle, or a least radius with a limit on its angle. A boundary may mix all three.
+- A circle keeps exactly its least radius if its angle is then at or under its limit, and otherwise grows until it's at the limit. I get the smallest radii that meet every condition at once. Rounding alone doesn't make a circle grow.
+- The angle error of a circle that may grow is its angle between the centers, less its limit. It's 0 if the circle hasn't grown and is under its limit.
+- A least radius has to be positive and finite, or it's a bad radius. A limit has to be over 0 and short of a full turn by more than a millionth of a radian, or it's a bad angle. It may be wider than the corner's triangles could ever make.
+- Limits that no radii can meet, alone or with my angles, are refused as too narrow. If no corner has a plain radius, limits and angles that close the outline within the tolerance aren't refused for their sum.
+- Packing without overlap refuses what ordinary packing does. It tries my own boundary, and then lowers every wider limit to 345 degrees, 330 and so on down to 180, passing over a step that's impossible. The answer is the first success in which no gap is below zero by more than the tolerance, with the boundary that was used. The options apply to each try.
+- If no step succeeds, I get the attempt from my own boundary. Its flaw is its own, or else names two circles that overlap. If every boundary corner may grow and no limit is under 180 degrees, there's always an answer, as far as floats and my rounds allow.
 - A mixed boundary may shrink each time that it's subdivided.
 - A very long, thin strip may be `NotPacked`, since its two sides are laid out separately and can drift apart. The owner doesn't want a new way of laying out for it.
 - A triangle that runs the other way from its neighbor is refused, and not turned over. If all of them are listed clockwise, the packing is the mirror image.
@@ -27,12 +35,12 @@ None.
 - A given angle that's in range still fails as a full turn if the centers put it at the limit or over, even within the tolerance.
 - A full turn is only reported if the attempt has no other flaw. It names the first such corner along the boundary.
 - Angles alone have to close the outline within the tolerance. The boundary's first corner takes up the difference.
-- Angles that are impossible together are found as the radii are adjusted, so with too low a `max_rounds` they give `NotPacked` instead.
-- A group of angles that's within one part in 10^12 of being impossible is refused as impossible.
+- Angles or limits that are impossible together are found as the radii are adjusted, so with too low a `max_rounds` they give `NotPacked` instead.
+- A group of angles or limits that's within one part in 10^12 of being impossible is refused as impossible.
 - The error in an angle that I gave is measured between the returned centers. An inner corner's is measured from the returned radii, as how far its neighbors are from closing, since centers always make whole turns.
 - The radii are adjusted until they stop improving, whatever the tolerance, which only decides whether the result is accepted.
 - Floats limit what can succeed. At the default tolerance, expect `NotPacked` if circles about 10^10 times smaller than the patch lie in two separate places. A looser tolerance accepts more.
 - A radius under 2.2e-308, whether given or found, has too few digits to check, so the result is `NotPacked`.
 - A tolerance that isn't positive and finite, or asking a pattern about a corner that it doesn't have, is the caller's bug, and panics.
 - The boundary's first edge points along the x axis, and y points up.
-- Subdividing halves each given radius and keeps each angle. A new boundary corner gets the mean of its neighbors' halved radii if both have one, and otherwise a straight angle. So the outline keeps its length if it has only radii or only angles. It doesn't check that the angles are possible together, which `pack` does.
+- Subdividing halves each plain or least radius, and keeps each angle and limit. A new boundary corner beside an angle is straight. Any other gets the mean of its neighbors' halved radii, which is plain if both are. If not, it's a least radius, whose limit is the widest of their limits and 180 degrees. So the outline keeps its length if it has only plain radii or only angles. It doesn't check that the angles and limits are possible together, which `pack` does.

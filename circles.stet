@@ -46,7 +46,8 @@ pub data Packing {
   // One for each of the pattern's edges.
   contacts: List<Contact>,
   // How far each corner's angle is over its target, in radians. A given angle is measured between
-  // the centers, and an inner corner's full turn from the radii. It's 0 where the radius was given.
+  // the centers, and an inner corner's full turn from the radii. It's 0 where a plain radius was
+  // given. A limit counts as a given angle, unless its circle hasn't grown and is under it.
   angle_errors: List<F64>,
   rounds: Int,
 }
@@ -64,6 +65,12 @@ NotPacked is Shown {
 // Gives every corner on the boundary the same radius.
 pub fn equal_radii(pattern: Pattern, radius: F64) -> Boundary {
   boundaries.equal_radii(pattern, radius)
+}
+
+// Gives every corner on the boundary the same least radius, and lets its circle grow to keep its
+// angle to the limit.
+pub fn least_radii(pattern: Pattern, radius: F64, limit: F64) -> Boundary {
+  boundaries.least_radii(pattern, radius, limit)
 }
 
 // Finds the circles. The smallest is centered on the origin, the boundary's first edge points along

@@ -44,6 +44,10 @@ fn checked_angles(
       none => expect turn.is_near(tau, slack)
       some(:radius(radius)) => expect circles[corner].radius == radius
       some(:angle(angle)) => expect turn.is_near(angle, slack)
+      some(:at_least(least, limit)) => {
+        expect circles[corner].radius >= least and turn <= limit + slack
+        expect circles[corner].radius == least or turn.is_near(limit, slack)
+      }
     }
   }
 
@@ -208,6 +212,12 @@ fn expect_true_errors(triangles: [Triangle], boundary: Boundary, packing: Packin
         circles[before[corner]],
         angle + error,
       )
+      some(:at_least(least, limit)) => {
+        expect circles[corner].radius >= least
+        if circles[corner].radius == least { expect error >= 0.0 }
+        expect (circles[corner].radius == least and error == 0.0)
+          or spans(circles[corner], circles[after[corner]], circles[before[corner]], limit + error)
+      }
     }
   }
 }
@@ -667,4 +677,43 @@ test "on a ragged coast, neighbors are in order in a success, and out of it wher
 
   expect_packed(pattern.triangles, boundary, packing, options.tolerance)
   for corner in 0..pattern.corner_count { expect meets_in_order(pattern, packing, corner) }
+}
+
+fn degrees(count: Int) -> F64 { F64(count).to_radians() }
+
+fn Packing.radii(self) -> List<F64> { @circles.map(circle => circle.radius) }
+
+test "a circle that's under its limit keeps its least radius, and has no error" {
+  pattern = fan(5)
+  packing = pack(pattern, least_radii(pattern, 1.0, degrees(350)))
+  expect packing == pack(pattern, equal_radii(pattern, 1.0))
+}
+
+test "a circle that's left over its limit has the difference as its error" {
+  pattern = fan(5)
+  boundary = least_radii(pattern, 1.0, degrees(290))
+  refused = refusal(pattern, boundary, Options { max_rounds: 0 })
+  expect refused.flaw is :wrong_angle(0, error) and error.is_near(degrees(10), 1e-12)
+  expect_true_errors(pattern.triangles, boundary, refused.attempt)
+}
+
+test "a least radius has to be positive and finite" {
+  pattern = Pattern(flower(4))
+  var boundary = least_radii(pattern, 1.0, degrees(350))
+  boundary[3] = :at_least(each(0.0, -1.0, F64.nan(), F64.infinity()), degrees(350))
+  expect pack(pattern, boundary) fails BoundaryError.bad_radius(3)
+  expect subdivide(pattern, boundary) fails BoundaryError.bad_radius(3)
+}
+
+test "a limit has to be over 0, and short of a full turn by over the margin" {
+  pattern = Pattern(flower(4))
+  var boundary = least_radii(pattern, 1.0, degrees(350))
+  boundary[3] = :at_least(1.0, each(0.0, -1.0, F64.nan(), degrees(360), nearly_a_turn))
+  expect pack(pattern, boundary) fails BoundaryError.bad_angle(3)
+  expect subdivide(pattern, boundary) fails BoundaryError.bad_angle(3)
+}
+
+test "a limit may be wider than its corner's triangles could make" {
+  pattern = Pattern([[0, 1, 2]])
+  expect pack(pattern, least_radii(pattern, 1.0, tau - 1.001e-6)).radii() == [1.0, 1.0, 1.0]
 }

@@ -5,7 +5,9 @@ import ./pattern { Pattern }
 
 // An angle is in radians, and is measured inside the patch, at the circle's center, between its two
 // neighbors on the boundary. So pi makes a straight side.
-pub type Condition = radius(F64) | angle(F64)
+//
+// With `at_least`, a circle has that radius, unless it has to grow to keep its angle to the limit.
+pub type Condition = radius(F64) | angle(F64) | at_least(radius: F64, limit: F64)
 
 // Every angle on the boundary has to be under this, so that a circle's last neighbors don't lie
 // among its first. The margin keeps rounding from deciding one that's exactly a full turn.
@@ -53,11 +55,23 @@ pub spec fn fits(pattern: Pattern, boundary: Boundary) -> Bool {
 }
 
 spec fn is_in_range(pattern: Pattern, corner: Int, condition: Condition) -> Bool {
+  not has_bad_radius(condition) and not has_bad_angle(pattern, corner, condition)
+}
+
+spec fn has_bad_radius(condition: Condition) -> Bool {
   match condition {
-    :radius(radius) => radius > 0.0 and radius.is_finite()
-    :angle(angle) => 0 <= corner < pattern.corner_count
+    :radius(radius) | :at_least(radius, _) => not (radius > 0.0 and radius.is_finite())
+    :angle(_) => false
+  }
+}
+
+spec fn has_bad_angle(pattern: Pattern, corner: Int, condition: Condition) -> Bool {
+  match condition {
+    :radius(_) => false
+    :angle(angle) => not (0 <= corner < pattern.corner_count
       and 0.0 < angle < pi * F64(pattern.triangle_count_at(corner))
-      and is_short_of_a_turn(angle)
+      and is_short_of_a_turn(angle))
+    :at_least(_, limit) => not (limit > 0.0 and is_short_of_a_turn(limit))
   }
 }
 
@@ -67,12 +81,9 @@ pub spec fn is_at_fault(pattern: Pattern, boundary: Boundary, error: BoundaryErr
   match error {
     :missing_condition(corner) => pattern.boundary.has(corner) and not boundary.has(corner)
     :not_on_boundary(corner) => boundary.has(corner) and not pattern.boundary.has(corner)
-    :bad_radius(corner) => boundary.get(corner) is some(condition)
-      and condition is :radius(_)
-      and not is_in_range(pattern, corner, condition)
-    :bad_angle(corner) => boundary.get(corner) is some(condition)
-      and condition is :angle(_)
-      and not is_in_range(pattern, corner, condition)
+    :bad_radius(corner) => boundary.get(corner) is some(condition) and has_bad_radius(condition)
+    :bad_angle(corner) =>
+      boundary.get(corner) is some(condition) and has_bad_angle(pattern, corner, condition)
     :outline_open(_) => fits(pattern, boundary)
       and every _, condition in boundary { condition is :angle(_) }
     :angles_too_wide(_) | :angles_too_narrow(_) =>
@@ -94,6 +105,11 @@ pub spec fn have_angles(boundary: Boundary, corners: [Int]) -> Bool {
 // Gives every corner on the boundary the same radius.
 pub fn equal_radii(pattern: Pattern, radius: F64) -> Boundary {
   Map.of(pattern.boundary, corner => (corner, Condition.radius(radius)))
+}
+
+// Gives every corner on the boundary the same least radius, and the same limit on its angle.
+pub fn least_radii(pattern: Pattern, radius: F64, limit: F64) -> Boundary {
+  Map.of(pattern.boundary, corner => (corner, Condition.at_least(radius, limit)))
 }
 
 // Angles alone decide a packing's shape, but not its size.
@@ -127,6 +143,10 @@ pub fn check_conditions(pattern: Pattern, boundary: Boundary) fails BoundaryErro
       :angle(angle) => {
         widest = pi * F64(pattern.triangle_count_at(corner))
         if not (0.0 < angle < widest and angle < angle_limit) { fail :bad_angle(corner) }
+      }
+      :at_least(radius, limit) => {
+        if not (0.0 < radius < F64.infinity()) { fail :bad_radius(corner) }
+        if not (0.0 < limit < angle_limit) { fail :bad_angle(corner) }
       }
     }
   }

@@ -36,7 +36,8 @@ pub fn gap(a: Circle, b: Circle) -> F64 {
   ((b.x - a.x).hypot(b.y - a.y) - reach) / reach
 }
 
-// How far each corner's angle is over its target, in radians. It's 0 where the radius was given.
+// How far each corner's angle is over its target, in radians. It's 0 where a plain radius was
+// given, and where a circle has kept its least radius and is under its limit.
 //
 // A given angle is measured between the centers, since small gaps can add up to a larger error
 // there than the radii show. Around an inner circle the centers always make whole turns, so its
@@ -52,6 +53,10 @@ pub fn angle_errors(pattern: Pattern, boundary: Boundary, circles: [Circle]) -> 
       none => angle_sum(pattern, radii, corner) - tau
       some(:angle(wanted)) => swept_angle(circles, corner, pattern.neighbors(corner)) - wanted
       some(:radius(_)) => 0.0
+      some(:at_least(least, limit)) => {
+        angle = swept_angle(circles, corner, pattern.neighbors(corner))
+        if radii[corner] == least and angle < limit { 0.0 } else { angle - limit }
+      }
     }
   })
 }
@@ -94,6 +99,13 @@ pub spec fn are_true_angle_errors(
         identical(error, angle_sum(pattern, circles.map(circle => circle.radius), corner) - tau)
       } else if boundary.get(corner) is some(:angle(wanted)) {
         identical(error, swept_angle(circles, corner, pattern.neighbors(corner)) - wanted)
+      } else if boundary.get(corner) is some(:at_least(least, limit)) {
+        angle = swept_angle(circles, corner, pattern.neighbors(corner))
+        if circles[corner].radius == least and angle < limit {
+          error == 0.0
+        } else {
+          identical(error, angle - limit)
+        }
       } else {
         error == 0.0
       }

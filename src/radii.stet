@@ -79,7 +79,7 @@ fn target_angle(boundary: Boundary, corner: Int) -> F64? {
   match boundary.get(corner) {
     none => tau
     some(:angle(wanted)) => wanted
-    some(:radius(_)) => none
+    some(:radius(_) | :at_least(_, _)) => none
   }
 }
 
@@ -121,7 +121,7 @@ fn first_radii(pattern: Pattern, boundary: Boundary) -> List<F64> {
 }
 
 fn given_radius(boundary: Boundary, corner: Int) -> F64? {
-  if boundary.get(corner) is some(:radius(radius)) { radius } else { none }
+  if boundary.get(corner) is some(:radius(radius) | :at_least(radius, _)) { radius } else { none }
 }
 
 fn measure(pattern: Pattern, targets: [F64?], take radii: List<F64>) -> Trial {

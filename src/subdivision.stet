@@ -51,8 +51,7 @@ spec fn is_triangle(t: Triangle, a: Int, b: Int, c: Int) -> Bool {
   t[0] == a and t[1] == b and t[2] == c
 }
 
-// Says that a corner of the boundary keeps its angle, or half its radius, and that the new corner
-// after it gets the mean of two halved radii, or else a straight angle.
+// Says that a corner of the boundary, and the new corner after it, have the conditions they should.
 spec fn is_carried_over(
   fine: Boundary,
   coarse: Boundary,
@@ -62,17 +61,36 @@ spec fn is_carried_over(
 ) -> Bool {
   kept = fine.get(corner) else return false
   added = fine.get(halfway) else return false
-  match coarse.get(corner) {
-    none => false
-    some(:angle(angle)) => kept == :angle(angle) and added == :angle(pi)
-    some(:radius(a)) => kept is :radius(half)
-      and identical(half, a / 2.0)
-      and if coarse.get(next) is some(:radius(b)) {
-        added is :radius(mean) and identical(mean, a / 4.0 + b / 4.0)
-      } else {
-        added == :angle(pi)
-      }
+  first = coarse.get(corner) else return false
+  second = coarse.get(next) else return false
+  is_kept(kept, first) and is_between(added, first, second)
+}
+
+// Says that a corner keeps its angle or its limit, and half of its plain or least radius.
+spec fn is_kept(kept: Condition, given: Condition) -> Bool {
+  match given {
+    :angle(angle) => kept == :angle(angle)
+    :radius(radius) => kept is :radius(half) and identical(half, radius / 2.0)
+    :at_least(radius, limit) =>
+      kept is :at_least(half, same) and identical(half, radius / 2.0) and identical(same, limit)
   }
+}
+
+// Says that a new corner beside an angle is straight, and that any other has the mean of two halved
+// radii. Unless both are plain, it may grow, with the widest of their limits and a straight angle.
+spec fn is_between(added: Condition, first: Condition, second: Condition) -> Bool {
+  match (first, second) {
+    (:angle(_), _) | (_, :angle(_)) => added == :angle(pi)
+    (:radius(a), :radius(b)) => added is :radius(mean) and identical(mean, a / 4.0 + b / 4.0)
+    (:radius(a), :at_least(b, limit)) | (:at_least(a, limit), :radius(b)) =>
+      may_grow(added, a / 4.0 + b / 4.0, max(limit, pi))
+    (:at_least(a, one), :at_least(b, other)) =>
+      may_grow(added, a / 4.0 + b / 4.0, max(max(one, other), pi))
+  }
+}
+
+spec fn may_grow(condition: Condition, radius: F64, limit: F64) -> Bool {
+  condition is :at_least(least, widest) and identical(least, radius) and identical(widest, limit)
 }
 
 // Says that each triangle has become four, with a new corner for each of these edges, and that the
@@ -173,10 +191,20 @@ fn halved(condition: Condition) -> Condition {
   match condition {
     :radius(radius) => :radius(radius / 2.0)
     :angle(angle) => :angle(angle)
+    :at_least(radius, limit) => :at_least(radius / 2.0, limit)
   }
 }
 
-// Between two radii, this keeps the edge's length. Beside an angle, it keeps the edge straight.
+// Between two radii, this keeps the edge's length. Beside an angle, it keeps the edge straight. A
+// new limit always lets the edge stay straight, or sharp corners would multiply.
 fn between(first: Condition, second: Condition) -> Condition {
-  if first is :radius(a) and second is :radius(b) { :radius(a / 4.0 + b / 4.0) } else { :angle(pi) }
+  (:radius(a) | :at_least(a, _)) = first else return :angle(pi)
+  (:radius(b) | :at_least(b, _)) = second else return :angle(pi)
+  mean = a / 4.0 + b / 4.0
+  if first is :radius(_) and second is :radius(_) { return :radius(mean) }
+
+  var widest = pi
+  if first is :at_least(_, limit) { widest = max(widest, limit) }
+  if second is :at_least(_, limit) { widest = max(widest, limit) }
+  :at_least(mean, widest)
 }

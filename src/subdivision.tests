@@ -1,6 +1,6 @@
 import random
 import ./boundary { equal_radii }
-import ./samples { irregular }
+import ./samples { flower, irregular }
 
 test "a triangle becomes four, with its conditions carried over" {
   boundary: Boundary = Map.of_pairs([(0, :radius(2.0)), (1, :radius(6.0)), (2, :angle(0.5))])
@@ -8,6 +8,28 @@ test "a triangle becomes four, with its conditions carried over" {
   expect finer.pattern.triangles == [[0, 3, 4], [1, 5, 3], [2, 4, 5], [3, 5, 4]]
   expect finer.pattern.boundary.map(corner => finer.boundary[corner])
     == [:radius(1.0), :radius(2.0), :radius(3.0), :angle(pi), :angle(0.5), :angle(pi)]
+}
+
+test "a least radius is halved, and a new corner beside it may grow or stay straight" {
+  (limit, new_limit) = each((200.0, 200.0), (100.0, 180.0))
+  boundary: Boundary = Map.of_pairs([
+    (1, :at_least(2.0, 100.0.to_radians())),
+    (2, :at_least(4.0, limit.to_radians())),
+    (3, :radius(6.0)),
+    (4, :angle(pi / 2.0)),
+  ])
+
+  finer = subdivide(Pattern(flower(4)), boundary)
+  expect finer.pattern.boundary.map(corner => finer.boundary[corner]) == [
+    :at_least(1.0, 100.0.to_radians()),
+    :at_least(1.5, new_limit.to_radians()),
+    :at_least(2.0, limit.to_radians()),
+    :at_least(2.5, new_limit.to_radians()),
+    :radius(3.0),
+    :angle(pi),
+    :angle(pi / 2.0),
+    :angle(pi),
+  ]
 }
 
 test "a boundary that doesn't fit its pattern is refused" {

@@ -132,6 +132,11 @@ pub fn pack(pattern: Pattern, boundary: Boundary, options: Options = Options {})
     }
   }
 
+  // Each limit is kept by the centers, and a circle has only grown if its angle is at its limit.
+  claim if succeeds {
+    keeps_limits(result.circles, pattern, boundary, options.tolerance)
+  }
+
   // Whether it works or not, what comes back is a true report, and so is the flaw.
   claim if succeeds { is_true_report(result, pattern, boundary) }
   claim if fails NotPacked(refused) { is_true_report(refused.attempt, pattern, boundary) }
@@ -147,7 +152,7 @@ pub fn pack(pattern: Pattern, boundary: Boundary, options: Options = Options {})
   claim if fails BoundaryError(error) { boundaries.is_at_fault(pattern, boundary, error) }
 
   boundaries.check_boundary(pattern, boundary, options.tolerance)
-  settled = radii.settle(pattern, boundary, options.max_rounds)
+  settled = radii.settle(pattern, boundary, options.max_rounds, options.tolerance)
   circles = layout.lay_out(pattern, settled.radii)
   angle_errors = inspection.angle_errors(pattern, boundary, circles)
   contacts = pattern.edges().map(((first, second)) => {
@@ -171,12 +176,31 @@ pub fn pack(pattern: Pattern, boundary: Boundary, options: Options = Options {})
   packing
 }
 
-// Says that a packing has a circle for each corner, with the radius that was given, if any, and one
-// contact for each edge, and that its gaps and angle errors are those of its own circles.
+pub spec fn keeps_limits(
+  circles: [Circle],
+  pattern: Pattern,
+  boundary: Boundary,
+  tolerance: F64,
+) -> Bool {
+  every corner, condition in boundary {
+    if condition is :at_least(least, limit) {
+      0 <= corner < pattern.corner_count
+        and circles.get(corner) is some(circle)
+        and inspection.swept_angle(circles, corner, pattern.neighbors(corner)) - limit <= tolerance
+        and (circle.radius == least
+          or inspection.swept_angle(circles, corner, pattern.neighbors(corner)) - limit
+            >= -tolerance)
+    }
+  }
+}
+
+// Says that a packing has a circle for each corner, with its plain radius or at least its least
+// one, and one contact for each edge, and that its gaps and angle errors are those of its circles.
 pub spec fn is_true_report(packing: Packing, pattern: Pattern, boundary: Boundary) -> Bool {
   circles = packing.circles
   circles.size == pattern.corner_count
     and radii.keeps_given(boundary, circles.map(circle => circle.radius))
+    and radii.keeps_least(boundary, circles.map(circle => circle.radius))
     and patterns.are_edges_of(
       packing.contacts.map(contact => (contact.first, contact.second)),
       pattern.triangles,

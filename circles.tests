@@ -717,3 +717,80 @@ test "a limit may be wider than its corner's triangles could make" {
   pattern = Pattern([[0, 1, 2]])
   expect pack(pattern, least_radii(pattern, 1.0, tau - 1.001e-6)).radii() == [1.0, 1.0, 1.0]
 }
+
+// Packs, and checks the result against the spec.
+fn checked_packing(pattern: Pattern, boundary: Boundary, tolerance: F64 = 1e-6) -> Packing {
+  packing = pack(pattern, boundary, Options { tolerance })
+  expect_packed(pattern.triangles, boundary, packing, tolerance)
+  packing
+}
+
+fn Packing.has_radius(self, corner: Int, rounded: F64) -> Bool {
+  @circles[corner].radius.is_near(rounded, 5e-6)
+}
+
+test "a circle that's over its limit grows until it's at it, though others may still overlap" {
+  pattern = fan(7)
+  (limit, radius, overlap) = each((350, 1.36620, some((1, 8))), (180, 3.49396, none))
+  packing = checked_packing(pattern, least_radii(pattern, 1.0, degrees(limit)))
+  expect packing.has_radius(0, radius) and packing.radii()[1..] == List.filled(8, 1.0)
+  expect packing.find_overlap() == overlap
+}
+
+test "one circle's growth can make another grow" {
+  boundary: Boundary = Map.of_pairs([
+    (0, :at_least(1.0, degrees(40))),
+    (1, :at_least(1.0, degrees(65))),
+    (2, :radius(1.0)),
+  ])
+
+  packing = checked_packing(Pattern([[0, 1, 2]]), boundary)
+  expect packing.has_radius(0, 2.10821) and packing.has_radius(1, 1.20446)
+  expect packing.circles[2].radius == 1.0
+}
+
+test "circles that are exactly at their limits don't grow, in any unit" {
+  (petals, limit) = each((6, 120), (3, 60), (4, 90), (5, 108), (360, 179))
+  unit = each(1.0, 0.1, 1e-250, 1e250)
+  pattern = Pattern(flower(petals))
+  packing = checked_packing(pattern, least_radii(pattern, unit, degrees(limit)))
+  expect packing.radii()[1..] == List.filled(petals, unit)
+}
+
+test "a packing's own radii and angles, as least radii and limits, make nothing grow" (seed: u32) {
+  var rng = random.new(seed)
+  pattern = Pattern(irregular(rng.between(1, 8), rng.between(1, 8), rng.below(30), edit rng))
+  var boundary =
+    Map.of(pattern.boundary, corner => (corner, Condition.radius(10.0.pow(rng.float()))))
+  first = checked_attempt(pattern, boundary).radii()
+  for corner in pattern.boundary {
+    angle = radii.angle_sum(pattern, first, corner)
+    if angle < nearly_a_turn { boundary[corner] = :at_least(first[corner], angle) }
+  }
+
+  second = checked_attempt(pattern, boundary).radii()
+  for corner in pattern.boundary { expect second[corner] == first[corner] }
+}
+
+test "a circle that's barely over its limit grows, unless that's rounding and within the tolerance" {
+  pattern = fan(3)
+  (over, tolerance, has_grown) = each((1e-11, 0.1, true), (5e-13, 0.1, false), (5e-13, 1e-13, true))
+  packing = checked_packing(pattern, least_radii(pattern, 1.0, pi - over), tolerance)
+  expect (packing.circles[0].radius > 1.0) == has_grown
+}
+
+test "stopped after any round, no circle is under its least radius" (seed: u32) {
+  var rng = random.new(seed)
+  pattern = Pattern(ragged(rng.between(3, 20), edit rng))
+  boundary = Map.of(pattern.boundary, corner => {
+    (corner, Condition.at_least(30.0.pow(rng.float()), degrees(rng.between(180, 300))))
+  })
+
+  for max_rounds in 0..10 {
+    attempt = pack(pattern, boundary, Options { max_rounds }) catch NotPacked(e) { e.attempt }
+    expect attempt.rounds <= max_rounds
+    expect_true_errors(pattern.triangles, boundary, attempt)
+  }
+
+  _ = checked_packing(pattern, boundary)
+}

@@ -23,7 +23,7 @@ pub fn check_angles(pattern: Pattern, boundary: Boundary, radii: [F64]) fails Bo
 
   var free = List<Int>()
   for corner in 0..pattern.corner_count {
-    if boundary.get(corner) is not some(:radius(_)) { free.push(corner) }
+    if boundary.get(corner) is not some(:radius(_) | :at_least(_, _)) { free.push(corner) }
   }
 
   free.sort_by(corner => radii[corner])

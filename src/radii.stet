@@ -5,7 +5,8 @@
 // 1991), so there's at most one answer, and going downhill leads to it from any start.
 
 import math { tau }
-import ./boundary { Boundary, BoundaryError, blames_given_angles, has_only_angles }
+import ./boundary { Boundary, BoundaryError, blames_given_angles, fits, has_only_angles }
+import ./growth
 import ./linear { Link, Matrix }
 import ./obstruction { check_angles }
 import ./pattern { Pattern }
@@ -34,14 +35,23 @@ pub spec fn keeps_given(boundary: Boundary, radii: [F64]) -> Bool {
   }
 }
 
+pub spec fn keeps_least(boundary: Boundary, radii: [F64]) -> Bool {
+  every corner, condition in boundary {
+    if condition is :at_least(least, _) { 0 <= corner < radii.size and radii[corner] >= least }
+  }
+}
+
 // Returns the radii once they stop improving, or after `max_rounds`. The caller has to judge them.
 //
-// It doesn't stop at a tolerance, because the layout adds up the errors of many corners.
-pub fn settle(pattern: Pattern, boundary: Boundary, max_rounds: Size) -> Settled
+// It doesn't stop at the tolerance, because the layout adds up the errors of many corners.
+pub fn settle(pattern: Pattern, boundary: Boundary, max_rounds: Size, tolerance: F64) -> Settled
     fails BoundaryError {
-  require boundary.all((corner, _) => 0 <= corner < pattern.corner_count)
+  proved require fits(pattern, boundary)
 
-  claim if succeeds { keeps_given(boundary, result.radii) }
+  claim if succeeds {
+    keeps_given(boundary, result.radii) and keeps_least(boundary, result.radii)
+  }
+
   claim if fails BoundaryError(error) { blames_given_angles(boundary, error) }
 
   var targets = List.filled_by(pattern.corner_count, corner => target_angle(boundary, corner))
@@ -51,17 +61,37 @@ pub fn settle(pattern: Pattern, boundary: Boundary, max_rounds: Size) -> Settled
   if is_size_free { targets[pattern.boundary[0]] = none }
 
   var trial = measure(pattern, targets, first_radii(pattern, boundary))
-  var least_error = trial.typical_error, rounds = 0
-  while rounds < max_rounds and trial.typical_error > rounding {
+  var least_error = trial.typical_error, rounds = 0, is_stalled = false
+  while rounds < max_rounds {
     // A given radius has no target, so no step changes it.
     invariant keeps_given(boundary, trial.radii) and trial.radii.size == pattern.corner_count
 
+    // In the end, what would miss the tolerance can't be put down to rounding.
+    is_settled = is_stalled or not (trial.typical_error > rounding)
+    doubt =
+      min(growth.doubt(trial.errors), if is_settled { tolerance / 2.0 } else { F64.infinity() })
+    if growth.let_go(pattern, boundary, trial.radii, doubt, edit targets) {
+      trial = measure(pattern, targets, trial.radii)
+      least_error = trial.typical_error
+    } else if is_settled {
+      break
+    }
+
     step = newton_step(pattern, targets, trial)
-    trial = go_downhill(pattern, targets, trial, step, least_error) else break
+    trial = go_downhill(pattern, targets, trial, step, least_error) else {
+      is_stalled = true
+      continue
+    }
+
     rounds += 1
-    check_angles(pattern, boundary, trial.radii)
-    if least_error / 2.0 < trial.typical_error < nearly_settled { break }
+    is_stalled = least_error / 2.0 < trial.typical_error < nearly_settled
     least_error = min(least_error, trial.typical_error)
+    if growth.hold(boundary, edit trial.radii, edit targets) {
+      trial = measure(pattern, targets, trial.radii)
+      (least_error, is_stalled) = (trial.typical_error, false)
+    }
+
+    check_angles(pattern, boundary, trial.radii)
   }
 
   radii = if is_size_free { with_unit_outline(pattern, trial.radii) } else { trial.radii }
@@ -74,7 +104,7 @@ fn with_unit_outline(pattern: Pattern, radii: [F64]) -> List<F64> {
   radii.map(radius => radius / length)
 }
 
-// The angle that a corner's triangles should add up to, or none if its radius is given instead.
+// The angle that a corner's triangles should add up to, or none if its radius is held instead.
 fn target_angle(boundary: Boundary, corner: Int) -> F64? {
   match boundary.get(corner) {
     none => tau

@@ -414,7 +414,12 @@ test "two long parallel sides can't meet at a corner" {
 
 // The model tries every group of corners whose radii are free. It returns the boundary corners of
 // those that ask too much or too little, with angles counted exactly, in twelfths of pi.
-fn impossible_groups(pattern: Pattern, twelfths: Map<Int, Int>) -> List<BoundaryError> {
+// Those that are in `limits` may be narrower than they ask.
+fn impossible_groups(
+  pattern: Pattern,
+  twelfths: Map<Int, Int>,
+  limits: [Int] = [],
+) -> List<BoundaryError> {
   var free = List<Int>(), found = List<BoundaryError>()
   for corner in 0..pattern.corner_count {
     if twelfths.has(corner) or not pattern.boundary.has(corner) { free.push(corner) }
@@ -422,13 +427,19 @@ fn impossible_groups(pattern: Pattern, twelfths: Map<Int, Int>) -> List<Boundary
 
   for mask in 1..1 << free.size {
     group = free.filter(corner => ((mask >> (free.find(corner) else 0)) & 1) == 1)
-    if group.size == pattern.corner_count { continue }
-
     asked = group.sum(corner => twelfths.get(corner) else 24)
     named = group.filter(corner => twelfths.has(corner))
     touched = pattern.triangles.count(triangle => triangle.any(corner => group.has(corner)))
     held = pattern.triangles.count(triangle => triangle.all(corner => group.has(corner)))
-    if asked >= 12 * touched { found.push(:angles_too_wide(named)) }
+    if group.size == pattern.corner_count {
+      if asked < 12 * held { found.push(:angles_too_narrow(named)) }
+      continue
+    }
+
+    if asked >= 12 * touched and not group.any(corner => limits.has(corner)) {
+      found.push(:angles_too_wide(named))
+    }
+
     if asked <= 12 * held { found.push(:angles_too_narrow(named)) }
   }
 
@@ -793,4 +804,79 @@ test "stopped after any round, no circle is under its least radius" (seed: u32) 
   }
 
   _ = checked_packing(pattern, boundary)
+}
+
+test "limits that just close the outline are all met, by the smallest circles that can" {
+  pattern = Pattern(flower(4))
+  var boundary = least_radii(pattern, 1.0, degrees(90))
+  boundary[2] = :at_least(2.0, degrees(90))
+  packing = checked_packing(pattern, boundary)
+  expect packing.has_radius(0, 0.82843) and packing.circles[2].radius == 2.0
+  for corner in 1..=4 { expect packing.circles[corner].radius.is_near(2.0, 1e-12) }
+}
+
+test "limits that can't close the outline are refused, alone or with angles" {
+  pattern = Pattern(flower(4))
+  var boundary = least_radii(pattern, 1.0, degrees(80))
+  boundary[2] = each(:at_least(2.0, degrees(80)), :angle(degrees(119)))
+  expect pack(pattern, boundary) fails BoundaryError.angles_too_narrow([1, 2, 3, 4])
+}
+
+test "limits that close the outline within the tolerance share the difference" {
+  pattern = Pattern(flower(4))
+  boundary = least_radii(pattern, 1.0, 1.5707)
+  expect pack(pattern, boundary, Options {
+    tolerance: 3.8e-4,
+  }) fails BoundaryError.angles_too_narrow(_)
+
+  packing = checked_packing(pattern, boundary, 3.9e-4)
+  expect packing.radii()[1..] == [1.0, 1.0, 1.0, 1.0]
+  for error in packing.angle_errors[1..] { expect error.is_near(pi / 2.0 - 1.5707, 1e-12) }
+}
+
+test "with no plain radius, some circle keeps its least one, even if rounding puts all over" {
+  petals = each(3..40)
+  pattern = Pattern(flower(petals))
+  var boundary = least_radii(pattern, 1.0, pi - tau / F64(petals))
+  boundary[2] = :at_least(3.0, pi - tau / F64(petals))
+  attempt = pack(pattern, boundary, Options { tolerance: 1e-15 }) catch e {
+    // At this tolerance, rounding alone can leave the outline open.
+    if e is NotPacked(refused) { refused.attempt } else { return }
+  }
+
+  expect attempt.circles[2].radius == 3.0
+}
+
+test "limits that leave their own triangle less than half a turn are refused" {
+  pattern = Pattern(grid(1, 1))
+  var boundary = least_radii(pattern, 1.0, each(1.0, pi / 3.0))
+  boundary[3] = each(:radius(1.0), :at_least(1.0, 6.0), :at_least(1e30, 6.0))
+  expect pack(pattern, boundary) fails BoundaryError.angles_too_narrow([0, 1, 2])
+}
+
+test "limits and angles are refused exactly when some group of them is impossible" (seed: u32) {
+  var rng = random.new(seed)
+  pattern = Pattern(irregular(rng.between(1, 3), 1, rng.below(3), edit rng))
+  var twelfths = Map<Int, Int>(), limits = List<Int>(), boundary = Boundary()
+  for at, corner in pattern.boundary {
+    radius = 100.0.pow(rng.float())
+    if at == 0 or rng.chance(0.7) {
+      twelfths[corner] = rng.between(1, if rng.chance(0.5) { 12 } else { 23 })
+      limits.push(corner)
+      boundary[corner] = :at_least(radius, F64(twelfths[corner]) * pi / 12.0)
+    } else if rng.chance(0.7) {
+      twelfths[corner] = 1 + rng.below(most_twelfths(pattern, corner))
+      boundary[corner] = :angle(F64(twelfths[corner]) * pi / 12.0)
+    } else {
+      boundary[corner] = :radius(radius)
+    }
+  }
+
+  impossible = impossible_groups(pattern, twelfths, limits)
+  _ = checked_attempt(pattern, boundary) catch BoundaryError(error) {
+    expect impossible.has(error)
+    return
+  }
+
+  expect impossible.is_empty()
 }

@@ -76,7 +76,8 @@ spec fn has_bad_angle(pattern: Pattern, corner: Int, condition: Condition) -> Bo
 }
 
 // Says that the corner which the error names has that fault. Of angles that are only wrong
-// together, it says that each condition is right by itself, and that nothing but angles is blamed.
+// together, it says that each condition is right by itself, and that nothing but angles and limits
+// is blamed.
 pub spec fn is_at_fault(pattern: Pattern, boundary: Boundary, error: BoundaryError) -> Bool {
   match error {
     :missing_condition(corner) => pattern.boundary.has(corner) and not boundary.has(corner)
@@ -91,15 +92,22 @@ pub spec fn is_at_fault(pattern: Pattern, boundary: Boundary, error: BoundaryErr
   }
 }
 
-// Says that the boundary has angles, and that the error names a group of them.
+// Says that the boundary has angles or limits, and that the error names a group of them. A limit is
+// never blamed for being too wide.
 pub spec fn blames_given_angles(boundary: Boundary, error: BoundaryError) -> Bool {
-  (any _, condition in boundary { condition is :angle(_) })
-    and error is :angles_too_wide(corners) | :angles_too_narrow(corners)
-    and have_angles(boundary, corners)
+  (any _, condition in boundary { condition is not :radius(_) }) and match error {
+    :angles_too_wide(corners) => have_angles(boundary, corners)
+    :angles_too_narrow(corners) => have_angles_or_limits(boundary, corners)
+    else => false
+  }
 }
 
 pub spec fn have_angles(boundary: Boundary, corners: [Int]) -> Bool {
   every corner in corners { boundary.get(corner) is some(:angle(_)) }
+}
+
+pub spec fn have_angles_or_limits(boundary: Boundary, corners: [Int]) -> Bool {
+  every corner in corners { boundary.get(corner) is some(:angle(_) | :at_least(_, _)) }
 }
 
 // Gives every corner on the boundary the same radius.
@@ -122,9 +130,11 @@ pub fn check_boundary(pattern: Pattern, boundary: Boundary, tolerance: F64) fail
   claim if fails BoundaryError(error) { is_at_fault(pattern, boundary, error) }
 
   check_conditions(pattern, boundary)
+  excess = excess_angle(boundary) else return
   if has_only_angles(boundary) {
-    excess = excess_angle(boundary)
     if excess.abs() > tolerance { fail :outline_open(excess) }
+  } else if excess < -tolerance {
+    fail :angles_too_narrow(pattern.boundary.sorted())
   }
 }
 
@@ -156,12 +166,18 @@ pub fn check_conditions(pattern: Pattern, boundary: Boundary) fails BoundaryErro
   }
 }
 
+// How far the angles and limits add up to more than closes the outline. It's none if some corner
+// has a plain radius, since that one can take up the difference.
+//
 // A walk around a closed outline makes one full turn. The sum is exact, since a great many turns to
 // the left can come before those to the right that cancel them.
-fn excess_angle(boundary: Boundary) -> F64 {
+pub fn excess_angle(boundary: Boundary) -> F64? {
   var turned = math.ExactSum()
   for _, condition in boundary {
-    if condition is :angle(angle) { turned.add(pi - angle) }
+    match condition {
+      :radius(_) => return none
+      :angle(angle) | :at_least(_, angle) => turned.add(pi - angle)
+    }
   }
 
   tau - turned.value()

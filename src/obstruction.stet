@@ -5,9 +5,11 @@
 // otherwise, adjusting makes the group's circles shrink or grow without end. So the groups to try
 // are the few smallest circles and the few largest. What's found is impossible whatever the radii
 // were.
+//
+// A limit counts as the angle of a circle that has grown, but it can only be too narrow.
 
 import math { pi }
-import ./boundary { Boundary, BoundaryError, blames_given_angles, have_angles }
+import ./boundary { Boundary, BoundaryError, Condition, blames_given_angles, have_angles_or_limits }
 import ./pattern { Pattern }
 import ./total { Total }
 
@@ -19,15 +21,20 @@ type Limit = upper | lower
 pub fn check_angles(pattern: Pattern, boundary: Boundary, radii: [F64]) fails BoundaryError {
   claim if fails BoundaryError(error) { blames_given_angles(boundary, error) }
 
-  if not boundary.any((_, condition) => condition is :angle(_)) { return }
+  if not boundary.any((_, condition) => can_be_impossible(condition)) { return }
 
   var free = List<Int>()
   for corner in 0..pattern.corner_count {
-    if boundary.get(corner) is not some(:radius(_) | :at_least(_, _)) { free.push(corner) }
+    match boundary.get(corner) {
+      none | some(:angle(_)) => free.push(corner)
+      some(:at_least(least, _)) => if radii[corner] > least { free.push(corner) }
+      some(:radius(_)) => {}
+    }
   }
 
   free.sort_by(corner => radii[corner])
-  wide = first_group_beyond(:upper, pattern, boundary, free)
+  can_shrink = free.filter(corner => boundary.get(corner) is not some(:at_least(_, _)))
+  wide = first_group_beyond(:upper, pattern, boundary, can_shrink)
   narrow = first_group_beyond(:lower, pattern, boundary, free.reversed())
 
   // Both can describe one fault, from its two sides, and then the shorter list is the more useful.
@@ -38,6 +45,15 @@ pub fn check_angles(pattern: Pattern, boundary: Boundary, radii: [F64]) fails Bo
   if wide is some(corners) { fail :angles_too_wide(corners) }
 }
 
+// A convex outline is always possible, so limits that allow one are too.
+fn can_be_impossible(condition: Condition) -> Bool {
+  match condition {
+    :radius(_) => false
+    :angle(_) => true
+    :at_least(_, limit) => limit < pi
+  }
+}
+
 // Adds corners to a group in the given order, and returns those on the boundary as soon as the
 // group's angles reach the limit.
 fn first_group_beyond(
@@ -46,7 +62,9 @@ fn first_group_beyond(
   boundary: Boundary,
   order: [Int],
 ) -> List<Int>? {
-  claim if result is some(corners) { have_angles(boundary, corners) }
+  claim if result is some(corners) {
+    have_angles_or_limits(boundary, corners) and every corner in corners { order.has(corner) }
+  }
 
   var is_member = List.filled(pattern.corner_count, false), with_angles = List<Int>()
   var asked = Total(), half_turns = 0
@@ -55,7 +73,7 @@ fn first_group_beyond(
   for corner in order.first_items(pattern.corner_count - 1) {
     is_member[corner] = true
     half_turns += triangles_gained(limit, pattern, is_member, corner)
-    if boundary.get(corner) is some(:angle(angle)) {
+    if boundary.get(corner) is some(:angle(angle) | :at_least(_, angle)) {
       asked.add(angle)
       with_angles.push(corner)
     } else {

@@ -60,6 +60,7 @@ pub fn settle(pattern: Pattern, boundary: Boundary, max_rounds: Size, tolerance:
   is_size_free = has_only_angles(boundary)
   if is_size_free { targets[pattern.boundary[0]] = none }
 
+  limits = growth.limits(pattern, boundary)
   var trial = measure(pattern, targets, first_radii(pattern, boundary))
   var least_error = trial.typical_error, rounds = 0, is_stalled = false
   while rounds < max_rounds {
@@ -70,7 +71,7 @@ pub fn settle(pattern: Pattern, boundary: Boundary, max_rounds: Size, tolerance:
     is_settled = is_stalled or not (trial.typical_error > rounding)
     doubt =
       min(growth.doubt(trial.errors), if is_settled { tolerance / 2.0 } else { F64.infinity() })
-    if growth.let_go(pattern, boundary, trial.radii, doubt, edit targets) {
+    if growth.let_go(pattern, limits, trial.radii, doubt, edit targets) {
       trial = measure(pattern, targets, trial.radii)
       least_error = trial.typical_error
     } else if is_settled {

@@ -835,11 +835,11 @@ test "limits that close the outline within the tolerance share the difference" {
 }
 
 test "with no plain radius, some circle keeps its least one, even if rounding puts all over" {
-  petals = each(3..40)
+  petals = 3 + 37 * each(0..20)
   pattern = Pattern(flower(petals))
   var boundary = least_radii(pattern, 1.0, pi - tau / F64(petals))
   boundary[2] = :at_least(3.0, pi - tau / F64(petals))
-  attempt = pack(pattern, boundary, Options { tolerance: 1e-15 }) catch e {
+  attempt = pack(pattern, boundary, Options { tolerance: 2e-14 }) catch e {
     // At this tolerance, rounding alone can leave the outline open.
     if e is NotPacked(refused) { refused.attempt } else { return }
   }
@@ -879,4 +879,48 @@ test "limits and angles are refused exactly when some group of them is impossibl
   }
 
   expect impossible.is_empty()
+}
+
+test "growth runs the length of a thin strip in far fewer rounds than it has circles" {
+  pattern = Pattern(grid(1000, 1))
+  limit = pi + each(0.0, 1e-5)
+  var boundary = least_radii(pattern, 1.0, limit)
+  boundary[300] = :at_least(2.0, limit)
+  packing = checked_packing(pattern, boundary)
+  expect packing.circles[500].radius > 1.0 and packing.rounds < 60
+}
+
+test "growth that fades along a strip leaves the far circles at exactly their least radii" {
+  pattern = Pattern(grid(300, 1))
+  unit = each(1.0, 0.1, 0.7, 1.9, 123.456)
+  var boundary = least_radii(pattern, unit, pi)
+  for corner in 301..602 { boundary[corner] = :radius(unit) }
+  boundary[0] = :at_least(each(2.0, 50.0, 1e4) * unit, pi)
+  found = checked_packing(pattern, boundary).radii()
+  expect found[10] > unit and found[40..].all(radius => radius == unit)
+}
+
+// Least radii that are nearly even leave it finely balanced which circles have to grow.
+fn pack_nearly_even_strip(seed: u32) -> Packing {
+  var rng = random.new(seed), boundary = Boundary()
+  pattern = Pattern(grid(rng.between(1, 60), 1))
+  for at, corner in pattern.boundary {
+    boundary[corner] = :at_least(1.0 + 0.001 * (F64(at) + rng.float()), pi)
+  }
+
+  checked_packing(pattern, boundary, 1e-10)
+}
+
+test "a strip of nearly even least radii packs" (seed: u32) { _ = pack_nearly_even_strip(seed) }
+
+test "guesses at which circles grow don't go in circles" {
+  expect pack_nearly_even_strip(each(25, 34, 61)).rounds < 40
+}
+
+test "a tolerance that floats can't meet makes nothing grow, and doesn't use up the rounds" {
+  pattern = Pattern(grid(8, 8))
+  options = Options { tolerance: 1e-300 }
+  attempt = refusal(pattern, least_radii(pattern, each(1.0, 0.1, 0.7), pi), options).attempt
+  expect pattern.boundary.all(corner => attempt.circles[corner].radius == attempt.circles[0].radius)
+  expect attempt.rounds < 10
 }

@@ -6,7 +6,7 @@
 
 import math { tau }
 import ./boundary { Boundary, BoundaryError, blames_given_angles, fits, has_only_angles }
-import ./growth
+import ./growth { Growth, doubt }
 import ./linear { Link, Matrix }
 import ./obstruction { check_angles }
 import ./pattern { Pattern }
@@ -60,18 +60,16 @@ pub fn settle(pattern: Pattern, boundary: Boundary, max_rounds: Size, tolerance:
   is_size_free = has_only_angles(boundary)
   if is_size_free { targets[pattern.boundary[0]] = none }
 
-  limits = growth.limits(pattern, boundary)
+  var growing = Growth(pattern, boundary)
   var trial = measure(pattern, targets, first_radii(pattern, boundary))
   var least_error = trial.typical_error, rounds = 0, is_stalled = false
   while rounds < max_rounds {
     // A given radius has no target, so no step changes it.
     invariant keeps_given(boundary, trial.radii) and trial.radii.size == pattern.corner_count
 
-    // In the end, what would miss the tolerance can't be put down to rounding.
     is_settled = is_stalled or not (trial.typical_error > rounding)
-    doubt =
-      min(growth.doubt(trial.errors), if is_settled { tolerance / 2.0 } else { F64.infinity() })
-    if growth.let_go(pattern, limits, trial.radii, doubt, edit targets) {
+    margin = doubt(trial.errors, is_settled, tolerance)
+    if growing.let_go(pattern, trial.radii, margin, edit targets) {
       trial = measure(pattern, targets, trial.radii)
       least_error = trial.typical_error
     } else if is_settled {
@@ -87,7 +85,7 @@ pub fn settle(pattern: Pattern, boundary: Boundary, max_rounds: Size, tolerance:
     rounds += 1
     is_stalled = least_error / 2.0 < trial.typical_error < nearly_settled
     least_error = min(least_error, trial.typical_error)
-    if growth.hold(boundary, edit trial.radii, edit targets) {
+    if growing.hold(boundary, edit trial.radii, edit targets) {
       trial = measure(pattern, targets, trial.radii)
       (least_error, is_stalled) = (trial.typical_error, false)
     }

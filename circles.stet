@@ -29,6 +29,10 @@ pub type Tolerance = F64 where 0.0 < it < F64.infinity()
 
 const default_tolerance = 1e-6
 
+// The limits that packing without overlap tries in turn, in degrees. The last makes a convex
+// outline.
+const steps = [345.0, 330.0, 315.0, 300.0, 285.0, 270.0, 255.0, 240.0, 225.0, 210.0, 195.0, 180.0]
+
 pub data Options {
   // The most that a contact's gap or a corner's angle error may be, in either direction.
   tolerance: Tolerance = default_tolerance,
@@ -52,8 +56,11 @@ pub data Packing {
   rounds: Int,
 }
 
-// The circles missed the tolerance, or are out of order. `attempt` is how far they got, with its
-// errors.
+// A packing in which no two circles overlap, and the boundary that `pack` makes it from.
+pub data Separated { packing: Packing, boundary: Boundary }
+
+// The circles missed the tolerance, are out of order, or overlap where they mustn't. `attempt` is
+// how far they got, with its errors.
 pub data NotPacked { flaw: Flaw, attempt: Packing }
 
 NotPacked is Shown {
@@ -211,6 +218,37 @@ pub spec fn is_true_report(packing: Packing, pattern: Pattern, boundary: Boundar
         and identical(contact.gap, inspection.true_gap(a, b))
     })
     and inspection.are_true_angle_errors(pattern, boundary, circles, packing.angle_errors)
+}
+
+// Packs so that no two circles overlap. If the boundary doesn't do that as it is, this lowers its
+// limits step by step, which makes the circles in the bays grow. The options apply to each try.
+pub fn pack_without_overlap(
+  pattern: Pattern,
+  boundary: Boundary,
+  options: Options = Options {},
+) -> Separated fails BoundaryError | NotPacked {
+  packing = pack_apart(pattern, boundary, options) catch NotPacked(refused) {
+    for step in steps {
+      lowered = boundaries.lower_limits(boundary, step.to_radians()) else continue
+      found = pack_apart(pattern, lowered, options) catch _ { continue }
+      return Separated { packing: found, boundary: lowered }
+    }
+
+    fail refused
+  }
+
+  Separated { packing, boundary }
+}
+
+// Packs once, and counts an overlap as a flaw.
+fn pack_apart(pattern: Pattern, boundary: Boundary, options: Options) -> Packing
+    fails BoundaryError | NotPacked {
+  packing = pack(pattern, boundary, options)
+  if packing.find_overlap(options.tolerance) is some((first, second)) {
+    fail NotPacked { flaw: :overlap(first, second), attempt: packing }
+  }
+
+  packing
 }
 
 // Cuts each triangle into four, and returns the finer pattern with a boundary to pack it by.

@@ -924,3 +924,173 @@ test "a tolerance that floats can't meet makes nothing grow, and doesn't use up 
   expect pattern.boundary.all(corner => attempt.circles[corner].radius == attempt.circles[0].radius)
   expect attempt.rounds < 10
 }
+
+// Tries every pair, with none of the package's helpers.
+fn has_overlap(packing: Packing, tolerance: F64) -> Bool {
+  for first, a in packing.circles {
+    for b in packing.circles[first + 1..] {
+      if (b.x - a.x).hypot(b.y - a.y) < (a.radius + b.radius) * (1.0 - tolerance) { return true }
+    }
+  }
+
+  false
+}
+
+// Packs without overlap, and checks the result against the spec.
+fn checked_separated(
+  pattern: Pattern,
+  boundary: Boundary,
+  options: Options = Options {},
+) -> Separated {
+  found = pack_without_overlap(pattern, boundary, options)
+  expect_packed(pattern.triangles, found.boundary, found.packing, options.tolerance)
+  expect not has_overlap(found.packing, options.tolerance)
+  expect pack(pattern, found.boundary, options) == found.packing
+  found
+}
+
+test "without overlap, limits are lowered until a fan's two ends only touch" {
+  pattern = fan(7)
+  Separated { packing, boundary } =
+    checked_separated(pattern, least_radii(pattern, 1.0, degrees(350)))
+  expect boundary == least_radii(pattern, 1.0, degrees(315))
+  expect packing.has_radius(0, 1.61313) and packing.radii()[1..] == List.filled(8, 1.0)
+  expect packing.distance(1, 8).is_near(2.0, 1e-12)
+}
+
+test "a boundary that gives no overlap is used as it is" {
+  pattern = fan(5)
+  boundary = least_radii(pattern, 1.0, degrees(350))
+  found = checked_separated(pattern, boundary)
+  expect found.boundary == boundary and found.packing.radii() == List.filled(7, 1.0)
+}
+
+test "an overlap that's within the tolerance doesn't lower a limit" {
+  pattern = fan(7)
+  found =
+    checked_separated(pattern, least_radii(pattern, 1.0, degrees(350)), Options { tolerance: 0.4 })
+  expect found.boundary == least_radii(pattern, 1.0, degrees(330))
+}
+
+test "without overlap, a boundary is refused as ordinary packing refuses it" {
+  pattern = Pattern(flower(4))
+  var boundary = least_radii(pattern, 1.0, degrees(80))
+  boundary[2] = :at_least(2.0, degrees(80))
+  expect pack_without_overlap(pattern, boundary) fails BoundaryError.angles_too_narrow([1, 2, 3, 4])
+
+  // Lowering this limit would hide its fault.
+  boundary[3] = :at_least(1.0, degrees(360))
+  expect pack_without_overlap(pattern, boundary) fails BoundaryError.bad_angle(3)
+}
+
+test "if no step helps, the failure shows the attempt from the given boundary" {
+  pattern = fan(7)
+  (condition, radius, flaw) = each(
+    (Condition.radius(1.31), 1.31, Flaw.overlap(1, 8)),
+    (Condition.angle(6.0), 1.40632, Flaw.overlap(1, 8)),
+    (Condition.radius(1.0), 1.0, Flaw.full_turn(0)),
+  )
+
+  var boundary = least_radii(pattern, 1.0, degrees(350))
+  boundary[0] = condition
+  expect pack_without_overlap(pattern, boundary) fails NotPacked(refused)
+    and refused.flaw == flaw
+    and refused.attempt.has_radius(0, radius)
+    and refused.attempt == checked_attempt(pattern, boundary)
+}
+
+test "an overlap's message names both circles" {
+  expect "{Flaw.overlap(1, 8)}" == "circles 1 and 8 overlap"
+}
+
+test "a strip that curls onto itself is opened out" {
+  pattern = Pattern(grid(11, 1))
+  curled = least_radii_of_strip(pattern, degrees(350))
+  Separated { packing, boundary } = checked_separated(pattern, curled)
+  expect boundary == least_radii_of_strip(pattern, degrees(195))
+  for corner in [1, 10] { expect packing.has_radius(corner, 2.02070) }
+  for corner in [5, 6] { expect packing.has_radius(corner, 2.38934) }
+  expect packing.circles[0].radius == 1.0 and packing.circles[11].radius == 1.0
+  expect packing.radii()[12..] == List.filled(12, 3.0)
+}
+
+fn least_radii_of_strip(pattern: Pattern, limit: F64) -> Boundary {
+  Map.of(pattern.boundary, corner => {
+    (corner, Condition.at_least(if corner < 12 { 1.0 } else { 3.0 }, limit))
+  })
+}
+
+test "if every circle may grow and no limit is under 180 degrees, there's an answer" (seed: u32) {
+  var rng = random.new(seed)
+  pattern = Pattern(ragged(rng.between(3, 80), edit rng))
+  spread = each(1.0, 10.0)
+  boundary = Map.of(pattern.boundary, corner => {
+    (corner, Condition.at_least(spread.pow(rng.float()), degrees(rng.between(180, 359))))
+  })
+
+  _ = checked_separated(pattern, boundary)
+
+  // The last step alone is enough.
+  expect not has_overlap(pack(pattern, least_radii(pattern, 1.0, pi)), 1e-6)
+}
+
+// The model tries the given boundary, which no limit of 360 changes, and then every step.
+fn first_step_apart(pattern: Pattern, boundary: Boundary, options: Options) -> Boundary? {
+  for count in 0..=12 {
+    var lowered = copy boundary
+    for corner, condition in boundary {
+      if condition is :at_least(least, limit) {
+        lowered[corner] = :at_least(least, min(limit, degrees(360 - 15 * count)))
+      }
+    }
+
+    packing = pack(pattern, lowered, options) catch _ { continue }
+    if not has_overlap(packing, options.tolerance) { return lowered }
+  }
+
+  none
+}
+
+test "the answer is from the first step that packs with no overlap, on any boundary" (seed: u32) {
+  var rng = random.new(seed)
+  pattern = Pattern(ragged(rng.between(3, 30), edit rng))
+  boundary = Map.of(pattern.boundary, corner => {
+    radius = 4.0.pow(rng.float())
+    (
+      corner,
+      match rng.below(12) {
+        0 => Condition.radius(radius)
+        1 | 2 => Condition.angle(F64(rng.between(1, most_twelfths(pattern, corner))) * pi / 12.0)
+        else => Condition.at_least(radius, degrees(rng.between(120, 359)))
+      },
+    )
+  })
+
+  options = Options {
+    tolerance: each(1e-6, 0.05),
+    max_rounds: if rng.chance(0.8) { 500 } else { 7 },
+  }
+
+  var own_flaw: Flaw? = none
+  own = pack(pattern, boundary, options) catch e {
+    match e {
+      NotPacked(refused) => {
+        own_flaw = refused.flaw
+        refused.attempt
+      }
+      BoundaryError(error) => {
+        expect pack_without_overlap(pattern, boundary, options) fails BoundaryError(same)
+          and same == error
+        return
+      }
+    }
+  }
+
+  if first_step_apart(pattern, boundary, options) is some(expected) {
+    expect checked_separated(pattern, boundary, options).boundary == expected
+  } else {
+    expect pack_without_overlap(pattern, boundary, options) fails NotPacked(refused)
+      and refused.attempt == own
+      and if own_flaw is some(flaw) { refused.flaw == flaw } else { refused.flaw is :overlap(_, _) }
+  }
+}

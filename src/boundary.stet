@@ -120,6 +120,33 @@ pub fn least_radii(pattern: Pattern, radius: F64, limit: F64) -> Boundary {
   Map.of(pattern.boundary, corner => (corner, Condition.at_least(radius, limit)))
 }
 
+// Says that each limit which is wider than `widest` has become that, and that nothing else changed.
+pub spec fn is_lowered(lowered: Boundary, given: Boundary, widest: F64) -> Bool {
+  (every corner, _ in lowered { given.has(corner) }) and every corner, condition in given {
+    if condition is :at_least(least, limit) and limit > widest {
+      identical(lowered.get(corner), some(Condition.at_least(least, widest)))
+    } else {
+      identical(lowered.get(corner), some(condition))
+    }
+  }
+}
+
+// Lowers every limit that's wider than `widest` to it. Returns none if there's no such limit.
+pub fn lower_limits(boundary: Boundary, widest: F64) -> Boundary? {
+  claim if result is some(lowered) { is_lowered(lowered, boundary, widest) }
+  claim if result is none { is_lowered(boundary, boundary, widest) }
+
+  var lowered = copy boundary, has_changed = false
+  for corner, condition in boundary {
+    if condition is :at_least(least, limit) and limit > widest {
+      lowered[corner] = :at_least(least, widest)
+      has_changed = true
+    }
+  }
+
+  if has_changed { lowered } else { none }
+}
+
 // Angles alone decide a packing's shape, but not its size.
 pub fn has_only_angles(boundary: Boundary) -> Bool {
   boundary.all((_, condition) => condition is :angle(_))

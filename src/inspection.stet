@@ -15,6 +15,8 @@ pub type Flaw =
   | folded(triangle: Int)
   | wrong_turns(corner: Int)
   | full_turn(corner: Int)
+  // Only packing without overlap looks for this.
+  | overlap(first: Int, second: Int)
 
 Flaw is Shown {
   fn text(self) -> Text {
@@ -26,6 +28,7 @@ Flaw is Shown {
       :folded(triangle) => "the circles of triangle {triangle} aren't in counterclockwise order"
       :wrong_turns(corner) => "the neighbors of circle {corner} don't go around it exactly once"
       :full_turn(corner) => "the neighbors of circle {corner} go a full turn or more around it"
+      :overlap(first, second) => "circles {first} and {second} overlap"
     }
   }
 }
@@ -167,6 +170,10 @@ pub spec fn has_flaw(
       and pattern.boundary.has(corner)
       and not is_short_of_a_turn(swept_angle(circles, corner, pattern.neighbors(corner)))
       and all_counterclockwise(pattern.triangles, circles)
+    :overlap(first, second) => first < second
+      and circles.get(first) is some(a)
+      and circles.get(second) is some(b)
+      and true_gap(a, b) < -tolerance
   }
 }
 

@@ -1,6 +1,6 @@
 // Packs large patterns as a user's program would, and fails if any misses the default tolerance.
 
-import circles { Boundary, Condition, Pattern, Subdivision }
+import circles { Boundary, Condition, Pattern, Separated, Subdivision }
 import math { pi }
 
 fn pack_and_report(name: Str, pattern: Pattern, boundary: Boundary) {
@@ -30,4 +30,31 @@ fn main() {
   })
 
   pack_and_report("strip", strip, rectangle)
+  separate_fan()
+}
+
+// The fan winds around its first corner, so it takes all but the last of the steps to open it.
+fn separate_fan() {
+  fan = Pattern(List.filled_by(13, i => [0, i + 1, i + 2]))
+  var fine = Subdivision {
+    pattern: fan,
+    boundary: circles.least_radii(fan, 1.0, 350.0.to_radians()),
+  }
+
+  for _ in 0..6 { fine = circles.subdivide(fine.pattern, fine.boundary) }
+
+  start = Clock.monotonic()
+  Separated { packing, boundary } = circles.pack_without_overlap(fine.pattern, fine.boundary)
+  took = Clock.monotonic() - start
+  Console.print("fan: {packing.circles.size} circles without overlap in {took}")
+
+  if packing.circles.size != 27_105 or not packing.circles[0].radius.is_near(1.03258, 5e-6) {
+    panic("circle 0 of the fan has radius {packing.circles[0].radius}")
+  }
+
+  if boundary != circles.least_radii(fine.pattern, 1.0 / 64.0, 195.0.to_radians()) {
+    panic("the fan ended at another step")
+  }
+
+  if took > 10s { panic("the fan took too long") }
 }

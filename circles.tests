@@ -1094,3 +1094,12 @@ test "the answer is from the first step that packs with no overlap, on any bound
       and if own_flaw is some(flaw) { refused.flaw == flaw } else { refused.flaw is :overlap(_, _) }
   }
 }
+
+test "two circles overlap even if their radii add up to more than a float holds" {
+  pattern = fan(4)
+  var boundary = equal_radii(pattern, 1e306)
+  for corner in [1, 5] { boundary[corner] = :radius(1e308) }
+  expect pack(pattern, boundary).find_overlap() == (1, 5)
+  expect pack_without_overlap(pattern, boundary) fails NotPacked(refused)
+    and refused.flaw == :overlap(1, 5)
+}

@@ -1,6 +1,6 @@
 // The room that circles take up, and whether any two compete for it.
 
-import ./inspection { gap }
+import ./inspection { is_overlapping }
 import ./layout { Circle }
 
 pub data Bounds { min_x: F64, min_y: F64, max_x: F64, max_y: F64 }
@@ -60,7 +60,7 @@ fn find_overlap_between(
 fn try_every_pair(group: [Numbered], others: [Numbered], tolerance: F64) -> (Int, Int)? {
   for a in group {
     for b in others {
-      if a.corner < b.corner and gap(a.circle, b.circle) < -tolerance {
+      if a.corner < b.corner and is_overlapping(a.circle, b.circle, tolerance) {
         return (a.corner, b.corner)
       }
     }

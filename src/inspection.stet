@@ -39,6 +39,18 @@ pub fn gap(a: Circle, b: Circle) -> F64 {
   ((b.x - a.x).hypot(b.y - a.y) - reach) / reach
 }
 
+// Two radii can add up to more than a float holds, and the gap then wouldn't be a number.
+pub fn is_overlapping(a: Circle, b: Circle, tolerance: F64) -> Bool {
+  claim result == overlap(a, b, tolerance)
+
+  if (a.radius + b.radius).is_finite() { return gap(a, b) < -tolerance }
+  gap(halved(a), halved(b)) < -tolerance
+}
+
+fn halved(circle: Circle) -> Circle {
+  Circle { x: circle.x / 2.0, y: circle.y / 2.0, radius: circle.radius / 2.0 }
+}
+
 // How far each corner's angle is over its target, in radians. It's 0 where a plain radius was
 // given, and where a circle has kept its least radius and is under its limit.
 //
@@ -86,6 +98,16 @@ pub spec fn true_gap(a: Circle, b: Circle) -> F64 {
 
 pub spec fn touch(a: Circle, b: Circle, tolerance: F64) -> Bool {
   true_gap(a, b).abs() <= tolerance
+}
+
+// Says that the gap is below zero by more than the tolerance, at a size where floats can measure
+// it.
+pub spec fn overlap(a: Circle, b: Circle, tolerance: F64) -> Bool {
+  if (a.radius + b.radius).is_finite() {
+    true_gap(a, b) < -tolerance
+  } else {
+    true_gap(halved(a), halved(b)) < -tolerance
+  }
 }
 
 // Says that there's an error for each corner, and that it's the one that these circles have.
@@ -173,7 +195,7 @@ pub spec fn has_flaw(
     :overlap(first, second) => first < second
       and circles.get(first) is some(a)
       and circles.get(second) is some(b)
-      and true_gap(a, b) < -tolerance
+      and overlap(a, b, tolerance)
   }
 }
 

@@ -177,6 +177,19 @@ pub fn pack(pattern: Pattern, boundary: Boundary, options: Options = Options {})
     }
   }
 
+  prove every corner, condition in boundary {
+    if condition is :at_least(least, limit) {
+      0 <= corner < pattern.corner_count
+        and not pattern.is_inner(corner)
+        and ((circles[corner].radius == least
+            and inspection.swept_angle(circles, corner, pattern.neighbors(corner)) < limit)
+          or identical(
+            angle_errors[corner],
+            inspection.swept_angle(circles, corner, pattern.neighbors(corner)) - limit,
+          ))
+    }
+  }
+
   found = inspection.find_flaw(pattern, circles, angle_errors, options.tolerance)
   packing = Packing { circles, contacts, angle_errors, rounds: settled.rounds }
   if found is some(flaw) { fail NotPacked { flaw, attempt: packing } }

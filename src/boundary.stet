@@ -136,15 +136,18 @@ pub fn lower_limits(boundary: Boundary, widest: F64) -> Boundary? {
   claim if result is some(lowered) { is_lowered(lowered, boundary, widest) }
   claim if result is none { is_lowered(boundary, boundary, widest) }
 
-  var lowered = copy boundary, has_changed = false
-  for corner, condition in boundary {
+  if not boundary.any((_, condition) => condition is :at_least(_, limit) and limit > widest) {
+    return none
+  }
+
+  var lowered = copy boundary
+  for _, edit condition in lowered {
     if condition is :at_least(least, limit) and limit > widest {
-      lowered[corner] = :at_least(least, widest)
-      has_changed = true
+      condition = :at_least(least, widest)
     }
   }
 
-  if has_changed { lowered } else { none }
+  lowered
 }
 
 // Angles alone decide a packing's shape, but not its size.
@@ -161,6 +164,7 @@ pub fn check_boundary(pattern: Pattern, boundary: Boundary, tolerance: F64) fail
   if has_only_angles(boundary) {
     if excess.abs() > tolerance { fail :outline_open(excess) }
   } else if excess < -tolerance {
+    prove boundary.get(pattern.boundary[0]) is some(:angle(_) | :at_least(_, _))
     fail :angles_too_narrow(pattern.boundary.sorted())
   }
 }

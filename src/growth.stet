@@ -11,7 +11,7 @@
 import math
 import ./boundary { Boundary, excess_angle }
 import ./pattern { Pattern }
-import ./radii { angle_sum }
+import ./radii { angle_sum, keeps_given, keeps_least }
 
 // An angle that's over its limit by no more than this is only over by rounding.
 const rounding = 1e-12
@@ -24,27 +24,28 @@ const least_rounding = 1e-14
 const max_misses = 4
 
 pub type Growth {
-  // The limit to aim for at each place along the boundary, or none if that circle can't grow.
-  limits: List<F64?>,
+  // The corners whose circles may grow, in order along the boundary.
+  corners: List<Int>,
+  // If the limits fall just short of closing the outline, each is widened by its share of that.
+  allowance: F64,
   // How many places a guess may cover. It doubles for as long as the guesses are right.
   reach: Int = 0,
   // How often each corner's circle has been held again.
   misses: Map<Int, Int> = Map(),
 }
 
-// If the limits fall just short of closing the outline, they share the difference.
-pub fn Growth.new(pattern: Pattern, boundary: Boundary) -> Growth {
-  shortfall = if excess_angle(boundary) is some(excess) { max(-excess, 0.0) } else { 0.0 }
-  count = boundary.count((_, condition) => condition is :at_least(_, _))
-  limits = pattern.boundary.map(corner => {
-    if boundary[corner] is :at_least(_, limit) {
-      some(limit + shortfall / F64(count))
-    } else {
-      none
-    }
-  })
+// A circle at its least radius, its position in `corners`, and how far its angle is over its limit.
+type Held { corner: Int, place: Int, excess: F64 }
 
-  Growth { limits }
+pub fn Growth.new(pattern: Pattern, boundary: Boundary) -> Growth {
+  corners = pattern.boundary.filter(corner => boundary[corner] is :at_least(_, _))
+  shortfall = if excess_angle(boundary) is some(excess) { max(-excess, 0.0) } else { 0.0 }
+  Growth { corners, allowance: shortfall / F64(max(corners.size, 1)) }
+}
+
+// The angle that a circle aims for once it's let go.
+fn Growth.target(self, boundary: Boundary, corner: Int) -> F64? {
+  if boundary.get(corner) is some(:at_least(_, limit)) { limit + @allowance } else { none }
 }
 
 // How far a held circle's angle has to be over its limit to stay over once these errors are gone.
@@ -61,34 +62,35 @@ pub fn doubt(errors: [F64], is_settled: Bool, tolerance: F64) -> F64 {
 pub fn Growth.let_go(
   edit self,
   pattern: Pattern,
+  boundary: Boundary,
   radii: [F64],
   doubt: F64,
   edit targets: [F64?],
 ) -> Bool {
-  excesses = List.filled_by(@limits.size, at => {
-    corner = pattern.boundary[at]
-    limit = try @limits[at]
-    if targets[corner] is none { some(angle_sum(pattern, radii, corner) - limit) } else { none }
-  })
+  claim if holds_given(boundary, old targets) { holds_given(boundary, targets) }
 
-  places = List.filled_by(excesses.size, at => at)
-  over = places.filter(at => excesses[at] is some(excess) and excess > doubt)
+  var held = List<Held>()
+  for place, corner in @corners {
+    if targets[corner] is none and @target(boundary, corner) is some(target) {
+      held.push(Held { corner, place, excess: angle_sum(pattern, radii, corner) - target })
+    }
+  }
+
+  over = held.filter(circle => circle.excess > doubt).map(circle => circle.corner)
   if over.is_empty() { return false }
 
-  var guessed = next_in_line(places, excesses, doubt, @reach)
-    + next_in_line(places.reversed(), excesses, doubt, @reach)
-  guessed.retain(at => (@misses.get(pattern.boundary[at]) else 0) < max_misses)
-  @reach = min(2 * @reach + 1, places.size)
+  var guessed = next_in_line(held, doubt, @reach) + next_in_line(held.reversed(), doubt, @reach)
+  guessed.retain(corner => (@misses.get(corner) else 0) < max_misses)
+  @reach = min(2 * @reach + 1, @corners.size)
 
-  var held_count = pattern.boundary.count(corner => targets[corner] is none), has_changed = false
-  for at in over + guessed {
-    // With none held, nothing would fix the size. The last one can only be over by rounding.
-    if held_count == 1 { break }
+  var fixed_count = pattern.boundary.count(corner => targets[corner] is none), has_changed = false
+  for corner in over + guessed {
+    // Some radius has to fix the size. The last one can only be over its limit by rounding.
+    if fixed_count == 1 { break }
 
-    corner = pattern.boundary[at]
     if targets[corner] is none {
-      targets[corner] = @limits[at]
-      held_count -= 1
+      targets[corner] = @target(boundary, corner)
+      fixed_count -= 1
       has_changed = true
     }
   }
@@ -96,19 +98,19 @@ pub fn Growth.let_go(
   has_changed
 }
 
-// The held circles within `reach` places after some that are over their limits, for as long as that
+// The corners within `reach` places after some that are over their limits, for as long as that
 // excess could use up all of the room that they have under their own.
-fn next_in_line(places: [Int], excesses: [F64?], doubt: F64, reach: Int) -> List<Int> {
-  var found = List<Int>(), spare = 0.0, end = 0
-  for steps, at in places {
-    excess = excesses[at] else continue
-    if steps > end { spare = 0.0 }
+fn next_in_line(held: [Held], doubt: F64, reach: Int) -> List<Int> {
+  var found = List<Int>(), spare = 0.0, last_over = 0
+  for Held { corner, place, excess } in held {
+    distance = (place - last_over).abs()
+    if distance > reach + 1 { spare = 0.0 }
     if excess > doubt {
       spare = max(spare, 0.0) + excess
-      end = steps + 1 + reach
-    } else if steps < end {
+      last_over = place
+    } else if distance <= reach {
       spare += min(excess, 0.0)
-      if spare > 0.0 { found.push(at) }
+      if spare > 0.0 { found.push(corner) }
     }
   }
 
@@ -117,11 +119,21 @@ fn next_in_line(places: [Int], excesses: [F64?], doubt: F64, reach: Int) -> List
 
 // Holds again the circles that a round left at or under their least radii. Says if there were any.
 pub fn Growth.hold(edit self, boundary: Boundary, edit radii: [F64], edit targets: [F64?]) -> Bool {
+  proved require every _, condition in boundary {
+    if condition is :at_least(least, _) { least > 0.0 }
+  }
+
+  claim keeps_least(boundary, radii)
+  claim if keeps_given(boundary, old radii) { keeps_given(boundary, radii) }
+  claim if holds_given(boundary, old targets) { holds_given(boundary, targets) }
+
   var has_changed = false
   for corner, condition in boundary {
     :at_least(least, _) = condition else continue
-    if targets[corner] is not none and not (radii[corner] > least) {
-      radii[corner] = least
+    if radii[corner] > least { continue }
+
+    radii[corner] = least
+    if targets[corner] is not none {
       targets[corner] = none
       @misses.increment(corner)
       has_changed = true
@@ -130,4 +142,11 @@ pub fn Growth.hold(edit self, boundary: Boundary, edit radii: [F64], edit target
 
   if has_changed { @reach /= 4 }
   has_changed
+}
+
+// Says that no corner with a plain radius has a target.
+pub spec fn holds_given(boundary: Boundary, targets: [F64?]) -> Bool {
+  every corner, condition in boundary {
+    if condition is :radius(_) { 0 <= corner < targets.size and targets[corner] is none }
+  }
 }

@@ -6,7 +6,7 @@
 
 import math { tau }
 import ./boundary { Boundary, BoundaryError, blames_given_angles, fits, has_only_angles }
-import ./growth { Growth, doubt }
+import ./growth { Growth, doubt, holds_given }
 import ./linear { Link, Matrix }
 import ./obstruction { check_angles }
 import ./pattern { Pattern }
@@ -66,22 +66,27 @@ pub fn settle(pattern: Pattern, boundary: Boundary, max_rounds: Size, tolerance:
   while rounds < max_rounds {
     // A given radius has no target, so no step changes it.
     invariant keeps_given(boundary, trial.radii) and trial.radii.size == pattern.corner_count
+    invariant holds_given(boundary, targets) and targets.size == pattern.corner_count
+    invariant keeps_least(boundary, trial.radii)
 
     is_settled = is_stalled or not (trial.typical_error > rounding)
     margin = doubt(trial.errors, is_settled, tolerance)
-    if growing.let_go(pattern, trial.radii, margin, edit targets) {
+    if growing.let_go(pattern, boundary, trial.radii, margin, edit targets) {
       trial = measure(pattern, targets, trial.radii)
       least_error = trial.typical_error
     } else if is_settled {
       break
     }
 
+    prove holds_given(boundary, targets) and keeps_given(boundary, trial.radii)
+    prove targets.size == pattern.corner_count
     step = newton_step(pattern, targets, trial)
     trial = go_downhill(pattern, targets, trial, step, least_error) else {
       is_stalled = true
       continue
     }
 
+    prove keeps_given(boundary, trial.radii) and trial.radii.size == pattern.corner_count
     rounds += 1
     is_stalled = least_error / 2.0 < trial.typical_error < nearly_settled
     least_error = min(least_error, trial.typical_error)
@@ -164,6 +169,8 @@ fn measure(pattern: Pattern, targets: [F64?], take radii: List<F64>) -> Trial {
 
 // Returns how much to add to each radius's logarithm, which is exactly 0 for a given radius.
 fn newton_step(pattern: Pattern, targets: [F64?], trial: Trial) -> List<F64> {
+  claim result.size == targets.size
+
   var matrix = Matrix { diagonal: List.filled(targets.size, 1.0), links: [] }
   for corner, target in targets {
     if target is none { continue }
@@ -217,6 +224,12 @@ fn go_downhill(
   step: [F64],
   least_error: F64,
 ) -> Trial? {
+  claim if result is some(next) {
+    next.radii.size == step.size and every corner, radius in next.radii {
+      if targets.get(corner) is some(none) { identical(from.radii.get(corner), some(radius)) }
+    }
+  }
+
   var share = 1.0
   for _ in 0..=max_halvings {
     radii = List.filled_by(step.size, corner => {

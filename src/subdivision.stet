@@ -68,8 +68,10 @@ spec fn is_carried_over(
 
 // Says that a corner keeps its angle or its limit, and half of its plain or least radius.
 spec fn is_kept(kept: Condition, given: Condition) -> Bool {
+  opaque
+
   match given {
-    :angle(angle) => kept == :angle(angle)
+    :angle(angle) => kept is :angle(same) and identical(same, angle)
     :radius(radius) => kept is :radius(half) and identical(half, radius / 2.0)
     :at_least(radius, limit) =>
       kept is :at_least(half, same) and identical(half, radius / 2.0) and identical(same, limit)
@@ -79,6 +81,8 @@ spec fn is_kept(kept: Condition, given: Condition) -> Bool {
 // Says that a new corner beside an angle is straight, and that any other has the mean of two halved
 // radii. Unless both are plain, it may grow, with the widest of their limits and a straight angle.
 spec fn is_between(added: Condition, first: Condition, second: Condition) -> Bool {
+  opaque
+
   match (first, second) {
     (:angle(_), _) | (_, :angle(_)) => added == :angle(pi)
     (:radius(a), :radius(b)) => added is :radius(mean) and identical(mean, a / 4.0 + b / 4.0)
@@ -188,6 +192,8 @@ fn midpoint(midpoints: Map<(Int, Int), Int>, a: Int, b: Int) -> Int {
 }
 
 fn halved(condition: Condition) -> Condition {
+  claim is_kept(result, condition)
+
   match condition {
     :radius(radius) => :radius(radius / 2.0)
     :angle(angle) => :angle(angle)
@@ -198,6 +204,8 @@ fn halved(condition: Condition) -> Condition {
 // Between two radii, this keeps the edge's length. Beside an angle, it keeps the edge straight. A
 // new limit always lets the edge stay straight, or sharp corners would multiply.
 fn between(first: Condition, second: Condition) -> Condition {
+  claim is_between(result, first, second)
+
   (:radius(a) | :at_least(a, _)) = first else return :angle(pi)
   (:radius(b) | :at_least(b, _)) = second else return :angle(pi)
   mean = a / 4.0 + b / 4.0

@@ -154,6 +154,8 @@ pub fn pack(pattern: Pattern, boundary: Boundary, options: Options = Options {})
     )
   }
 
+  claim if fails NotPacked(refused) { refused.flaw is not :overlap(_, _) }
+
   // A boundary is only used if it fits the pattern, and a corner that's blamed is at fault.
   claim fails BoundaryError or boundaries.fits(pattern, boundary)
   claim if fails BoundaryError(error) { boundaries.is_at_fault(pattern, boundary, error) }
@@ -240,6 +242,31 @@ pub fn pack_without_overlap(
   boundary: Boundary,
   options: Options = Options {},
 ) -> Separated fails BoundaryError | NotPacked {
+  // No two circles overlap, and they're just what `pack` makes of the boundary that's returned.
+  claim if succeeds { extent.are_apart(result.packing.circles, options.tolerance) }
+  claim if succeeds {
+    identical(result.packing, pack(pattern, result.boundary, options))
+  }
+
+  // That boundary is the given one, with no change but for limits that a step has lowered.
+  claim if succeeds {
+    identical(result.boundary, boundary) or any step in steps {
+      boundaries.is_lowered(result.boundary, boundary, step.to_radians())
+    }
+  }
+
+  // So no circle is under the least radius that was given, and the plain radii are unchanged.
+  claim if succeeds {
+    radii.keeps_least(boundary, result.packing.circles.map(circle => circle.radius))
+      and radii.keeps_given(boundary, result.packing.circles.map(circle => circle.radius))
+  }
+
+  // A failure is about the given boundary, and is true of it.
+  claim if fails BoundaryError(error) { boundaries.is_at_fault(pattern, boundary, error) }
+  claim if fails NotPacked(refused) {
+    is_true_refusal(refused, pattern, boundary, options.tolerance)
+  }
+
   packing = pack_apart(pattern, boundary, options) catch NotPacked(refused) {
     for step in steps {
       lowered = boundaries.lower_limits(boundary, step.to_radians()) else continue
@@ -253,9 +280,28 @@ pub fn pack_without_overlap(
   Separated { packing, boundary }
 }
 
+pub spec fn is_true_refusal(
+  refused: NotPacked,
+  pattern: Pattern,
+  boundary: Boundary,
+  tolerance: F64,
+) -> Bool {
+  NotPacked { flaw, attempt } = refused
+  is_true_report(attempt, pattern, boundary)
+    and inspection.has_flaw(pattern, attempt.circles, attempt.angle_errors, tolerance, flaw)
+}
+
 // Packs once, and counts an overlap as a flaw.
 fn pack_apart(pattern: Pattern, boundary: Boundary, options: Options) -> Packing
     fails BoundaryError | NotPacked {
+  claim if succeeds { extent.are_apart(result.circles, options.tolerance) }
+  claim if succeeds { identical(result, pack(pattern, boundary, options)) }
+  claim if succeeds { is_true_report(result, pattern, boundary) }
+  claim if fails BoundaryError(error) { boundaries.is_at_fault(pattern, boundary, error) }
+  claim if fails NotPacked(refused) {
+    is_true_refusal(refused, pattern, boundary, options.tolerance)
+  }
+
   packing = pack(pattern, boundary, options)
   if packing.find_overlap(options.tolerance) is some((first, second)) {
     fail NotPacked { flaw: :overlap(first, second), attempt: packing }

@@ -233,6 +233,7 @@ pub fn find_flaw(pattern: Pattern, circles: [Circle], errors: [F64], tolerance: 
   }
 
   claim if result is some(flaw) { has_flaw(pattern, circles, errors, tolerance, flaw) }
+  claim result is not some(:overlap(_, _))
 
   for corner, circle in circles {
     if not (F64.smallest_normal() <= circle.radius < F64.infinity()

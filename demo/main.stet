@@ -1,14 +1,25 @@
-// Packs one pattern to three different boundaries, and prints the results as an SVG picture. A
-// circle has the same color in each.
+// Prints an SVG picture. Its top row is one pattern packed to three different boundaries, and a
+// circle has the same color in each. Below is a ragged coast, before and after its overlaps are
+// cured.
 
-import circles { Condition, Packing, Pattern, Subdivision }
+import circles { Condition, NotPacked, Packing, Pattern, Subdivision, Triangle }
 import markup
 import math { pi }
+import random
 
 const panel_size = 400.0
 const margin = 16.0
 
 fn main() {
+  panels = draw_three_boundaries() + draw_coast()
+  picture: Html = """
+    <svg xmlns="http://www.w3.org/2000/svg" viewBox="0 0 {3.0 * panel_size} {2.0 * panel_size}">
+    {panels}</svg>
+    """
+  Console.print(picture.text())
+}
+
+fn draw_three_boundaries() -> List<Html> {
   // Corner 0 has five neighbors around it. Each subdivision cuts every triangle into four.
   flower = Pattern([[0, 1, 2], [0, 2, 3], [0, 3, 4], [0, 4, 5], [0, 5, 1]])
   var fine = Subdivision { pattern: flower, boundary: circles.equal_radii(flower, 1.0) }
@@ -32,14 +43,51 @@ fn main() {
     Log.line(
       "{packing.circles.size} circles, {packing.rounds} rounds, worst gap {packing.worst_gap()}"
     )
-    panels.append(draw(packing, colors, F64(at) * panel_size))
+    panels.append(draw(packing, colors, F64(at) * panel_size, 0.0))
   }
 
-  picture: Html = """
-    <svg xmlns="http://www.w3.org/2000/svg" viewBox="0 0 {3.0 * panel_size} {panel_size}">
-    {panels}</svg>
-    """
-  Console.print(picture.text())
+  panels
+}
+
+// Inland circles are green, those on the coast are blue, and those that had to grow are orange.
+fn draw_coast() -> List<Html> {
+  pattern = ragged_map(80)
+  before = circles.pack(pattern, circles.equal_radii(pattern, 1.0)) catch NotPacked(refused) {
+    Log.line("with equal radii, {refused}")
+    refused.attempt
+  }
+
+  boundary = circles.least_radii(pattern, 1.0, 350.0.to_radians())
+  after = circles.pack_without_overlap(pattern, boundary).packing
+
+  // The colors are see-through, so that an overlap shows.
+  colors: List<Text> = List.filled_by(pattern.corner_count, corner => {
+    if pattern.is_inner(corner) { return "rgba(60,160,80,0.6)" }
+    if after.circles[corner].radius > 1.0 { "rgba(240,130,20,0.6)" } else { "rgba(40,110,210,0.6)" }
+  })
+
+  draw(before, colors, 0.5 * panel_size, panel_size)
+    + draw(after, colors, 1.5 * panel_size, panel_size)
+}
+
+// Each step adds a triangle on the coast, either with a new place or across one that's then inland.
+fn ragged_map(places: Int) -> Pattern {
+  var rng = random.new(3), triangles: List<Triangle> = [[0, 1, 2]], coast: List<Int> = [0, 1, 2]
+  var added = 3
+  while added < places {
+    at = rng.below(coast.size)
+    (a, b, c) = (coast[at], coast[(at + 1) % coast.size], coast[(at + 2) % coast.size])
+    if rng.chance(0.5) and not triangles.any(triangle => triangle.has(a) and triangle.has(c)) {
+      triangles.push([a, c, b])
+      _ = coast.remove((at + 1) % coast.size)
+    } else {
+      triangles.push([a, added, b])
+      coast.insert(at + 1, added)
+      added += 1
+    }
+  }
+
+  Pattern(triangles)
 }
 
 // The hue goes around corner 0, and the colors get lighter toward it.
@@ -54,13 +102,13 @@ fn colors_by_place(packing: Packing) -> List<Text> {
 }
 
 // Fits the packing into a square panel. SVG's y points down, so it's flipped.
-fn draw(packing: Packing, colors: [Text], left: F64) -> List<Html> {
+fn draw(packing: Packing, colors: [Text], left: F64, top: F64) -> List<Html> {
   box = packing.bounds()
   scale = (panel_size - 2.0 * margin) / max(box.max_x - box.min_x, box.max_y - box.min_y)
   var shapes = List<Html>()
   for corner, circle in packing.circles {
     x = left + panel_size / 2.0 + scale * (circle.x - (box.min_x + box.max_x) / 2.0)
-    y = panel_size / 2.0 - scale * (circle.y - (box.min_y + box.max_y) / 2.0)
+    y = top + panel_size / 2.0 - scale * (circle.y - (box.min_y + box.max_y) / 2.0)
     r = scale * circle.radius
     shapes.push(
       "<circle cx='{x.to_fixed(2)}' cy='{y.to_fixed(2)}' r='{r.to_fixed(2)}' fill='{colors[corner]}'/>\n"

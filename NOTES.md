@@ -20,9 +20,11 @@ None.
 - The tolerance on a gap is a share of the two radii added together, though a speck can then miss a huge neighbor by more than its own radius. An angle's error is in radians.
 - Each boundary corner takes a plain radius, an angle, or a least radius with a limit on its angle. A boundary may mix all three.
 - A circle keeps exactly its least radius if its angle is then at or under its limit, and otherwise grows until it's at the limit. I get the smallest radii that meet every condition at once. Rounding alone doesn't make a circle grow.
+- An angle counts as over its limit by rounding alone if it's over by no more than about 1e-12 radians, or a little more in a large pattern. A tighter tolerance lowers that to half of itself, down to 1e-14.
 - The angle error of a circle that may grow is its angle between the centers, less its limit. It's 0 if the circle hasn't grown and is under its limit.
 - A least radius has to be positive and finite, or it's a bad radius. A limit has to be over 0 and short of a full turn by more than a millionth of a radian, or it's a bad angle. It may be wider than the corner's triangles could ever make.
-- Limits that no radii can meet, alone or with my angles, are refused as too narrow. If no corner has a plain radius, limits and angles that close the outline within the tolerance aren't refused for their sum.
+- Limits that no radii can meet, alone or with my angles, are refused as too narrow. If no corner has a plain radius, limits and angles that close the outline within the tolerance aren't refused for their sum. If they fall a little short, the corners with limits share the difference equally. If they fall short by more, the group that's named is the whole boundary.
+- A bad limit gets the same sentence as a bad angle, though the part about its triangles doesn't apply.
 - Packing without overlap refuses what ordinary packing does. It tries my own boundary, and then lowers every wider limit to 345 degrees, 330 and so on down to 180, passing over a step that's impossible. The answer is the first success in which no gap is below zero by more than the tolerance, with the boundary that was used. The options apply to each try.
 - If no step succeeds, I get the attempt from my own boundary. Its flaw is its own, or else names two circles that overlap. If every boundary corner may grow and no limit is under 180 degrees, there's always an answer, as far as floats and my rounds allow.
 - A mixed boundary may shrink each time that it's subdivided.
@@ -38,7 +40,7 @@ None.
 - Angles or limits that are impossible together are found as the radii are adjusted, so with too low a `max_rounds` they give `NotPacked` instead.
 - A group of angles or limits that's within one part in 10^12 of being impossible is refused as impossible.
 - The error in an angle that I gave is measured between the returned centers. An inner corner's is measured from the returned radii, as how far its neighbors are from closing, since centers always make whole turns.
-- The radii are adjusted until they stop improving, whatever the tolerance, which only decides whether the result is accepted.
+- The radii are adjusted until they stop improving, whatever the tolerance. Apart from what counts as rounding at a limit, it only decides whether the result is accepted.
 - Floats limit what can succeed. At the default tolerance, expect `NotPacked` if circles about 10^10 times smaller than the patch lie in two separate places. A looser tolerance accepts more.
 - A radius under 2.2e-308, whether given or found, has too few digits to check, so the result is `NotPacked`.
 - A tolerance that isn't positive and finite, or asking a pattern about a corner that it doesn't have, is the caller's bug, and panics.

@@ -1,5 +1,5 @@
 # circles
-You know which bubbles, beads or map symbols should touch, and need sizes that make it possible. Give this Stet package a patch of triangles, whose corners stand for circles, and a radius or an angle for each corner on its boundary. It adjusts the other radii until each circle's neighbors close around it, lays the circles out, and returns their centers, their radii and the errors that remain.
+You know which bubbles, beads or map symbols should touch, and need sizes that make it possible. Give this Stet package a patch of triangles, whose corners stand for circles, and a radius, an angle or a least radius for each corner on its boundary. It adjusts the other radii until each circle's neighbors close around it, lays the circles out, and returns their centers, their radii and the errors that remain.
 
 Add it to a project with `stet add DIR local/circles`, where DIR is this folder.
 
@@ -25,13 +25,15 @@ fn main() {
 }
 ```
 
-demo/main.stet draws one pattern packed three ways. Build it with `stet build demo/main.stet -o tmp/demo`, and run `tmp/demo > packing.svg`.
+demo/main.stet draws one pattern packed three ways, and a ragged coast before and after its overlaps are cured. Build it with `stet build demo/main.stet -o tmp/demo`, and run `tmp/demo > packing.svg`.
 
 | Call | What it does |
 |-|-|
 | `Pattern(triangles)` | Checks the triangles. The result has `corner_count`, `boundary`, `neighbors(corner)`, `is_inner(corner)` and `edges()`. |
 | `pack(pattern, boundary)` | Returns a `Packing`, with `circles`, `contacts` and their gaps, `angle_errors` and `rounds`. A third argument, as in `Options { tolerance: 1e-9, max_rounds: 50 }`, changes the defaults of 1e-6 and 500. |
-| `equal_radii(pattern, radius)` | Makes the simplest boundary. In general, a boundary is a Map from each boundary corner to `:radius(r)` or `:angle(radians)`. |
+| `pack_without_overlap(pattern, boundary)` | Returns a `Separated`, with a `packing` in which no two circles overlap, and the `boundary` that was used. It takes the same options, which apply to each try. |
+| `equal_radii(pattern, radius)` | Makes the simplest boundary. In general, a boundary is a Map from each boundary corner to `:radius(r)`, `:angle(radians)` or `:at_least(r, limit)`. |
+| `least_radii(pattern, radius, limit)` | Gives every boundary corner `:at_least(radius, limit)`. |
 | `subdivide(pattern, boundary)` | Cuts each triangle into four, and returns the finer pattern and its boundary. If that mixes radii and angles, the finer packing can be much smaller. |
 | `packing.worst_gap()`, `worst_angle_error()` | The largest errors. A gap is a share of the two circles' radii added together. |
 | `packing.bounds()` | The rectangle that holds the circles. The smallest circle is at the origin, and angles alone give an outline that's 1 long, so move and scale the result to suit. |
@@ -39,39 +41,70 @@ demo/main.stet draws one pattern packed three ways. Build it with `stet build de
 
 Each failure prints as a sentence, and says where the trouble is.
 - `PatternError`: a badly numbered corner, two triangles that clash on an edge, a pinch, a separate piece, a hole, a handle or a closed surface.
-- `BoundaryError`: a condition that's missing, stray or out of range, or angles that can't all be met.
-- `NotPacked`: the circles missed the tolerance, or some circle's neighbors are out of order. It holds the `flaw`, and the `attempt` with its errors.
+- `BoundaryError`: a condition that's missing, stray or out of range, or angles and limits that can't all be met.
+- `NotPacked`: the circles missed the tolerance, some circle's neighbors are out of order, or `pack_without_overlap` couldn't cure an overlap. It holds the `flaw`, and the `attempt` with its errors.
 
 The angle at a boundary corner runs inside the patch, from its first neighbor past the others to its last. It has to be short of a full turn by more than a millionth of a radian, whatever the tolerance. If you give one that isn't, `pack` and `subdivide` refuse it as a `bad_angle`. If one comes out that wide, as equal radii on a ragged coast often make it, the result is `NotPacked` with the flaw `full_turn`.
 
 On one core, 100,000 circles in a grid take about half a second to pack, and a million take 5 to 8 seconds.
 
+## Packing without overlap
+On a ragged coast, equal radii usually make circles overlap. Let the circles in the bays grow instead.
+
+```stet
+import local/circles { Pattern }
+
+fn main() {
+  // Seven triangles around corner 0 would wind past a full turn if every radius were 1.
+  pattern = Pattern(List.filled_by(7, i => [0, i + 1, i + 2]))
+  boundary = circles.least_radii(pattern, 1.0, 350.0.to_radians())
+  found = circles.pack_without_overlap(pattern, boundary)
+
+  // Circle 0 has grown to 1.613, with its limit lowered to 315 degrees. The others are still 1.
+  Console.print("{found.packing.circles[0].radius.to_fixed(3)}, by {found.boundary[0]}")
+}
+```
+
+A corner with `:at_least(r, limit)` keeps exactly the radius r if its angle is then at or under the limit, and otherwise its circle grows until the angle is at the limit. You get the smallest radii that meet every condition, from `pack` too. A limit is in radians. It has to be over 0 and short of a full turn, like an angle, but it may be wider than the corner's triangles could make.
+
+`pack_without_overlap` tries your boundary first. If that isn't packed, or two circles overlap by more than the tolerance, it lowers every wider limit to 345 degrees, then to 330, and so on down to 180, and returns the first that works. If none does, it fails as `NotPacked` with the attempt from your own boundary, and with that attempt's flaw or else `overlap(first, second)`. If every boundary corner may grow and no limit is under 180 degrees, there's always an answer, as far as floats and your rounds allow.
+
+It can pack up to 13 times. A fan of 27,000 circles that needs 12 tries takes about 3 seconds, and one of 430,000 takes over a minute.
+
 ## Limits
 - **A speck can miss a huge neighbor.** The tolerance is a share of the two radii added together. So at the default, a circle that's under a millionth of its neighbor's size can miss it by more than its own radius, and still count as touching. A tighter tolerance narrows that.
 - **A boundary that mixes radii and angles can shrink each time that it's subdivided.** In a triangle with one radius and two angles of 1.4, a side goes from 1.205 to 0.296 in three steps. Scale the result by its `bounds()`.
 - **A very long, thin strip may be `NotPacked`.** Its two sides are laid out separately, and can drift apart by the square of its length. Some strips fail from about 100,000 circles long at the default tolerance, or 3,000 at 1e-9. A looser tolerance accepts longer ones.
+- **Opening out a long, ragged coast can take more than floats have.** At 180 degrees, the largest circle can be 10^10 times the smallest. Of 200 random maps of 1,000 places, 2 needed that step and were `NotPacked` at the default tolerance. None of 5,000 maps of 80 places was.
 
 ## What's proved, checked and tested
 **Proved,** for every call that returns or fails:
 - An accepted pattern keeps your triangles, and is a single patch without holes. Its corners are exactly those that the triangles name, no two triangles lie on the same side of an edge, and those at each corner form one fan. It's one piece, `boundary` is its only rim, and it meets Euler's formula, which rules out a handle.
 - A refused pattern really has the fault that's reported, at the place that's named. For a handle, the proof stops at Euler's formula, and the ring is only tested.
 - A corner's list has all of its neighbors, each once, in the order that you gave. `edges()` has each edge once.
-- A packing has exactly one circle for each corner, and one contact for each edge. The radii that you gave come back unchanged. Each gap is that of the returned circles, and each angle error is the result of measuring them. `worst_gap` and `worst_angle_error` are the largest of those. All of this holds of a failed attempt too, and its flaw is a check that it really fails. Only a boundary corner is blamed for a full turn, and only when every triangle has passed the test for being counterclockwise.
-- `pack` and `subdivide` refuse a boundary with a condition that's missing, stray or out of range, and a corner that they blame for one is at fault. An angle that's within a millionth of a radian of a full turn, or over one, is out of range. `subdivide` refuses nothing else. Any other `BoundaryError` from `pack` is about angles that you gave, so radii alone never get one.
+- A packing has exactly one circle for each corner, and one contact for each edge. The plain radii that you gave come back unchanged, and no circle is under its least radius. Each gap is that of the returned circles, and each angle error is the result of measuring them. `worst_gap` and `worst_angle_error` are the largest of those. All of this holds of a failed attempt too, and its flaw is a check that it really fails. Only a boundary corner is blamed for a full turn, and only when every triangle has passed the test for being counterclockwise.
+- `pack` and `subdivide` refuse a boundary with a condition that's missing, stray or out of range, and a corner that they blame for one is at fault. An angle or a limit that's within a millionth of a radian of a full turn, or over one, is out of range. `subdivide` refuses nothing else. Any other `BoundaryError` from `pack` is about angles or limits that you gave, so plain radii alone never get one, and a limit is never called too wide.
 - `subdivide` cuts each triangle into four that run the same way, keeps your corners' numbers, and adds one corner for each edge. The finer boundary has a condition for exactly the corners on it, by the rule in NOTES.md.
+- If `find_overlap` names two circles, they overlap. If it names none, no two finite circles do. That's as measured in floats, where two circles only count as overlapping if the squares around them also meet.
+- A packing from `pack_without_overlap` is exactly what `pack` makes of the boundary that comes with it, so all that's said here of a success holds of it. That boundary is yours, or yours with every wider limit lowered to one of the steps. A failure is true of your own boundary, as one from `pack` is, and an `overlap` names two circles of the attempt that do.
 
 **Checked on every call.** It's proved that `pack` can't succeed unless:
 - Every circle has a finite center, and a finite radius that's large enough for floats to measure a gap by.
 - The circles on each edge touch within the tolerance, as measured in floats from the centers and radii that you get.
 - Each angle that you gave is met within the tolerance, as measured between the centers, and so is each inner corner's full turn, as measured from the radii.
+- No angle is over its limit, and a circle has only grown if its angle is at its limit, both within the tolerance and as measured between the centers.
 - Every triangle passes a test for being counterclockwise, and each inner circle's neighbors pass one for going around it once.
 - The angle at every boundary corner, as measured between the centers, is short of a full turn by more than a millionth of a radian.
+
+It's proved that `pack_without_overlap` also can't succeed if two circles overlap, in the sense above.
 
 `subdivide` also checks that what it made is a single patch, and would panic if it weren't.
 
 **Only tested:**
 - The two ways of measuring an angle, and the two tests of order, which the proofs take as they are. They're compared with other formulas, and with exact arithmetic. That passing them puts the neighbors in order is tested on ragged coasts, by comparing the directions to each circle's neighbors.
 - That `pack` succeeds when it should, and finds the right radii. They're compared with known packings, and with a plain version that adjusts one radius at a time.
-- That angles which are each in range are refused exactly when they're impossible together.
+- That just the circles grow that have to, to the smallest radii, and none by rounding alone. That's compared with the plain version too.
+- That `pack_without_overlap` answers from the first step that works, that it refuses exactly what `pack` does, and that it has an answer when every circle may grow.
+- That angles and limits which are each in range are refused exactly when they're impossible together.
 - That a call ends, and doesn't panic. Many indexes are only checked as they're used.
-- The ring around a handle, where the boundary starts, how a packing is placed and scaled, the lengths that subdividing keeps, bounds and overlaps.
+- The ring around a handle, where the boundary starts, how a packing is placed and scaled, the lengths that subdividing keeps, and bounds.

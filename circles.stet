@@ -198,6 +198,7 @@ pub fn pack(pattern: Pattern, boundary: Boundary, options: Options = Options {})
   packing
 }
 
+// Says that no angle is over its limit, and that a circle which has grown isn't under it either.
 pub spec fn keeps_limits(
   circles: [Circle],
   pattern: Pattern,
@@ -280,6 +281,7 @@ pub fn pack_without_overlap(
   Separated { packing, boundary }
 }
 
+// Says that the attempt is a true report for this boundary, and really has the flaw.
 pub spec fn is_true_refusal(
   refused: NotPacked,
   pattern: Pattern,
@@ -314,8 +316,8 @@ fn pack_apart(pattern: Pattern, boundary: Boundary, options: Options) -> Packing
 // Corners keep their numbers, and the new one in the middle of `pattern.edges()[i]` is number
 // `pattern.corner_count + i`.
 //
-// If the boundary has only radii or only angles, the outline through its centers keeps its length.
-// If it mixes them, only an edge between two given radii does, and the packing as a whole can
+// If the boundary has only plain radii or only angles, the outline through its centers keeps its
+// length. Otherwise only an edge between two plain radii is sure to, and the packing as a whole can
 // shrink by much, so scale it by its `bounds`.
 pub fn subdivide(pattern: Pattern, boundary: Boundary) -> Subdivision fails BoundaryError {
   claim succeeds == boundaries.fits(pattern, boundary)

@@ -106,8 +106,12 @@ pub spec fn overlap(a: Circle, b: Circle, tolerance: F64) -> Bool {
   if (a.radius + b.radius).is_finite() {
     true_gap(a, b) < -tolerance
   } else {
-    true_gap(halved(a), halved(b)) < -tolerance
+    true_gap(at_half_size(a), at_half_size(b)) < -tolerance
   }
+}
+
+spec fn at_half_size(circle: Circle) -> Circle {
+  Circle { x: circle.x / 2.0, y: circle.y / 2.0, radius: circle.radius / 2.0 }
 }
 
 // Says that there's an error for each corner, and that it's the one that these circles have.

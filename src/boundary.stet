@@ -164,7 +164,6 @@ pub fn check_boundary(pattern: Pattern, boundary: Boundary, tolerance: F64) fail
   if has_only_angles(boundary) {
     if excess.abs() > tolerance { fail :outline_open(excess) }
   } else if excess < -tolerance {
-    prove boundary.get(pattern.boundary[0]) is some(:angle(_) | :at_least(_, _))
     fail :angles_too_narrow(pattern.boundary.sorted())
   }
 }

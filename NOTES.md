@@ -1,19 +1,21 @@
 # Notes
 
 ## Open questions about the spec
-None.
+- Should fitting refuse a packing whose smallest circles floats can't hold at their new place? The ticket says that it works on any packing, but on a page, neighbors about 10^10 times smaller than their coordinates stop touching. That would break rules 1 to 4, 9 or 10, so for now it's refused, and the refusal holds the fitted circles for drawing.
 
 ## Rules that must always hold
 1. Every corner gets exactly one circle, of a real, positive size.
 2. If I'm told that it worked, every circle's neighbors are in the order that I gave: exactly once around an inner circle, and less than once around a boundary circle.
 3. If I'm told that it worked, every two circles that should touch do, within my tolerance.
-4. The radii that I gave come back unchanged, and the angles that I gave are met within my tolerance.
+4. The radii that I gave come back unchanged, until fitting scales them with the rest, and the angles that I gave are met within my tolerance.
 5. A pattern is refused exactly when it isn't a single patch without holes, and I'm shown a place that's really at fault.
 6. The errors that I'm shown are those of the circles that I got.
 7. Subdividing gives a finer copy of the same patch, in which my corners keep their numbers.
 8. A corner that's blamed for its neighbors or its angle really has that fault.
 9. If I'm told that packing without overlap worked, no two circles overlap, and all that holds of any other success holds too.
-10. No circle is ever under its least radius, even in a failed attempt. In a success, each angle keeps its limit, and a circle has grown only if its angle is at the limit that was used, both within my tolerance.
+10. No circle is ever under its least radius, even in a failed attempt, though fitting scales that radius too. In a success, each angle keeps its limit, and a circle has grown only if its angle is at the limit that was used, both within my tolerance.
+11. Every fitted circle lies inside my rectangle, and the packing reaches two opposite sides of it, both but for rounding.
+12. Fitting changes the size and the place of the picture, and never its shape.
 
 ## Other rules
 - Circles that aren't neighbors may overlap in a success of ordinary packing, so long as every circle's neighbors are in order. `find_overlap` reports it.
@@ -43,6 +45,12 @@ None.
 - The radii are adjusted until they stop improving, whatever the tolerance. Apart from what counts as rounding at a limit, it only decides whether the result is accepted.
 - Floats limit what can succeed. At the default tolerance, expect `NotPacked` if circles about 10^10 times smaller than the patch lie in two separate places. A looser tolerance accepts more.
 - A radius under 2.2e-308, whether given or found, has too few digits to check, so the result is `NotPacked`.
-- A tolerance that isn't positive and finite, or asking a pattern about a corner that it doesn't have, is the caller's bug, and panics.
+- A tolerance that isn't positive and finite, asking a pattern about a corner that it doesn't have, or fitting a packing that I've edited so that its circles no longer match its corners, is the caller's bug, and panics.
 - The boundary's first edge points along the x axis, and y points up.
 - Subdividing halves each plain or least radius, and keeps each angle and limit. A new boundary corner beside an angle is straight. Any other gets the mean of its neighbors' halved radii, which is plain if both are. If not, it's a least radius, whose limit is the widest of their limits and 180 degrees. So the outline keeps its length if it has only plain radii or only angles. It doesn't check that the angles and limits are possible together, which `pack` does.
+- Fitting makes a packing as large as fits in an upright rectangle, and centers its bounds there. One factor scales every radius and distance, and I'm told it. The corner numbers, contacts and rounds stay, and the errors are measured again.
+- A rectangle is bad unless its four numbers are finite, and its width and height are positive and finite. That's checked first.
+- Fitting is refused as out of range if the factor would be infinite or under 2.2e-308. So is a failed attempt with a circle that isn't finite, or with no radius of 2.2e-308 or more.
+- Fitting is refused as spoiled if a fitted circle is out of range, two circles that touched no longer do, a packing with no overlap gets one, or a success no longer passes packing's checks. The tolerance is the one that it was packed with.
+- A failed attempt can be fitted, and keeps the faults that it had.
+- A packing that I built by hand has no pattern or boundary to measure by. So fitting it uses the default tolerance, leaves its angle errors as they are, and doesn't check its order.

@@ -8,6 +8,7 @@ pub module
 
 import ./src/boundary as boundaries
 import ./src/extent
+import ./src/fitting
 import ./src/inspection
 import ./src/layout
 import ./src/pattern as patterns
@@ -66,6 +67,22 @@ pub data NotPacked { flaw: Flaw, attempt: Packing }
 NotPacked is Shown {
   fn text(self) -> Text {
     "no packing after {@attempt.rounds.with_noun("round", "rounds")}: {@flaw}"
+  }
+}
+
+// A packing in a rectangle's units, and the factor by which its radii and distances were scaled.
+pub data Fitted { packing: Packing, factor: F64 }
+
+pub type FitError = bad_rectangle | out_of_range
+
+FitError is Shown {
+  fn text(self) -> Text {
+    match self {
+      :bad_rectangle =>
+        "the rectangle's sides have to be finite, and its width and height positive and finite"
+      :out_of_range =>
+        "the circles, or the factor that would fit them, are too large or too small for a float"
+    }
   }
 }
 
@@ -360,4 +377,22 @@ pub fn Packing.bounds(self) -> Bounds { extent.bounds(@circles) }
 // that aren't neighbors can, when the boundary makes the patch curl around onto itself.
 pub fn Packing.find_overlap(self, tolerance: Tolerance = default_tolerance) -> (Int, Int)? {
   extent.find_overlap(@circles, tolerance)
+}
+
+// Makes a copy that's as large as fits in the rectangle, with its bounds centered there. It isn't
+// turned, mirrored or stretched.
+pub fn Packing.fit(self, rectangle: Bounds) -> Fitted fails FitError {
+  if not fitting.is_rectangle(rectangle) { fail :bad_rectangle }
+
+  scaled = fitting.scale_into(@circles, rectangle) else fail :out_of_range
+  Fitted { packing: @with_circles(scaled.circles), factor: scaled.factor }
+}
+
+// Scaling and moving round each circle, so the gaps are measured again.
+fn Packing.with_circles(self, take circles: List<Circle>) -> Packing {
+  contacts = @contacts.map(contact => {
+    Contact { ..contact, gap: inspection.gap(circles[contact.first], circles[contact.second]) }
+  })
+
+  Packing { circles, contacts, angle_errors: @angle_errors, rounds: @rounds }
 }

@@ -45,12 +45,11 @@
 - The radii are adjusted until they stop improving, whatever the tolerance. Apart from what counts as rounding at a limit, it only decides whether the result is accepted.
 - Floats limit what can succeed. At the default tolerance, expect `NotPacked` if circles about 10^10 times smaller than the patch lie in two separate places. A looser tolerance accepts more.
 - A radius under 2.2e-308, whether given or found, has too few digits to check, so the result is `NotPacked`.
-- A tolerance that isn't positive and finite, asking a pattern about a corner that it doesn't have, or fitting a packing that I've edited so that its circles no longer match its corners, is the caller's bug, and panics.
+- A tolerance that isn't positive and finite, asking a pattern about a corner that it doesn't have, or fitting a packing that I've edited so that it names a circle that it doesn't have, is the caller's bug, and panics.
 - The boundary's first edge points along the x axis, and y points up.
 - Subdividing halves each plain or least radius, and keeps each angle and limit. A new boundary corner beside an angle is straight. Any other gets the mean of its neighbors' halved radii, which is plain if both are. If not, it's a least radius, whose limit is the widest of their limits and 180 degrees. So the outline keeps its length if it has only plain radii or only angles. It doesn't check that the angles and limits are possible together, which `pack` does.
-- Fitting makes a packing as large as fits in an upright rectangle, and centers its bounds there. One factor scales every radius and distance, and I'm told it. The corner numbers, contacts and rounds stay, and the errors are measured again.
+- Fitting makes a packing as large as fits in an upright rectangle, and centers its bounds there. One factor scales every radius and distance, and I'm told it. The corner numbers, contacts and rounds stay, and the gaps are measured again.
 - A rectangle is bad unless its four numbers are finite, and its width and height are positive and finite. That's checked first.
 - Fitting is refused as out of range if the factor would be infinite or under 2.2e-308. So is a failed attempt with a circle that isn't finite, or with no radius of 2.2e-308 or more.
-- Fitting is refused as spoiled if a fitted circle is out of range, two circles that touched no longer do, a packing with no overlap gets one, or a success no longer passes packing's checks. The tolerance is the one that it was packed with.
+- Fitting is refused as spoiled if a fitted circle is out of range, two circles that touched no longer do, or a packing with no overlap gets one. A packing doesn't hold its tolerance, so I give mine again, as I do to `find_overlap`.
 - A failed attempt can be fitted, and keeps the faults that it had.
-- A packing that I built by hand has no pattern or boundary to measure by. So fitting it uses the default tolerance, leaves its angle errors as they are, and doesn't check its order.

@@ -7,6 +7,7 @@
 pub module
 
 import ./src/boundary as boundaries
+import ./src/distortion
 import ./src/extent
 import ./src/fitting
 import ./src/inspection
@@ -73,7 +74,11 @@ NotPacked is Shown {
 // A packing in a rectangle's units, and the factor by which its radii and distances were scaled.
 pub data Fitted { packing: Packing, factor: F64 }
 
-pub type FitError = bad_rectangle | out_of_range
+pub type FitError =
+  | bad_rectangle
+  | out_of_range
+  // At their new size and place, floats round the circles enough to change the shape here.
+  | spoiled(corner: Int, attempt: Fitted)
 
 FitError is Shown {
   fn text(self) -> Text {
@@ -82,6 +87,7 @@ FitError is Shown {
         "the rectangle's sides have to be finite, and its width and height positive and finite"
       :out_of_range =>
         "the circles, or the factor that would fit them, are too large or too small for a float"
+      :spoiled(corner, _) => "in that rectangle, floats can't keep the shape around circle {corner}"
     }
   }
 }
@@ -380,12 +386,17 @@ pub fn Packing.find_overlap(self, tolerance: Tolerance = default_tolerance) -> (
 }
 
 // Makes a copy that's as large as fits in the rectangle, with its bounds centered there. It isn't
-// turned, mirrored or stretched.
-pub fn Packing.fit(self, rectangle: Bounds) -> Fitted fails FitError {
+// turned, mirrored or stretched. If you packed with a tolerance of your own, give it here too.
+pub fn Packing.fit(self, rectangle: Bounds, tolerance: Tolerance = default_tolerance) -> Fitted
+    fails FitError {
   if not fitting.is_rectangle(rectangle) { fail :bad_rectangle }
 
   scaled = fitting.scale_into(@circles, rectangle) else fail :out_of_range
-  Fitted { packing: @with_circles(scaled.circles), factor: scaled.factor }
+  edges = @contacts.map(contact => (contact.first, contact.second))
+  found = distortion.find(@circles, scaled.circles, edges, tolerance)
+  fitted = Fitted { packing: @with_circles(scaled.circles), factor: scaled.factor }
+  if found is some(corner) { fail :spoiled(corner, fitted) }
+  fitted
 }
 
 // Scaling and moving round each circle, so the gaps are measured again.

@@ -1271,3 +1271,62 @@ test "circles that floats can't measure aren't fitted" {
   packing = Packing { circles, contacts: [], angle_errors: [], rounds: 0 }
   expect packing.fit(page(0.0, 1e-20, 0.0, 1e-20)) fails :out_of_range
 }
+
+fn spoiled(packing: Packing, target: Bounds) -> (Int, Fitted) {
+  _ = packing.fit(target) catch :spoiled(corner, attempt) { return (corner, attempt) }
+  panic("it fitted")
+}
+
+fn specks() -> Packing {
+  pattern = Pattern(nested_rings(100))
+  pack(pattern, equal_radii(pattern, 1.0))
+}
+
+test "specks that floats can't place on the page are refused, but can still be drawn" {
+  target = page(0.0, 200.0, 0.0, 100.0)
+  (corner, attempt) = spoiled(specks(), target)
+  expect_fitted(specks(), target, attempt)
+  expect attempt.packing.contacts.any(
+    contact => contact.first == corner and contact.gap.abs() > 1e-6
+  )
+  expect attempt.packing.contacts.any(contact => contact.gap == -1.0)
+}
+
+test "specks that stay at the origin are fitted" {
+  Bounds { min_x, min_y, max_x, max_y } = specks().bounds()
+  Fitted { packing, factor } =
+    specks().fit(page(2.0 * min_x, 2.0 * max_x, 2.0 * min_y, 2.0 * max_y))
+  expect factor == 2.0 and packing.contacts == specks().contacts
+}
+
+test "a rectangle that's too far from the origin for its size is refused" {
+  target = each(page(1e15, 1e15 + 1.0, 0.0, 0.9), page(0.0, 1e20, 0.0, 1.0))
+  expect four_beads().fit(target) fails :spoiled(_, _)
+}
+
+test "a rectangle that leaves a circle too small for a float is refused" {
+  expect four_beads(1e-10).fit(page(0.0, 1e-307, 0.0, 1e-307)) fails FitError(error)
+    and "{error}" == "in that rectangle, floats can't keep the shape around circle 0"
+}
+
+test "fitting never makes an overlap, even between circles that needn't touch" {
+  coins = [0.0, 2.0, 4.0].map(x => Circle { x, y: 0.0, radius: 1.0 })
+  row = Packing { circles: coins, contacts: [], angle_errors: [], rounds: 0 }
+  expect row.fit(page(1e15, 1e15 + 1.0, 0.0, 1.0)) fails :spoiled(_, attempt)
+    and has_overlap(attempt.packing, 1e-6)
+}
+
+test "a failed attempt is fitted with the gaps and overlaps that it had" {
+  pattern = Pattern(flower(each(5, 7)))
+  attempt = refusal(pattern, equal_radii(pattern, 1.0), Options { max_rounds: 0 }).attempt
+  packing = attempt.fit(page(0.0, 200.0, 0.0, 100.0)).packing
+  expect packing.worst_gap().is_near(attempt.worst_gap(), 1e-12)
+  expect has_overlap(packing, 1e-6) == has_overlap(attempt, 1e-6)
+  expect attempt.fit(page(0.0, 1e20, 0.0, 1.0)) fails :spoiled(_, _)
+}
+
+test "fitting holds the contacts to the tolerance that it's given" {
+  far = page(1e6, 1e6 + 1.0, 0.0, 0.9)
+  expect 1e-12 < four_beads().fit(far).packing.worst_gap() < 1e-9
+  expect four_beads().fit(far, 1e-12) fails :spoiled(_, _)
+}

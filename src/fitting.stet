@@ -1,6 +1,7 @@
 // Scales and moves circles to fill a rectangle.
 
 import ./extent { Bounds }
+import ./inspection { is_in_range }
 import ./layout { Circle }
 
 pub data Scaled { circles: List<Circle>, factor: F64 }
@@ -11,9 +12,9 @@ pub fn is_rectangle(box: Bounds) -> Bool {
 }
 
 // Makes the circles as large as fits, and centers their bounds. Returns none if the factor, or
-// every radius, is out of the range in which floats have all of their digits.
+// every circle, is out of the range in which floats have all of their digits.
 pub fn scale_into(circles: [Circle], rectangle: Bounds) -> Scaled? {
-  if not circles.any(circle => is_in_range(circle.radius)) { return none }
+  if not circles.any(is_in_range) { return none }
 
   // Measuring from the smallest circle keeps the digits of the specks around it, wherever an
   // earlier fit has left them. At a quarter of the size, no width can overflow.
@@ -24,7 +25,7 @@ pub fn scale_into(circles: [Circle], rectangle: Bounds) -> Scaled? {
 
   box = extent.bounds(quarters)
   factor = min(width(rectangle) / 4.0 / width(box), height(rectangle) / 4.0 / height(box))
-  if not is_in_range(factor) { return none }
+  if not (F64.smallest_normal() <= factor < F64.infinity()) { return none }
 
   start_x = middle_x(rectangle) - middle_x(box) * factor * 4.0
   start_y = middle_y(rectangle) - middle_y(box) * factor * 4.0
@@ -36,8 +37,6 @@ pub fn scale_into(circles: [Circle], rectangle: Bounds) -> Scaled? {
 
   Scaled { circles: scaled, factor }
 }
-
-fn is_in_range(size: F64) -> Bool { F64.smallest_normal() <= size < F64.infinity() }
 
 fn width(box: Bounds) -> F64 { box.max_x - box.min_x }
 

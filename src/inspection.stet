@@ -240,11 +240,7 @@ pub fn find_flaw(pattern: Pattern, circles: [Circle], errors: [F64], tolerance: 
   claim result is not some(:overlap(_, _))
 
   for corner, circle in circles {
-    if not (F64.smallest_normal() <= circle.radius < F64.infinity()
-        and circle.x.is_finite()
-        and circle.y.is_finite()) {
-      return :out_of_range(corner)
-    }
+    if not is_in_range(circle) { return :out_of_range(corner) }
   }
 
   for corner, error in errors {
@@ -280,6 +276,12 @@ pub fn find_flaw(pattern: Pattern, circles: [Circle], errors: [F64], tolerance: 
   }
 
   none
+}
+
+pub fn is_in_range(circle: Circle) -> Bool {
+  F64.smallest_normal() <= circle.radius < F64.infinity()
+    and circle.x.is_finite()
+    and circle.y.is_finite()
 }
 
 // This looks from the smallest circle, since from a huge one, two tiny ones can lie in what rounds

@@ -393,13 +393,14 @@ pub fn Packing.fit(self, rectangle: Bounds, tolerance: Tolerance = default_toler
 
   scaled = fitting.scale_into(@circles, rectangle) else fail :out_of_range
   edges = @contacts.map(contact => (contact.first, contact.second))
-  found = distortion.find(@circles, scaled.circles, edges, tolerance)
+  found = distortion.find(@circles, scaled.circles, edges, @angle_errors, tolerance)
   fitted = Fitted { packing: @with_circles(scaled.circles), factor: scaled.factor }
   if found is some(corner) { fail :spoiled(corner, fitted) }
   fitted
 }
 
-// Scaling and moving round each circle, so the gaps are measured again.
+// Scaling and moving round each circle, so the gaps are measured again. The angle errors need the
+// boundary for that, and `distortion.find` limits how far off they can be.
 fn Packing.with_circles(self, take circles: List<Circle>) -> Packing {
   contacts = @contacts.map(contact => {
     Contact { ..contact, gap: inspection.gap(circles[contact.first], circles[contact.second]) }

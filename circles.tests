@@ -1330,3 +1330,72 @@ test "fitting holds the contacts to the tolerance that it's given" {
   expect 1e-12 < four_beads().fit(far).packing.worst_gap() < 1e-9
   expect four_beads().fit(far, 1e-12) fails :spoiled(_, _)
 }
+
+test "a speck that's rounded onto the line between its neighbors is refused" {
+  boundary: Boundary = Map.of_pairs([(0, :radius(1.0)), (1, :radius(1.0)), (2, :radius(1e-30))])
+  (_, attempt) = spoiled(pack(Pattern([[0, 1, 2]]), boundary), page(0.0, 200.0, 2000.0, 2100.0))
+  expect attempt.packing.worst_gap() < 1e-15
+  expect attempt.packing.circles.all(circle => circle.y == 2050.0)
+}
+
+test "a lone speck is fitted, so long as it touches its neighbors and stays in order" {
+  boundary: Boundary = Map.of_pairs([(0, :radius(1.0)), (1, :radius(1.0)), (2, :radius(1e-20))])
+  (packing, target) = (pack(Pattern([[0, 1, 2]]), boundary), page(0.0, 200.0, 0.0, 100.0))
+  expect_fitted(packing, target, packing.fit(target))
+}
+
+test "a loose tolerance doesn't let fitting bend the angles" {
+  expect four_beads().fit(page(1e12, 1e12 + 1.0, 0.0, 0.9), 0.1) fails :spoiled(_, attempt)
+    and attempt.packing.worst_gap() < 1e-3
+}
+
+test "an angle that was only just met isn't rounded out of the tolerance" {
+  beads = Packing { ..four_beads(), angle_errors: [0.0, 0.0, 1e-6 - 1e-12, 0.0, 0.0] }
+  expect beads.fit(page(0.0, 1.0, 0.0, 0.9)).packing.angle_errors == beads.angle_errors
+  expect beads.fit(page(1e6, 1e6 + 1.0, 0.0, 0.9)) fails :spoiled(2, _)
+}
+
+fn in_page_units(boundary: Boundary, factor: F64) -> Boundary {
+  Map.of_pairs(boundary.map((corner, condition) => {
+    (
+      corner,
+      match condition {
+        :radius(radius) => Condition.radius(radius * factor)
+        :at_least(least, limit) => Condition.at_least(least * factor, limit)
+        :angle(_) => condition
+      },
+    )
+  }))
+}
+
+// The rectangles run from those that floats hold easily to those that they can't.
+test "wherever it's put, a fit that works meets all that the packing did" (seed: u32) {
+  var rng = random.new(seed)
+  pattern = Pattern(ragged(rng.between(3, 20), edit rng))
+  tolerance = [1e-9, 1e-6, 1e-3][rng.below(3)]
+  options = Options { tolerance }
+  Separated { packing, boundary } =
+    pack_without_overlap(pattern, least_radii(pattern, 1.0, degrees(350)), options)
+  var mixed = copy boundary
+  for corner in pattern.boundary {
+    if rng.chance(0.3) { give_angle(edit mixed, pattern, packing, corner) }
+  }
+
+  for digits in [0, rng.between(1, 7), rng.between(8, 15)] {
+    target = random_page(1.0, 10.0.powi(digits), edit rng)
+    fitted = packing.fit(target, tolerance) catch :spoiled(_, _) {
+      smallest = packing.radii().min() else panic("no circles")
+      box = packing.bounds()
+      size = max(box.max_x - box.min_x, box.max_y - box.min_y)
+      expect 1e-14 * 10.0.powi(digits) * size / smallest > min(tolerance, 1e-6)
+      continue
+    }
+
+    expect_fitted(packing, target, fitted)
+    expect_packed(pattern.triangles, in_page_units(mixed, fitted.factor), fitted.packing, tolerance)
+    expect not has_overlap(fitted.packing, tolerance)
+    if digits == 0 {
+      expect_true_errors(pattern.triangles, in_page_units(mixed, fitted.factor), fitted.packing)
+    }
+  }
+}

@@ -2,12 +2,22 @@
 // origin, so that can round small circles out of their places.
 
 import ./extent { find_overlap }
-import ./inspection { gap, is_in_range }
+import ./inspection { gap, is_counterclockwise, is_in_range }
 import ./layout { Circle }
+
+// The margin by which a boundary circle's neighbors are short of a full turn. No angle may change
+// by that much, whatever the tolerance.
+const max_change = 1e-6
 
 // Returns a corner where the circles have lost something that they had before. So a failed attempt
 // isn't held to what it had already missed.
-pub fn find(before: [Circle], after: [Circle], edges: [(Int, Int)], tolerance: F64) -> Int? {
+pub fn find(
+  before: [Circle],
+  after: [Circle],
+  edges: [(Int, Int)],
+  angle_errors: [F64],
+  tolerance: F64,
+) -> Int? {
   if after.find_where(circle => not is_in_range(circle)) is some(corner) { return corner }
 
   touching = edges.filter(((a, b)) => gap(before[a], before[b]).abs() <= tolerance)
@@ -15,6 +25,76 @@ pub fn find(before: [Circle], after: [Circle], edges: [(Int, Int)], tolerance: F
     if not (gap(after[a], after[b]).abs() <= tolerance) { return a }
   }
 
+  // Without the boundary, an angle's error can't be measured again. So this allows for the most
+  // that it could have grown.
+  for corner, change in angle_changes(before, after, touching) {
+    if not (change < max_change) { return corner }
+    if angle_errors.get(corner) is some(error) and error.abs() <= tolerance < error.abs() + change {
+      return corner
+    }
+  }
+
+  if find_folded(before, after, touching) is some(corner) { return corner }
+
   (first, _) = try find_overlap(after, tolerance)
   if find_overlap(before, tolerance) is none { first } else { none }
+}
+
+// For each circle, the most that the angle between any two of its neighbors has changed.
+fn angle_changes(before: [Circle], after: [Circle], edges: [(Int, Int)]) -> List<F64> {
+  var least = List.filled(after.size, 0.0), most = List.filled(after.size, 0.0)
+  for (a, b) in edges {
+    (x, y) = direction(before[a], before[b])
+    (new_x, new_y) = direction(after[a], after[b])
+    turn = (x * new_y - y * new_x).atan2(x * new_x + y * new_y)
+    for corner in [a, b] {
+      least[corner] = min(least[corner], turn)
+      most[corner] = max(most[corner], turn)
+    }
+  }
+
+  List.filled_by(after.size, corner => most[corner] - least[corner])
+}
+
+// It's about 1 long, so that products can't overflow or vanish.
+fn direction(from: Circle, to: Circle) -> (F64, F64) {
+  reach = from.radius + to.radius
+  ((to.x - from.x) / reach, (to.y - from.y) / reach)
+}
+
+// Returns one of three circles that touch each other, and no longer run the same way around. A
+// speck between two large circles can do that with hardly any change in its gaps or angles.
+fn find_folded(before: [Circle], after: [Circle], edges: [(Int, Int)]) -> Int? {
+  var counts = List.filled(after.size, 0)
+  for (a, b) in edges {
+    counts[a] += 1
+    counts[b] += 1
+  }
+
+  // Each edge leads to its busier corner, so that a long fan isn't gone through once for each
+  // circle.
+  var onward = List.filled(after.size, List<Int>())
+  for (a, b) in edges {
+    if (counts[a], a) < (counts[b], b) { onward[a].push(b) } else { onward[b].push(a) }
+  }
+
+  for a, neighbors in onward {
+    for b in neighbors {
+      for c in onward[b] {
+        if neighbors.has(c) and way_around(before, a, b, c) != way_around(after, a, b, c) {
+          return a
+        }
+      }
+    }
+  }
+
+  none
+}
+
+// Three centers in a line run neither way.
+fn way_around(circles: [Circle], a: Int, b: Int, c: Int) -> (Bool, Bool) {
+  (
+    is_counterclockwise(circles[a], circles[b], circles[c]),
+    is_counterclockwise(circles[a], circles[c], circles[b]),
+  )
 }

@@ -2,7 +2,7 @@
 // circle has the same color in each. Below is a ragged coast, before and after its overlaps are
 // cured.
 
-import circles { Condition, NotPacked, Packing, Pattern, Subdivision, Triangle }
+import circles { Bounds, Condition, NotPacked, Packing, Pattern, Subdivision, Triangle }
 import markup
 import math { pi }
 import random
@@ -101,15 +101,18 @@ fn colors_by_place(packing: Packing) -> List<Text> {
   })
 }
 
-// Fits the packing into a square panel. SVG's y points down, so it's flipped.
+// Fits the packing into a square panel. SVG's y points down, so it's the negative of ours.
 fn draw(packing: Packing, colors: [Text], left: F64, top: F64) -> List<Html> {
-  box = packing.bounds()
-  scale = (panel_size - 2.0 * margin) / max(box.max_x - box.min_x, box.max_y - box.min_y)
+  panel = Bounds {
+    min_x: left + margin,
+    min_y: -(top + panel_size - margin),
+    max_x: left + panel_size - margin,
+    max_y: -(top + margin),
+  }
+
   var shapes = List<Html>()
-  for corner, circle in packing.circles {
-    x = left + panel_size / 2.0 + scale * (circle.x - (box.min_x + box.max_x) / 2.0)
-    y = top + panel_size / 2.0 - scale * (circle.y - (box.min_y + box.max_y) / 2.0)
-    r = scale * circle.radius
+  for corner, circle in packing.fit(panel).packing.circles {
+    (x, y, r) = (circle.x, -circle.y, circle.radius)
     shapes.push(
       "<circle cx='{x.to_fixed(2)}' cy='{y.to_fixed(2)}' r='{r.to_fixed(2)}' fill='{colors[corner]}'/>\n"
     )

@@ -1,6 +1,7 @@
-// Packs large patterns as a user's program would, and fails if any misses the default tolerance.
+// Packs and fits large patterns as a user's program would, and fails if any misses the default
+// tolerance.
 
-import circles { Boundary, Condition, Pattern, Separated, Subdivision }
+import circles { Boundary, Bounds, Condition, Packing, Pattern, Separated, Subdivision }
 import math { pi }
 
 fn pack_and_report(name: Str, pattern: Pattern, boundary: Boundary) {
@@ -9,6 +10,21 @@ fn pack_and_report(name: Str, pattern: Pattern, boundary: Boundary) {
   took = Clock.monotonic() - start
   if packing.find_overlap() is some(pair) { panic("circles {pair} overlap in the {name}") }
   Console.print("{name}: {packing.circles.size} circles in {took}, worst gap {packing.worst_gap()}")
+  fit_and_report(packing)
+}
+
+fn fit_and_report(packing: Packing) {
+  start = Clock.monotonic()
+  fitted = packing.fit(Bounds { min_x: 10.0, min_y: 10.0, max_x: 200.0, max_y: 287.0 })
+  took = Clock.monotonic() - start
+  Console.print("  fitted by a factor of {fitted.factor} in {took}")
+
+  box = fitted.packing.bounds()
+  if not (box.min_x.is_near(10.0, 1e-12) and box.max_x.is_near(200.0, 1e-12)) {
+    panic("the fitted bounds are {box}")
+  }
+
+  if took > 5s { panic("fitting took too long") }
 }
 
 fn main() {
@@ -30,6 +46,10 @@ fn main() {
   })
 
   pack_and_report("strip", strip, rectangle)
+
+  // One circle has all of the others as neighbors.
+  hub = Pattern(List.filled_by(200_000, i => [0, i + 1, (i + 1) % 200_000 + 1]))
+  pack_and_report("hub", hub, circles.equal_radii(hub, 1.0))
   separate_fan()
 }
 
@@ -57,4 +77,5 @@ fn separate_fan() {
   }
 
   if took > 10s { panic("the fan took too long") }
+  fit_and_report(packing)
 }

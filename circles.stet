@@ -389,6 +389,29 @@ pub fn Packing.find_overlap(self, tolerance: Tolerance = default_tolerance) -> (
 // turned, mirrored or stretched. If you packed with a tolerance of your own, give it here too.
 pub fn Packing.fit(self, rectangle: Bounds, tolerance: Tolerance = default_tolerance) -> Fitted
     fails FitError {
+  claim (fails FitError.bad_rectangle) == not fitting.is_good(rectangle)
+
+  // Whether it works or not, what comes back is the same picture, with its own gaps.
+  claim if succeeds { is_scaled_copy(result, self) }
+  claim if fails FitError.spoiled(_, attempt) { is_scaled_copy(attempt, self) }
+
+  // Rounding hasn't lost a circle or a contact, or made an overlap.
+  claim if succeeds {
+    every circle in result.packing.circles { inspection.is_real(circle) }
+  }
+
+  claim if succeeds {
+    every contact in result.packing.contacts {
+      if inspection.touch(@circles[contact.first], @circles[contact.second], tolerance) {
+        contact.gap.abs() <= tolerance
+      }
+    }
+  }
+
+  claim if succeeds and @find_overlap(tolerance) is none {
+    extent.are_apart(result.packing.circles, tolerance)
+  }
+
   if not fitting.is_rectangle(rectangle) { fail :bad_rectangle }
 
   scaled = fitting.scale_into(@circles, rectangle) else fail :out_of_range
@@ -397,6 +420,23 @@ pub fn Packing.fit(self, rectangle: Bounds, tolerance: Tolerance = default_toler
   fitted = Fitted { packing: @with_circles(scaled.circles), factor: scaled.factor }
   if found is some(corner) { fail :spoiled(corner, fitted) }
   fitted
+}
+
+// Says that the circles are scaled by the factor and moved, that each gap is that of the new
+// circles, and that nothing else has changed.
+pub spec fn is_scaled_copy(fitted: Fitted, original: Packing) -> Bool {
+  Fitted { packing, factor } = fitted
+  fitting.is_scaled(packing.circles, original.circles, factor)
+    and identical(packing.angle_errors, original.angle_errors)
+    and packing.rounds == original.rounds
+    and packing.contacts.size == original.contacts.size
+    and every at, contact in packing.contacts {
+      contact.first == original.contacts[at].first
+        and contact.second == original.contacts[at].second
+        and packing.circles.get(contact.first) is some(a)
+        and packing.circles.get(contact.second) is some(b)
+        and identical(contact.gap, inspection.true_gap(a, b))
+    }
 }
 
 // Scaling and moving round each circle, so the gaps are measured again. The angle errors need the

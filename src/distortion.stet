@@ -1,8 +1,8 @@
 // Compares circles before and after they're scaled and moved. Floats are coarser away from the
 // origin, so that can round small circles out of their places.
 
-import ./extent { find_overlap }
-import ./inspection { gap, is_counterclockwise, is_in_range }
+import ./extent { are_apart, find_overlap }
+import ./inspection { gap, is_counterclockwise, is_in_range, is_real, touch }
 import ./layout { Circle }
 
 // The margin by which a boundary circle's neighbors are short of a full turn. No angle may change
@@ -18,6 +18,20 @@ pub fn find(
   angle_errors: [F64],
   tolerance: F64,
 ) -> Int? {
+  claim if result is none {
+    every circle in after { is_real(circle) }
+  }
+
+  claim if result is none {
+    every (a, b) in edges {
+      if touch(before[a], before[b], tolerance) { touch(after[a], after[b], tolerance) }
+    }
+  }
+
+  claim if result is none and find_overlap(before, tolerance) is none {
+    are_apart(after, tolerance)
+  }
+
   if after.find_where(circle => not is_in_range(circle)) is some(corner) { return corner }
 
   touching = edges.filter(((a, b)) => gap(before[a], before[b]).abs() <= tolerance)

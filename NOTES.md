@@ -2,7 +2,7 @@
 
 ## Open questions about the spec
 - Should fitting refuse a packing whose smallest circles floats can't hold at their new place? The ticket says that it works on any packing, but on a page, neighbors about 10^10 times smaller than their coordinates stop touching. That would break rules 1 to 4, 9 or 10, so for now it's refused, and the refusal holds the fitted circles for drawing.
-- Is it enough for rule 6 that a fitted packing's angle errors are carried over? Measuring them again needs the pattern and the boundary, and keeping those in a packing would change how every packing compares, prints and is saved. So for now a fit is refused if an angle changes by a millionth of a radian. On an ordinary page they change by about 1e-13.
+- Is it enough for rule 6 that a fitted packing's angle errors are carried over? Measuring them again needs the pattern and the boundary, and keeping those in a packing would change how every packing compares, prints and is saved. So for now a fit is refused if an angle changes by a millionth of a radian. With a few hundred circles on an ordinary page, they change by less than 1e-12.
 
 ## Rules that must always hold
 1. Every corner gets exactly one circle, of a real, positive size.

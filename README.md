@@ -35,14 +35,16 @@ demo/main.stet draws one pattern packed three ways, and a ragged coast before an
 | `equal_radii(pattern, radius)` | Makes the simplest boundary. In general, a boundary is a Map from each boundary corner to `:radius(r)`, `:angle(radians)` or `:at_least(r, limit)`. |
 | `least_radii(pattern, radius, limit)` | Gives every boundary corner `:at_least(radius, limit)`. |
 | `subdivide(pattern, boundary)` | Cuts each triangle into four, and returns the finer pattern and its boundary. If that mixes radii and angles, the finer packing can be much smaller. |
+| `packing.fit(rectangle)` | Returns a `Fitted`, with a `packing` that's scaled and moved to fill the rectangle, and the `factor`. If you packed with a tolerance of your own, give it as a second argument. |
 | `packing.worst_gap()`, `worst_angle_error()` | The largest errors. A gap is a share of the two circles' radii added together. |
-| `packing.bounds()` | The rectangle that holds the circles. The smallest circle is at the origin, and angles alone give an outline that's 1 long, so move and scale the result to suit. |
+| `packing.bounds()` | The rectangle that holds the circles. The smallest circle is at the origin, and angles alone give an outline that's 1 long, until you `fit` the packing. |
 | `packing.find_overlap()` | Two circles that overlap, if any do. Those that aren't neighbors can, when the boundary curls the patch onto itself. |
 
 Each failure prints as a sentence, and says where the trouble is.
 - `PatternError`: a badly numbered corner, two triangles that clash on an edge, a pinch, a separate piece, a hole, a handle or a closed surface.
 - `BoundaryError`: a condition that's missing, stray or out of range, or angles and limits that can't all be met.
 - `NotPacked`: the circles missed the tolerance, some circle's neighbors are out of order, or `pack_without_overlap` couldn't cure an overlap. It holds the `flaw`, and the `attempt` with its errors.
+- `FitError`: a `bad_rectangle`, a factor or circles that are `out_of_range` for a float, or a shape that rounding has `spoiled`.
 
 The angle at a boundary corner runs inside the patch, from its first neighbor past the others to its last. It has to be short of a full turn by more than a millionth of a radian, whatever the tolerance. If you give one that isn't, `pack` and `subdivide` refuse it as a `bad_angle`. If one comes out that wide, as equal radii on a ragged coast often make it, the result is `NotPacked` with the flaw `full_turn`.
 
@@ -71,9 +73,31 @@ A corner with `:at_least(r, limit)` keeps exactly the radius r if its angle is t
 
 It can pack up to 13 times. A fan of 27,000 circles that needs 12 tries takes about 3 seconds, and one of 430,000 takes over a minute.
 
+## Fitting a packing to a page
+```stet
+import local/circles { Bounds, Fitted, Pattern }
+
+fn main() {
+  pattern = Pattern([[0, 1, 2], [0, 2, 3], [0, 3, 4], [0, 4, 1]])
+  beads = circles.pack(pattern, circles.equal_radii(pattern, 10.0))
+  page = Bounds { min_x: 0.0, min_y: 0.0, max_x: 200.0, max_y: 100.0 }
+  Fitted { packing, factor } = beads.fit(page)
+
+  // The factor is 2.5, so circle 1 now has a radius of 25. It's at 75, 25.
+  Console.print("{factor.to_fixed(1)} times as large, with {packing.circles[1]}")
+}
+```
+
+The packing is made as large as fits, counting whole circles, and its bounds are centered in the rectangle. It isn't turned, mirrored or stretched. The factor scales every radius, including those that you gave, and every distance between centers. The result is a packing like any other, with the same corner numbers and contacts, and the first stays as it was. Its gaps are measured again, and its angle errors are carried over.
+
+After `pack_without_overlap`, write `found.packing.fit(page)`. You can fit a failed `attempt` too. A rectangle is bad unless its four numbers are finite, and its width and height are positive and finite.
+
+Fitting adjusts no radii. A million circles take about 2 seconds, nearly all of it to check that rounding has kept the shape.
+
 ## Limits
+- **A page can't hold the tiniest circles.** Floats are coarser away from the origin. If two neighbors come out about 10^10 times smaller than their coordinates, as specks do, or any circles in a small rectangle that's very far away, `fit` fails as `spoiled(corner, attempt)`. If you only want to draw them, the `attempt` is the `Fitted` that you'd have got, with its true gaps.
 - **A speck can miss a huge neighbor.** The tolerance is a share of the two radii added together. So at the default, a circle that's under a millionth of its neighbor's size can miss it by more than its own radius, and still count as touching. A tighter tolerance narrows that.
-- **A boundary that mixes radii and angles can shrink each time that it's subdivided.** In a triangle with one radius and two angles of 1.4, a side goes from 1.205 to 0.296 in three steps. Scale the result by its `bounds()`.
+- **A boundary that mixes radii and angles can shrink each time that it's subdivided.** In a triangle with one radius and two angles of 1.4, a side goes from 1.205 to 0.296 in three steps. `fit` the result to the size that you need.
 - **A very long, thin strip may be `NotPacked`.** Its two sides are laid out separately, and can drift apart by the square of its length. Some strips fail from about 100,000 circles long at the default tolerance, or 3,000 at 1e-9. A looser tolerance accepts longer ones.
 - **Opening out a long, ragged coast can take more than floats have.** At 180 degrees, the largest circle can be 10^10 times the smallest. Of 200 random maps of 1,000 places, 2 needed that step and were `NotPacked` at the default tolerance. None of 5,000 maps of 80 places was.
 
@@ -87,6 +111,7 @@ It can pack up to 13 times. A fan of 27,000 circles that needs 12 tries takes ab
 - `subdivide` cuts each triangle into four that run the same way, keeps your corners' numbers, and adds one corner for each edge. The finer boundary has a condition for exactly the corners on it, by the rule in NOTES.md.
 - If `find_overlap` names two circles, they overlap. If it names none, no two finite circles do. That's as measured in floats, where two circles only count as overlapping if the squares around them also meet.
 - A packing from `pack_without_overlap` is exactly what `pack` makes of the boundary that comes with it, so all that's said here of a success holds of it. That boundary is yours, or yours with every wider limit lowered to one of the steps. A failure is true of your own boundary, as one from `pack` is, and an `overlap` names two circles of the attempt that do.
+- `fit` calls exactly the bad rectangles bad. The factor that it reports is positive, and has scaled every radius, and every center's offset from one of the circles, as worked out in floats. The corner numbers and contacts are the same, and each gap is that of the fitted circles. That holds of a spoiled attempt too.
 
 **Checked on every call.** It's proved that `pack` can't succeed unless:
 - Every circle has a finite center, and a finite radius that's large enough for floats to measure a gap by.
@@ -98,6 +123,8 @@ It can pack up to 13 times. A fan of 27,000 circles that needs 12 tries takes ab
 
 It's proved that `pack_without_overlap` also can't succeed if two circles overlap, in the sense above.
 
+It's proved that `fit` can't succeed unless every circle has a finite center and a radius that floats can measure by, circles that touched still do, and a packing in which `find_overlap` found nothing still has no overlap. That's all by the tolerance that `fit` is given.
+
 `subdivide` also checks that what it made is a single patch, and would panic if it weren't.
 
 **Only tested:**
@@ -106,5 +133,7 @@ It's proved that `pack_without_overlap` also can't succeed if two circles overla
 - That just the circles grow that have to, to the smallest radii, and none by rounding alone. That's compared with the plain version too.
 - That `pack_without_overlap` answers from the first step that works, that it refuses exactly what `pack` does, and that it has an answer when every circle may grow.
 - That angles and limits which are each in range are refused exactly when they're impossible together.
+- That a fitted packing lies inside its rectangle, is centered there and reaches two opposite sides, all within 1e-14 of the rectangle's largest number.
+- That `fit` refuses a change in the order of neighbors, or of a millionth of a radian in an angle, which is what keeps the angle errors true. And that it only refuses a good rectangle where floats fall short.
 - That a call ends, and doesn't panic. Many indexes are only checked as they're used.
 - The ring around a handle, where the boundary starts, how a packing is placed and scaled, the lengths that subdividing keeps, and bounds.

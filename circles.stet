@@ -341,7 +341,7 @@ fn pack_apart(pattern: Pattern, boundary: Boundary, options: Options) -> Packing
 //
 // If the boundary has only plain radii or only angles, the outline through its centers keeps its
 // length. Otherwise only an edge between two plain radii is sure to, and the packing as a whole can
-// shrink by much, so scale it by its `bounds`.
+// shrink by much, so `fit` it to the size that you need.
 pub fn subdivide(pattern: Pattern, boundary: Boundary) -> Subdivision fails BoundaryError {
   claim succeeds == boundaries.fits(pattern, boundary)
   claim if fails BoundaryError(error) { boundaries.is_at_fault(pattern, boundary, error) }

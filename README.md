@@ -92,10 +92,10 @@ The packing is made as large as fits, counting whole circles, and its bounds are
 
 After `pack_without_overlap`, write `found.packing.fit(page)`. You can fit a failed `attempt` too. A rectangle is bad unless its four numbers are finite, and its width and height are positive and finite.
 
-Fitting adjusts no radii. A million circles take about 2 seconds, nearly all of it to check that rounding has kept the shape.
+Fitting adjusts no radii. A million circles take about 1.5 seconds, nearly all of it to check that rounding has kept the shape.
 
 ## Limits
-- **A page can't hold the tiniest circles.** Floats are coarser away from the origin. If two neighbors come out about 10^10 times smaller than their coordinates, as specks do, or any circles in a small rectangle that's very far away, `fit` fails as `spoiled(corner, attempt)`. If you only want to draw them, the `attempt` is the `Fitted` that you'd have got, with its true gaps.
+- **A page can't hold the tiniest circles.** Floats are coarser away from the origin. If two neighbors come out about 10^10 times smaller than their coordinates, as specks do, or any circles in a small rectangle that's very far away, `fit` fails as `spoiled(corner, attempt)`. Of 3,000 random ragged maps of 80 places with equal radii, 11 had such specks on a page of 190 by 277. If you only want to draw them, the `attempt` is the `Fitted` that you'd have got, with its true gaps.
 - **A speck can miss a huge neighbor.** The tolerance is a share of the two radii added together. So at the default, a circle that's under a millionth of its neighbor's size can miss it by more than its own radius, and still count as touching. A tighter tolerance narrows that.
 - **A boundary that mixes radii and angles can shrink each time that it's subdivided.** In a triangle with one radius and two angles of 1.4, a side goes from 1.205 to 0.296 in three steps. `fit` the result to the size that you need.
 - **A very long, thin strip may be `NotPacked`.** Its two sides are laid out separately, and can drift apart by the square of its length. Some strips fail from about 100,000 circles long at the default tolerance, or 3,000 at 1e-9. A looser tolerance accepts longer ones.

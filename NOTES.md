@@ -2,7 +2,7 @@
 
 ## Open questions about the spec
 - Should fitting refuse a packing whose smallest circles floats can't hold at their new place? The ticket says that it works on any packing, but on a page, neighbors about 10^10 times smaller than their coordinates stop touching. That would break rules 1 to 4, 9 or 10, so for now it's refused, and the refusal holds the fitted circles for drawing.
-- Is it enough for rule 6 that a fitted packing's angle errors are carried over? Measuring them again needs the pattern and the boundary, and keeping those in a packing would change how every packing compares, prints and is saved. So for now a fit is refused if an angle changes by a millionth of a radian. With a few hundred circles on an ordinary page, they change by less than 1e-12.
+- Is it enough for rule 6 that a fitted packing's angle errors are carried over? Measuring them again needs the pattern and the boundary, and keeping those in a packing would change how every packing compares, prints and is saved. So for now a fit is refused if an angle changes by a millionth of a radian. With a few hundred circles of like sizes on an ordinary page, they change by less than 1e-12.
 
 ## Rules that must always hold
 1. Every corner gets exactly one circle, of a real, positive size.
@@ -53,6 +53,6 @@
 - A rectangle is bad unless its four numbers are finite, and its width and height are positive and finite. That's checked first.
 - Fitting is refused as out of range if the factor would be infinite or under 2.2e-308. So is a failed attempt with a circle that isn't finite, or with no radius of 2.2e-308 or more.
 - Fitting is refused as spoiled if a fitted circle is out of range, two circles that touched no longer do, or a packing with no overlap gets one. A packing doesn't hold its tolerance, so I give mine again, as I do to `find_overlap`.
-- A failed attempt can be fitted, and keeps the faults that it had.
 - It's also spoiled if three circles that touch no longer run the same way around, or an angle between a circle's neighbors may have changed by a millionth of a radian, whatever the tolerance, or by enough to take its error over the tolerance.
 - A fitted packing keeps its angle errors. They're those of its circles but for the change that rounding made in the angles, which is under a millionth of a radian for each fit.
+- A failed attempt can be fitted, and keeps the faults that it had.

@@ -104,14 +104,15 @@ Fitting adjusts no radii. A million circles take about 1.5 seconds, nearly all o
 ## What's proved, checked and tested
 **Proved,** for every call that returns or fails:
 - An accepted pattern keeps your triangles, and is a single patch without holes. Its corners are exactly those that the triangles name, no two triangles lie on the same side of an edge, and those at each corner form one fan. It's one piece, `boundary` is its only rim, and it meets Euler's formula, which rules out a handle.
-- A refused pattern really has the fault that's reported, at the place that's named. For a handle, the proof stops at Euler's formula, and the ring is only tested.
+- A refused pattern really has the fault that's reported, at the place that's named. Of two rims, the shorter is called the hole, even if you meant it as the outside. For a handle, it's proved that there is one, but the ring that's named is only tested.
 - A corner's list has all of its neighbors, each once, in the order that you gave. `edges()` has each edge once.
-- A packing has exactly one circle for each corner, and one contact for each edge. The plain radii that you gave come back unchanged, and no circle is under its least radius. Each gap is that of the returned circles, and each angle error is the result of measuring them. `worst_gap` and `worst_angle_error` are the largest of those. All of this holds of a failed attempt too, and its flaw is a check that it really fails. Only a boundary corner is blamed for a full turn, and only when every triangle has passed the test for being counterclockwise.
+- A packing from `pack` has exactly one circle for each corner, and one contact for each edge. The plain radii that you gave come back unchanged, and no circle is under its least radius. Each gap is that of the returned circles, and each angle error is the result of measuring them. `worst_gap` and `worst_angle_error` are the largest of those.
+- All of that holds of a failed attempt too, and it really has the flaw that's reported. Only a boundary corner is blamed for a full turn, and only when every triangle has passed the test for being counterclockwise.
 - `pack` and `subdivide` refuse a boundary with a condition that's missing, stray or out of range, and a corner that they blame for one is at fault. An angle or a limit that's within a millionth of a radian of a full turn, or over one, is out of range. `subdivide` refuses nothing else. Any other `BoundaryError` from `pack` is about angles or limits that you gave, so plain radii alone never get one, and a limit is never called too wide.
 - `subdivide` cuts each triangle into four that run the same way, keeps your corners' numbers, and adds one corner for each edge. The finer boundary has a condition for exactly the corners on it, by the rule in NOTES.md.
-- If `find_overlap` names two circles, they overlap. If it names none, no two finite circles do. That's as measured in floats, where two circles only count as overlapping if the squares around them also meet.
-- A packing from `pack_without_overlap` is exactly what `pack` makes of the boundary that comes with it, so all that's said here of a success holds of it. That boundary is yours, or yours with every wider limit lowered to one of the steps. A failure is true of your own boundary, as one from `pack` is, and an `overlap` names two circles of the attempt that do.
-- `fit` calls exactly the bad rectangles bad. The factor that it reports is positive, and has scaled every radius, and every center's offset from one of the circles, as worked out in floats. The corner numbers and contacts are the same, and each gap is that of the fitted circles. That holds of a spoiled attempt too.
+- If `find_overlap` names two circles, they overlap by more than the tolerance. If it names none, no two finite circles do, but for rounding. The tolerance is a share of the two radii added together, so a speck can lie just inside a huge circle and not count.
+- A packing from `pack_without_overlap` is exactly what `pack` makes of the boundary that comes with it, so all that's said here of a success holds of it. That boundary is yours, or yours with every wider limit lowered to one of the steps. A failure describes your own boundary, as one from `pack` does, and an `overlap` names two circles that really overlap in the attempt.
+- `fit` fails as `bad_rectangle` exactly when the rectangle is bad. It only scales and moves the circles, but for rounding, and the positive factor that it reports is the one that it used. The corner numbers and contacts are the same, and each gap is that of the fitted circles. The angle errors are copied from the first packing, and aren't measured again. All of that holds of a spoiled attempt too.
 
 **Checked on every call.** It's proved that `pack` can't succeed unless:
 - Every circle has a finite center, and a finite radius that's large enough for floats to measure a gap by.
@@ -121,9 +122,9 @@ Fitting adjusts no radii. A million circles take about 1.5 seconds, nearly all o
 - Every triangle passes a test for being counterclockwise, and each inner circle's neighbors pass one for going around it once.
 - The angle at every boundary corner, as measured between the centers, is short of a full turn by more than a millionth of a radian.
 
-It's proved that `pack_without_overlap` also can't succeed if two circles overlap, in the sense above.
+It's proved that `pack_without_overlap` also can't succeed if two circles overlap by more than the tolerance, as `find_overlap` measures it.
 
-It's proved that `fit` can't succeed unless every circle has a finite center and a radius that floats can measure by, circles that touched still do, and a packing in which `find_overlap` found nothing still has no overlap. That's all by the tolerance that `fit` is given.
+It's proved that `fit` can't succeed unless every circle has a finite center and a radius that floats can measure by, circles that touched still do, and a packing in which `find_overlap` found nothing still has no overlap. That's all by the tolerance that you give `fit`, which is 1e-6 if you give none, whatever you packed with. It isn't proved that a fitted packing still meets your angles and limits, or keeps its neighbors in order.
 
 `subdivide` also checks that what it made is a single patch, and would panic if it weren't.
 
@@ -131,9 +132,10 @@ It's proved that `fit` can't succeed unless every circle has a finite center and
 - The two ways of measuring an angle, and the two tests of order, which the proofs take as they are. They're compared with other formulas, and with exact arithmetic. That passing them puts the neighbors in order is tested on ragged coasts, by comparing the directions to each circle's neighbors.
 - That `pack` succeeds when it should, and finds the right radii. They're compared with known packings, and with a plain version that adjusts one radius at a time.
 - That just the circles grow that have to, to the smallest radii, and none by rounding alone. That's compared with the plain version too.
-- That `pack_without_overlap` answers from the first step that works, that it refuses exactly what `pack` does, and that it has an answer when every circle may grow.
-- That angles and limits which are each in range are refused exactly when they're impossible together.
+- That `pack_without_overlap` tries the steps from 345 to 180 degrees and answers from the first that works, that it refuses exactly what `pack` does, and that it has an answer when every circle may grow.
+- That angles and limits which are each in range are refused exactly when they're impossible together, and that the group which is named is at fault.
 - That a fitted packing lies inside its rectangle, is centered there and reaches two opposite sides, all within 1e-14 of the rectangle's largest number.
-- That `fit` refuses a change in the order of neighbors, or of a millionth of a radian in an angle, which is what keeps the angle errors true. And that it only refuses a good rectangle where floats fall short.
+- That `fit` refuses a change in the order of neighbors, or of a millionth of a radian in an angle. Smaller changes don't show in the angle errors, and can add up over several fits to more than your tolerance.
+- That `fit` only refuses a good rectangle where floats fall short.
 - That a call ends, and doesn't panic. Many indexes are only checked as they're used.
 - The ring around a handle, where the boundary starts, how a packing is placed and scaled, the lengths that subdividing keeps, and bounds.

@@ -1,0 +1,69 @@
+// Fails if the way that a long strip's corners are numbered decides whether it packs, or how.
+
+import circles { Boundary, Packing, Pattern, Triangle }
+import math { pi }
+import random
+
+// The corners of one side are 0 to `length`, and those of the other side come after them.
+fn strip(length: Int) -> List<Triangle> {
+  var triangles = List<Triangle>()
+  for low in 0..length {
+    high = length + 1 + low
+    triangles.extend([[low, low + 1, high], [low + 1, high + 1, high]])
+  }
+
+  triangles
+}
+
+// Corner i gets the number `numbers[i]`.
+fn renumbered(pattern: Pattern, boundary: Boundary, numbers: [Int]) -> (Pattern, Boundary) {
+  (
+    Pattern(pattern.triangles.map([a, b, c] => [numbers[a], numbers[b], numbers[c]])),
+    Map.of_pairs(boundary.map((corner, condition) => (numbers[corner], condition))),
+  )
+}
+
+// Along a strip, rounding moves the radii by up to the square of its length.
+fn check_same_radii(first: Packing, packing: Packing, numbers: [Int]) {
+  for corner, circle in first.circles {
+    radius = packing.circles[numbers[corner]].radius
+    if not (radius / circle.radius).is_near(1.0, 1e-8) {
+      panic("renumbering took circle {corner} from {circle.radius} to {radius}")
+    }
+  }
+}
+
+fn pack_around_one_large_circle(length: Int, largest: F64, radius_at_5000: F64) {
+  pattern = Pattern(strip(length))
+  var boundary = circles.least_radii(pattern, 1.0, pi)
+  boundary[10_000] = :at_least(largest, pi)
+  first = circles.pack(pattern, boundary)
+
+  in_order = List.filled_by(pattern.corner_count, corner => corner)
+  var swapped = copy in_order, shuffled = copy in_order, rng = random.new(1)
+  swapped.swap(0, 1000)
+  rng.shuffle(edit shuffled)
+  for numbers in [swapped, shuffled] {
+    (other, conditions) = renumbered(pattern, boundary, numbers)
+    packings = [
+      circles.pack(other, conditions),
+      circles.pack_without_overlap(other, conditions).packing,
+    ]
+
+    for packing in packings {
+      Console.print("a strip of {length}: {packing.rounds} rounds, and {first.rounds} in order")
+      if packing.rounds > first.rounds + 2 { panic("that's too many rounds") }
+      if packing.find_overlap() is some(pair) { panic("circles {pair} overlap") }
+
+      radii = packing.circles.map(circle => circle.radius)
+      if radii.min() != 1.0 or radii.max() != largest { panic("the radii have the wrong range") }
+      if not radii[numbers[5000]].is_near(radius_at_5000, 5e-6) { panic("circle 5000 is wrong") }
+      check_same_radii(first, packing, numbers)
+    }
+  }
+}
+
+fn main() {
+  pack_around_one_large_circle(10_000, 2.0, 1.30619)
+  pack_around_one_large_circle(20_000, 5.0, 2.23595)
+}

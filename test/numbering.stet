@@ -1,6 +1,6 @@
 // Fails if the way that a long strip's corners are numbered decides whether it packs, or how.
 
-import circles { Boundary, Packing, Pattern, Triangle }
+import circles { Boundary, Condition, Options, Packing, Pattern, Triangle }
 import math { pi }
 import random
 
@@ -63,7 +63,45 @@ fn pack_around_one_large_circle(length: Int, largest: F64, radius_at_5000: F64) 
   }
 }
 
+// Limits that leave little or no room pass growth a long way, from a few large circles.
+fn drawn_boundary(pattern: Pattern, edit rng: random.Rng) -> Boundary {
+  is_closed = rng.chance(0.25)
+  room = if is_closed { 0.0 } else { [0.0, 1e-8, 1e-6][rng.below(3)] }
+  straight_share = [0.0, 0.0, 0.3][rng.below(3)]
+  large = List.filled_by(rng.between(1, 4), _ => rng.below(pattern.corner_count))
+  Map.of(pattern.boundary, corner => {
+    count = pattern.triangle_count_at(corner)
+    limit = if is_closed { F64(count) * pi / 3.0 } else { pi + room }
+    if large.has(corner) {
+      return (corner, Condition.at_least(100.0.pow(rng.float()), limit))
+    }
+
+    is_straight = count == 3 and rng.chance(straight_share)
+    (corner, if is_straight { Condition.angle(pi) } else { Condition.at_least(1.0, limit) })
+  })
+}
+
+// A strip that came near the default rounds in one numbering could run out of them in another. So
+// each has to pack in a fifth of them.
+fn pack_drawn_strip(seed: Int) {
+  var rng = random.new(u32(seed))
+  pattern = Pattern(strip(rng.between(1000, 5000)))
+  boundary = drawn_boundary(pattern, edit rng)
+  options = Options { max_rounds: 100 }
+  first = circles.pack(pattern, boundary, options)
+
+  var numbers = List.filled_by(pattern.corner_count, corner => corner)
+  for _ in 0..2 {
+    rng.shuffle(edit numbers)
+    (other, conditions) = renumbered(pattern, boundary, numbers)
+    packing = circles.pack(other, conditions, options)
+    Console.print("strip {seed}: {packing.rounds} rounds, and {first.rounds} in order")
+    check_same_radii(first, packing, numbers)
+  }
+}
+
 fn main() {
+  for seed in 0..16 { pack_drawn_strip(seed) }
   pack_around_one_large_circle(10_000, 2.0, 1.30619)
   pack_around_one_large_circle(20_000, 5.0, 2.23595)
 }

@@ -79,7 +79,9 @@ pub fn Growth.let_go(
   over = held.filter(circle => circle.excess > doubt).map(circle => circle.corner)
   if over.is_empty() { return false }
 
-  var guessed = next_in_line(held, doubt, @reach) + next_in_line(held.reversed(), doubt, @reach)
+  // The boundary is a ring, and only the numbering says where it starts. So this goes around twice.
+  line = held + held.map(circle => Held { ..circle, place: circle.place + @corners.size })
+  var guessed = next_in_line(line, doubt, @reach) + next_in_line(line.reversed(), doubt, @reach)
   guessed.retain(corner => (@misses.get(corner) else 0) < max_misses)
   @reach = min(2 * @reach + 1, @corners.size)
 

@@ -17,6 +17,7 @@
 10. No circle is ever under its least radius, even in a failed attempt, though fitting scales that radius too. In a success, each angle keeps its limit, and a circle has grown only if its angle is at the limit that was used, both within my tolerance.
 11. Every fitted circle lies inside my rectangle, and the packing reaches two opposite sides of it, both but for rounding.
 12. Fitting changes the size and the place of the picture, and never its shape.
+13. Wherever floats have room, how I number the corners changes neither whether they pack in the default rounds nor, but for rounding, their radii.
 
 ## Other rules
 - Circles that aren't neighbors may overlap in a success of ordinary packing, so long as every circle's neighbors are in order. `find_overlap` reports it.
@@ -43,6 +44,7 @@
 - Angles or limits that are impossible together are found as the radii are adjusted, so with too low a `max_rounds` they give `NotPacked` instead.
 - A group of angles or limits that's within one part in 10^12 of being impossible is refused as impossible.
 - The error in an angle that I gave is measured between the returned centers. An inner corner's is measured from the returned radii, as how far its neighbors are from closing, since centers always make whole turns.
+- Along a thin strip with least radii, the numbering can change how many rounds it takes. If circles are still starting to grow after about 40, one round works out the rest, and takes about as long as those did.
 - The radii are adjusted until they stop improving, whatever the tolerance. Apart from what counts as rounding at a limit, it only decides whether the result is accepted.
 - Floats limit what can succeed. At the default tolerance, expect `NotPacked` if circles about 10^10 times smaller than the patch lie in two separate places. A looser tolerance accepts more.
 - A radius under 2.2e-308, whether given or found, has too few digits to check, so the result is `NotPacked`.

@@ -6,10 +6,13 @@
 // those leads up to the smallest radii from below.
 //
 // Along a thin strip, that would pass growth on by only one circle a round. So the circles that are
-// next in line are let go too, as a guess, and any that then shrinks is held again.
+// next in line are let go too, as a guess, and any that then shrinks is held again. Guessing is
+// usually quick, but it can take a thousand rounds or more, and even rounding can decide that. So
+// if it goes on for long, a forecast takes over.
 
 import math
 import ./boundary { Boundary, excess_angle }
+import ./forecast { forecast }
 import ./pattern { Pattern }
 import ./radii { angle_sum, keeps_given, keeps_least }
 
@@ -23,6 +26,10 @@ const least_rounding = 1e-14
 // this many times is no longer guessed at.
 const max_misses = 4
 
+// A forecast costs about as much as this many rounds, so it's made once circles have been let go
+// this many times. Few patterns but thin strips need half as many.
+const patience = 40
+
 pub type Growth {
   // The corners whose circles may grow, in order along the boundary.
   corners: List<Int>,
@@ -32,6 +39,8 @@ pub type Growth {
   reach: Int = 0,
   // How often each corner's circle has been held again.
   misses: Map<Int, Int> = Map(),
+  // How many times circles have been let go.
+  releases: Int = 0,
 }
 
 // A circle at its least radius, its position in `corners`, and how far its angle is over its limit.
@@ -97,6 +106,7 @@ pub fn Growth.let_go(
     }
   }
 
+  if has_changed { @releases += 1 }
   has_changed
 }
 
@@ -117,6 +127,43 @@ fn next_in_line(held: [Held], doubt: F64, reach: Int) -> List<Int> {
   }
 
   found
+}
+
+// If patience has just run out, goes on from a forecast's radii, and holds the circles that it says
+// won't grow. The rounds that follow still decide, so a poor forecast only costs time.
+pub fn Growth.skip_ahead_if_slow(
+  edit self,
+  pattern: Pattern,
+  boundary: Boundary,
+  edit radii: [F64],
+  edit targets: [F64?],
+) {
+  proved require every _, condition in boundary {
+    if condition is :at_least(least, _) { least > 0.0 }
+  }
+
+  claim if keeps_least(boundary, old radii) { keeps_least(boundary, radii) }
+  claim if keeps_given(boundary, old radii) and holds_given(boundary, old targets) {
+    keeps_given(boundary, radii) and holds_given(boundary, targets)
+  }
+
+  if @releases != patience { return }
+
+  loose = List.filled_by(targets.size, corner => @target(boundary, corner) else targets[corner])
+  var leasts = Map<Int, F64>()
+  for corner in @corners {
+    if boundary[corner] is :at_least(least, _) { leasts[corner] = least }
+  }
+
+  foreseen = forecast(pattern, loose, leasts, radii) else return
+  for corner, target in loose {
+    if target is not none {
+      (radii[corner], targets[corner]) = (foreseen[corner], target)
+    }
+  }
+
+  _ = @hold(boundary, edit radii, edit targets)
+  (@reach, @misses) = (0, Map())
 }
 
 // Holds again the circles that a round left at or under their least radii. Says if there were any.

@@ -72,6 +72,7 @@ pub fn settle(pattern: Pattern, boundary: Boundary, max_rounds: Size, tolerance:
     is_settled = is_stalled or not (trial.typical_error > rounding)
     margin = doubt(trial.errors, is_settled, tolerance)
     if growing.let_go(pattern, boundary, trial.radii, margin, edit targets) {
+      growing.skip_ahead_if_slow(pattern, boundary, edit trial.radii, edit targets)
       trial = measure(pattern, targets, trial.radii)
       least_error = trial.typical_error
     } else if is_settled {
@@ -159,26 +160,38 @@ fn given_radius(boundary: Boundary, corner: Int) -> F64? {
 }
 
 fn measure(pattern: Pattern, targets: [F64?], take radii: List<F64>) -> Trial {
-  errors = List.filled_by(radii.size, corner => {
-    if targets[corner] is some(target) { angle_sum(pattern, radii, corner) - target } else { 0.0 }
-  })
-
+  errors = target_errors(pattern, targets, radii)
   typical_error = (math.dot(errors, errors) / F64(errors.size)).sqrt()
   Trial { radii, errors, typical_error }
+}
+
+// How far each corner's angle is over its target, or 0 if it has none.
+pub fn target_errors(pattern: Pattern, targets: [F64?], radii: [F64]) -> List<F64> {
+  List.filled_by(radii.size, corner => {
+    if targets[corner] is some(target) { angle_sum(pattern, radii, corner) - target } else { 0.0 }
+  })
 }
 
 // Returns how much to add to each radius's logarithm, which is exactly 0 for a given radius.
 fn newton_step(pattern: Pattern, targets: [F64?], trial: Trial) -> List<F64> {
   claim result.size == targets.size
 
+  // A rough step will do while the radii are far off, and again when little but rounding is left.
+  error = trial.typical_error
+  matrix = newton_matrix(pattern, targets, trial.radii, trial.errors)
+  matrix.solve(trial.errors, min(0.1, max(error, 0.1 * rounding / error)))
+}
+
+// How fast each angle that has a target narrows as the logarithms of the radii grow.
+pub fn newton_matrix(pattern: Pattern, targets: [F64?], radii: [F64], errors: [F64]) -> Matrix {
   var matrix = Matrix { diagonal: List.filled(targets.size, 1.0), links: [] }
   for corner, target in targets {
     if target is none { continue }
 
     // Starting from here keeps the step within `longest_step`, and fades as the errors do.
-    var diagonal = trial.errors[corner].abs() / longest_step
+    var diagonal = errors[corner].abs() / longest_step
     for at, neighbor in pattern.neighbors(corner) {
-      weight = sensitivity(pattern, trial.radii, corner, at)
+      weight = sensitivity(pattern, radii, corner, at)
       diagonal += weight
       if corner < neighbor and targets[neighbor] is not none {
         matrix.links.push(Link { low: corner, high: neighbor, weight })
@@ -188,9 +201,7 @@ fn newton_step(pattern: Pattern, targets: [F64?], trial: Trial) -> List<F64> {
     matrix.diagonal[corner] = diagonal
   }
 
-  // A rough step will do while the radii are far off, and again when little but rounding is left.
-  error = trial.typical_error
-  matrix.solve(trial.errors, min(0.1, max(error, 0.1 * rounding / error)))
+  matrix
 }
 
 // How fast a corner's angle grows with the logarithm of the radius of its neighbor number `at`.

@@ -1,6 +1,6 @@
 import math { pi, tau }
 import random
-import ./src/samples { flower, grid, irregular, ragged }
+import ./src/samples { flower, grid, irregular, ragged, renumbered }
 
 const nearly_a_turn = tau - 1e-6
 
@@ -335,6 +335,14 @@ test "angles that nearly close the outline leave the difference at its first cor
   for corner, error in pack(pattern, boundary, Options { tolerance: 1e-3 }).angle_errors {
     expect error.is_near(if corner == 1 { tau - 4.0 * 1.571 } else { 0.0 }, 1e-12)
   }
+}
+
+test "angles that nearly close the outline give the same radii, whichever corner is first" {
+  square = Map.of([1, 2, 3, 4], corner => (corner, Condition.angle(1.571)))
+  options = Options { tolerance: 1e-3 }
+  first = pack(Pattern(flower(4)), square, options).radii()
+  turned = pack(Pattern(renumbered(flower(4), [0, 2, 3, 4, 1])), square, options).radii()
+  expect turned[2].is_near(first[1], 1e-12)
 }
 
 test "a gear's angles close its outline, though all of its notches come before its tips" {

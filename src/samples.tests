@@ -62,3 +62,8 @@ pub fn ragged(corner_count: Int, edit rng: random.Rng) -> List<Triangle> {
 
   triangles
 }
+
+// The same triangles, with the number `numbers[i]` for corner i.
+pub fn renumbered(triangles: [Triangle], numbers: [Int]) -> List<Triangle> {
+  triangles.map([a, b, c] => [numbers[a], numbers[b], numbers[c]])
+}

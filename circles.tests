@@ -933,6 +933,47 @@ test "a tolerance that floats can't meet makes nothing grow, and doesn't use up 
   expect attempt.rounds < 10
 }
 
+// Says whether it packed, and gives the radii, unless the boundary is refused.
+fn outcome(pattern: Pattern, boundary: Boundary, options: Options) -> (Bool, List<F64>) {
+  packing = pack(pattern, boundary, options) catch e {
+    return (false, if e is NotPacked(refused) { refused.attempt.radii() } else { [] })
+  }
+
+  (true, packing.radii())
+}
+
+// The conditions are drawn near a packing's own, so that they can nearly always be met.
+test "on any boundary, renumbering changes neither the outcome nor the radii" (seed: u32) {
+  var rng = random.new(seed)
+  pattern = Pattern(ragged(rng.between(3, 20), edit rng))
+  var boundary = Map.of(pattern.boundary, corner => (corner, Condition.radius(1.0 + rng.float())))
+  known = checked_attempt(pattern, boundary).radii()
+  (angle_share, limit_share) = each((1.0, 0.0), (0.0, 1.0), (0.4, 0.7))
+  for corner in pattern.boundary {
+    angle = radii.angle_sum(pattern, known, corner) + 1e-5 * rng.normal()
+    if rng.chance(angle_share) {
+      boundary[corner] = :angle(angle)
+    } else if rng.chance(limit_share) {
+      boundary[corner] = :at_least(known[corner] * 0.5.pow(rng.float()), angle)
+    }
+  }
+
+  var numbers = List.filled_by(pattern.corner_count, corner => corner)
+  rng.shuffle(edit numbers)
+  options = Options { tolerance: 1e-3 }
+  first = outcome(pattern, boundary, options)
+  second = outcome(
+    Pattern(renumbered(pattern.triangles, numbers)),
+    Map.of_pairs(boundary.map((corner, condition) => (numbers[corner], condition))),
+    options,
+  )
+
+  expect first.0 == second.0 and first.1.size == second.1.size
+  for corner, radius in first.1 {
+    expect (second.1[numbers[corner]] / radius).is_near(1.0, 1e-9)
+  }
+}
+
 // Tries every pair, with none of the package's helpers.
 fn has_overlap(packing: Packing, tolerance: F64) -> Bool {
   for first, a in packing.circles {

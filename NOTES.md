@@ -1,6 +1,7 @@
 # Notes
 
 ## Open questions about the spec
+- Should angles that nearly close the outline share the difference? The boundary's first corner used to take it all, which made the radii depend on the numbering. The ticket rules that out (rule 13), though it also says that other answers stay. For now they share it, which slightly changes their radii and errors.
 - Should fitting refuse a packing whose smallest circles floats can't hold at their new place? The ticket says that it works on any packing, but on a page, neighbors about 10^10 times smaller than their coordinates stop touching. That would break rules 1 to 4, 9 or 10, so for now it's refused, and the refusal holds the fitted circles for drawing.
 - Is it enough for rule 6 that a fitted packing's angle errors are carried over? Measuring them again needs the pattern and the boundary, and keeping those in a packing would change how every packing compares, prints and is saved. So for now a fit is refused if an angle changes by a millionth of a radian. With a few hundred circles of like sizes on an ordinary page, they change by less than 1e-12.
 
@@ -40,7 +41,7 @@
 - An angle written as `2 pi - 1e-6` counts as being at the limit, and is refused.
 - A given angle that's in range still fails as a full turn if the centers put it at the limit or over, even within the tolerance.
 - A full turn is only reported if the attempt has no other flaw. It names the first such corner along the boundary.
-- Angles alone have to close the outline within the tolerance. The boundary's first corner takes up the difference.
+- Angles alone have to close the outline within the tolerance. They share the difference equally.
 - Angles or limits that are impossible together are found as the radii are adjusted, so with too low a `max_rounds` they give `NotPacked` instead.
 - A group of angles or limits that's within one part in 10^12 of being impossible is refused as impossible.
 - The error in an angle that I gave is measured between the returned centers. An inner corner's is measured from the returned radii, as how far its neighbors are from closing, since centers always make whole turns.

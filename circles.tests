@@ -327,13 +327,13 @@ test "angles alone make a rectangle, whose outline is 1 long" {
   expect (high.x - low.x + high.y - low.y).is_near(0.5, 1e-12)
 }
 
-test "angles that nearly close the outline leave the difference at its first corner" {
+test "angles that nearly close the outline share the difference equally" {
   pattern = Pattern(flower(4))
   boundary = Map.of(pattern.boundary, corner => (corner, Condition.angle(1.571)))
   expect pack(pattern, boundary) fails BoundaryError.outline_open(_)
 
   for corner, error in pack(pattern, boundary, Options { tolerance: 1e-3 }).angle_errors {
-    expect error.is_near(if corner == 1 { tau - 4.0 * 1.571 } else { 0.0 }, 1e-12)
+    expect error.is_near(if corner == 0 { 0.0 } else { pi / 2.0 - 1.571 }, 1e-12)
   }
 }
 

@@ -5,7 +5,9 @@
 // 1991), so there's at most one answer, and going downhill leads to it from any start.
 
 import math { tau }
-import ./boundary { Boundary, BoundaryError, blames_given_angles, fits, has_only_angles }
+import ./boundary {
+  Boundary, BoundaryError, blames_given_angles, excess_angle, fits, has_only_angles,
+}
 import ./growth { Growth, doubt, holds_given }
 import ./linear { Link, Matrix }
 import ./obstruction { check_angles }
@@ -54,10 +56,14 @@ pub fn settle(pattern: Pattern, boundary: Boundary, max_rounds: Size, tolerance:
 
   claim if fails BoundaryError(error) { blames_given_angles(boundary, error) }
 
-  var targets = List.filled_by(pattern.corner_count, corner => target_angle(boundary, corner))
+  // Angles alone may not quite close the outline. If one corner took up the difference, the radii
+  // would depend on the numbering.
+  is_size_free = has_only_angles(boundary)
+  excess = if is_size_free and excess_angle(boundary) is some(all) { all } else { 0.0 }
+  cut = excess / F64(pattern.boundary.size)
+  var targets = List.filled_by(pattern.corner_count, corner => target_angle(boundary, corner, cut))
 
   // If no radius is given, one is held still. Its angle is then settled by all of the others.
-  is_size_free = has_only_angles(boundary)
   if is_size_free { targets[pattern.boundary[0]] = none }
 
   var growing = Growth(pattern, boundary)
@@ -109,11 +115,12 @@ fn with_unit_outline(pattern: Pattern, radii: [F64]) -> List<F64> {
   radii.map(radius => radius / length)
 }
 
-// The angle that a corner's triangles should add up to, or none if its radius is held instead.
-fn target_angle(boundary: Boundary, corner: Int) -> F64? {
+// The angle that a corner's triangles should add up to, or none if its radius is held instead. A
+// given angle is made narrower by `cut`.
+fn target_angle(boundary: Boundary, corner: Int, cut: F64) -> F64? {
   match boundary.get(corner) {
     none => tau
-    some(:angle(wanted)) => wanted
+    some(:angle(wanted)) => wanted - cut
     some(:radius(_) | :at_least(_, _)) => none
   }
 }

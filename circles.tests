@@ -1448,3 +1448,22 @@ test "wherever it's put, a fit that works meets all that the packing did" (seed:
     }
   }
 }
+
+test "a fit shows its own angle errors, and is spoiled once they're over the tolerance" {
+  boundary: Boundary = Map.of_pairs([(0, :angle(1.0)), (1, :radius(1.0)), (2, :radius(2.0))])
+  once = pack(Pattern([[0, 1, 2]]), boundary).fit(page(4e10, 4e10 + 8.0, 4e10, 4e10 + 8.0)).packing
+  expect once.angle_errors[0].is_near(-5.86e-7, 5e-10)
+
+  (corner, twice) = spoiled(once, page(4e10, 4e10 + 9.0, 4e10, 4e10 + 9.0))
+  expect corner == 0 and twice.packing.angle_errors[0].is_near(-1.18e-6, 5e-9)
+}
+
+test "a fit's errors are from the limits that were used, and know which circles had grown" {
+  found = pack_without_overlap(fan(7), least_radii(fan(7), 1.0, degrees(350)))
+  once = found.packing.fit(page(10.0, 200.0, 10.0, 287.0))
+  expect once.factor.is_near(26.29302, 5e-6)
+  for packing in [once.packing, once.packing.fit(page(0.0, 1.0, 0.0, 1.0)).packing] {
+    expect packing.angle_errors[0].abs() <= 1e-12
+    expect packing.angle_errors[1..] == List.filled(8, 0.0)
+  }
+}

@@ -1467,3 +1467,47 @@ test "a fit's errors are from the limits that were used, and know which circles 
     expect packing.angle_errors[1..] == List.filled(8, 0.0)
   }
 }
+
+// The rectangles are so far away that each fit bends the angles by much of the tolerance.
+test "however often it's fitted, the errors are true, and success meets the tolerance" (seed: u32) {
+  var rng = random.new(seed)
+  pattern = Pattern(ragged(rng.between(3, 8), edit rng))
+  var boundary = least_radii(pattern, 1.0, degrees(rng.between(180, 240)))
+  first = pack(pattern, boundary)
+  for corner in pattern.boundary {
+    if rng.chance(0.3) { give_angle(edit boundary, pattern, first, corner) }
+  }
+
+  var packing = pack(pattern, boundary)
+  for _ in 0..10 {
+    target = random_page(1.0, 1e8 * 100.0.pow(rng.float()), edit rng)
+    fitted = packing.fit(target) catch :spoiled(_, attempt) {
+      expect_true_errors(
+        pattern.triangles,
+        in_page_units(boundary, attempt.factor),
+        attempt.packing,
+      )
+      continue
+    }
+
+    (packing, boundary) = (fitted.packing, in_page_units(boundary, fitted.factor))
+    expect_true_errors(pattern.triangles, boundary, packing)
+    expect_packed(pattern.triangles, boundary, packing)
+  }
+}
+
+test "however often it's fitted, a circle's neighbors go less than once around it" (seed: u32) {
+  expect_in_order_after_fits(seed)
+}
+
+test "several small changes don't add up to a full turn" { expect_in_order_after_fits(778) }
+
+fn expect_in_order_after_fits(seed: u32) {
+  var rng = random.new(seed), boundary = equal_radii(fan(7), 1.0)
+  boundary[0] = :radius(1.0 / ((tau - 1.001e-6) / 14.0).sin() - 1.0)
+  var packing = pack(fan(7), boundary)
+  for _ in 0..30 {
+    packing = (packing.fit(random_page(1.0, 3e9, edit rng), 0.1) catch _ { continue }).packing
+    expect meets_in_order(fan(7), packing, 0)
+  }
+}

@@ -2,8 +2,6 @@
 
 ## Open questions about the spec
 - Should angles that nearly close the outline share the difference? The boundary's first corner used to take it all, which made the radii depend on the numbering. The ticket rules that out (rule 13), though it also says that other answers stay. For now they share it, which slightly changes their radii and errors.
-- Should fitting refuse a packing whose smallest circles floats can't hold at their new place? The ticket says that it works on any packing, but on a page, neighbors about 10^10 times smaller than their coordinates stop touching. That would break rules 1 to 4, 9 or 10, so for now it's refused, and the refusal holds the fitted circles for drawing.
-- Is it enough for rule 6 that a fitted packing's angle errors are carried over? Measuring them again needs the pattern and the boundary, and keeping those in a packing would change how every packing compares, prints and is saved. So for now a fit is refused if an angle changes by a millionth of a radian. With a few hundred circles of like sizes on an ordinary page, they change by less than 1e-12.
 
 ## Rules that must always hold
 1. Every corner gets exactly one circle, of a real, positive size.
@@ -11,7 +9,7 @@
 3. If I'm told that it worked, every two circles that should touch do, within my tolerance.
 4. The radii that I gave come back unchanged, until fitting scales them with the rest, and the angles that I gave are met within my tolerance.
 5. A pattern is refused exactly when it isn't a single patch without holes, and I'm shown a place that's really at fault.
-6. The errors that I'm shown are those of the circles that I got.
+6. The errors that I'm shown are those of the circles that I got, fitted or not.
 7. Subdividing gives a finer copy of the same patch, in which my corners keep their numbers.
 8. A corner that's blamed for its neighbors or its angle really has that fault.
 9. If I'm told that packing without overlap worked, no two circles overlap, and all that holds of any other success holds too.
@@ -52,10 +50,10 @@
 - A tolerance that isn't positive and finite, asking a pattern about a corner that it doesn't have, or fitting a packing that I've edited so that it names a circle that it doesn't have, is the caller's bug, and panics.
 - The boundary's first edge points along the x axis, and y points up.
 - Subdividing halves each plain or least radius, and keeps each angle and limit. A new boundary corner beside an angle is straight. Any other gets the mean of its neighbors' halved radii, which is plain if both are. If not, it's a least radius, whose limit is the widest of their limits and 180 degrees. So the outline keeps its length if it has only plain radii or only angles. It doesn't check that the angles and limits are possible together, which `pack` does.
-- Fitting makes a packing as large as fits in an upright rectangle, and centers its bounds there. One factor scales every radius and distance, and I'm told it. The corner numbers, contacts and rounds stay, and the gaps are measured again.
+- Fitting makes a packing as large as fits in an upright rectangle, and centers its bounds there. One factor scales every radius and distance, and I'm told it. The corner numbers, contacts and rounds stay, and the gaps and angle errors are measured again.
 - A rectangle is bad unless its four numbers are finite, and its width and height are positive and finite. That's checked first.
 - Fitting is refused as out of range if the factor would be infinite or under 2.2e-308. So is a failed attempt with a circle that isn't finite, or with no radius of 2.2e-308 or more.
 - Fitting is refused as spoiled if a fitted circle is out of range, two circles that touched no longer do, or a packing with no overlap gets one. A packing doesn't hold its tolerance, so I give mine again, as I do to `find_overlap`.
-- It's also spoiled if three circles that touch no longer run the same way around, or an angle between a circle's neighbors may have changed by a millionth of a radian, whatever the tolerance, or by enough to take its error over the tolerance.
-- A fitted packing keeps its angle errors. They're those of its circles but for the change that rounding made in the angles, which is under a millionth of a radian for each fit.
+- It's also spoiled if three circles that touch no longer run the same way around, or an angle between a circle's neighbors has changed by a millionth of a radian, or by more than a tighter tolerance. So is a fit that takes an angle's error over the tolerance, or a boundary circle's neighbors to a full turn, however many fits came before.
+- A fitted packing's angle errors, and a spoiled attempt's, are measured as packing measures them, against the angles and limits that were used. A circle that hadn't grown still counts as not grown. A packing holds `goals` for this, so one that I built without them has no angle errors once it's fitted.
 - A failed attempt can be fitted, and keeps the faults that it had.

@@ -88,7 +88,7 @@ fn main() {
 }
 ```
 
-The packing is made as large as fits, counting whole circles, and its bounds are centered in the rectangle. It isn't turned, mirrored or stretched. The factor scales every radius, including those that you gave, and every distance between centers. The result is a packing like any other, with the same corner numbers and contacts, and the first stays as it was. Its gaps are measured again, and its angle errors are carried over.
+The packing is made as large as fits, counting whole circles, and its bounds are centered in the rectangle. It isn't turned, mirrored or stretched. The factor scales every radius, including those that you gave, and every distance between centers. The result is a packing like any other, with the same corner numbers and contacts, and the first stays as it was. Its gaps and angle errors are measured again, from its own circles. A packing holds each corner's neighbors and angle or limit for that, in `goals`.
 
 After `pack_without_overlap`, write `found.packing.fit(page)`. You can fit a failed `attempt` too. A rectangle is bad unless its four numbers are finite, and its width and height are positive and finite.
 
@@ -112,7 +112,7 @@ Fitting adjusts no radii. A million circles take about 1.5 seconds, nearly all o
 - `subdivide` cuts each triangle into four that run the same way, keeps your corners' numbers, and adds one corner for each edge. The finer boundary has a condition for exactly the corners on it, by the rule in NOTES.md.
 - If `find_overlap` names two circles, they overlap by more than the tolerance. If it names none, no two finite circles do, but for rounding. The tolerance is a share of the two radii added together, so a speck can lie just inside a huge circle and not count.
 - A packing from `pack_without_overlap` is exactly what `pack` makes of the boundary that comes with it, so all that's said here of a success holds of it. That boundary is yours, or yours with every wider limit lowered to one of the steps. A failure describes your own boundary, as one from `pack` does, and an `overlap` names two circles that really overlap in the attempt.
-- `fit` fails as `bad_rectangle` exactly when the rectangle is bad. It only scales and moves the circles, but for rounding, and the positive factor that it reports is the one that it used. The corner numbers and contacts are the same, and each gap is that of the fitted circles. The angle errors are copied from the first packing, and aren't measured again. All of that holds of a spoiled attempt too.
+- `fit` fails as `bad_rectangle` exactly when the rectangle is bad. It only scales and moves the circles, but for rounding, and the positive factor that it reports is the one that it used. The corner numbers and contacts are the same, and each gap is that of the fitted circles. So is each angle error, which is measured against the angles and limits that you packed with, and by which circles had grown then. All of that holds of a spoiled attempt too.
 
 **Checked on every call.** It's proved that `pack` can't succeed unless:
 - Every circle has a finite center, and a finite radius that's large enough for floats to measure a gap by.
@@ -124,7 +124,7 @@ Fitting adjusts no radii. A million circles take about 1.5 seconds, nearly all o
 
 It's proved that `pack_without_overlap` also can't succeed if two circles overlap by more than the tolerance, as `find_overlap` measures it.
 
-It's proved that `fit` can't succeed unless every circle has a finite center and a radius that floats can measure by, circles that touched still do, and a packing in which `find_overlap` found nothing still has no overlap. That's all by the tolerance that you give `fit`, which is 1e-6 if you give none, whatever you packed with. It isn't proved that a fitted packing still meets your angles and limits, or keeps its neighbors in order.
+It's proved that `fit` can't succeed unless every circle has a finite center and a radius that floats can measure by, circles that touched still do, an angle error that was within the tolerance still is, neighbors that went less than once around a boundary circle still do, and a packing in which `find_overlap` found nothing still has no overlap. That's all by the tolerance that you give `fit`, which is 1e-6 if you give none, whatever you packed with.
 
 `subdivide` also checks that what it made is a single patch, and would panic if it weren't.
 
@@ -135,7 +135,7 @@ It's proved that `fit` can't succeed unless every circle has a finite center and
 - That `pack_without_overlap` tries the steps from 345 to 180 degrees and answers from the first that works, that it refuses exactly what `pack` does, and that it has an answer when every circle may grow.
 - That angles and limits which are each in range are refused exactly when they're impossible together, and that the group which is named is at fault.
 - That a fitted packing lies inside its rectangle, is centered there and reaches two opposite sides, all within 1e-14 of the rectangle's largest number.
-- That `fit` refuses a change in the order of neighbors, or of a millionth of a radian in an angle. Smaller changes don't show in the angle errors, and can add up over several fits to more than your tolerance.
+- That `fit` refuses to turn a triangle over, or to change any angle by a millionth of a radian, or by more than a tighter tolerance.
 - That `fit` only refuses a good rectangle where floats fall short.
 - That a call ends, and doesn't panic. Many indexes are only checked as they're used.
 - The ring around a handle, where the boundary starts, how a packing is placed and scaled, the lengths that subdividing keeps, and bounds.

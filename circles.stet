@@ -25,6 +25,8 @@ pub type BoundaryError = boundaries.BoundaryError
 pub type Circle = layout.Circle
 pub type Bounds = extent.Bounds
 pub type Flaw = inspection.Flaw
+pub type Goal = inspection.Goal
+pub type Aim = inspection.Aim
 pub type Subdivision = subdivision.Subdivision
 
 pub type Tolerance = F64 where 0.0 < it < F64.infinity()
@@ -56,6 +58,8 @@ pub data Packing {
   // given. A limit counts as a given angle, unless its circle hasn't grown and is under it.
   angle_errors: List<F64>,
   rounds: Int,
+  // What each corner's angle error is measured against, so that fitting can measure it again.
+  goals: List<Goal> = [],
 }
 
 // A packing in which no two circles overlap, and the boundary that `pack` makes it from.
@@ -186,7 +190,9 @@ pub fn pack(pattern: Pattern, boundary: Boundary, options: Options = Options {})
   boundaries.check_boundary(pattern, boundary, options.tolerance)
   settled = radii.settle(pattern, boundary, options.max_rounds, options.tolerance)
   circles = layout.lay_out(pattern, settled.radii)
-  angle_errors = inspection.angle_errors(pattern, boundary, circles)
+  goals = inspection.goals(pattern, boundary, circles)
+  angle_errors = inspection.angle_errors(goals, circles)
+  prove inspection.are_true_angle_errors(pattern, boundary, circles, angle_errors)
   contacts = pattern.edges().map(((first, second)) => {
     Contact { first, second, gap: inspection.gap(circles[first], circles[second]) }
   })
@@ -216,7 +222,7 @@ pub fn pack(pattern: Pattern, boundary: Boundary, options: Options = Options {})
   }
 
   found = inspection.find_flaw(pattern, circles, angle_errors, options.tolerance)
-  packing = Packing { circles, contacts, angle_errors, rounds: settled.rounds }
+  packing = Packing { circles, contacts, angle_errors, rounds: settled.rounds, goals }
   if found is some(flaw) { fail NotPacked { flaw, attempt: packing } }
   packing
 }
@@ -241,7 +247,8 @@ pub spec fn keeps_limits(
 }
 
 // Says that a packing has a circle for each corner, with its plain radius or at least its least
-// one, and one contact for each edge, and that its gaps and angle errors are those of its circles.
+// one, and one contact for each edge, that its gaps and angle errors are those of its circles, and
+// that its goals are the boundary's.
 pub spec fn is_true_report(packing: Packing, pattern: Pattern, boundary: Boundary) -> Bool {
   circles = packing.circles
   circles.size == pattern.corner_count
@@ -257,6 +264,7 @@ pub spec fn is_true_report(packing: Packing, pattern: Pattern, boundary: Boundar
         and identical(contact.gap, inspection.true_gap(a, b))
     })
     and inspection.are_true_angle_errors(pattern, boundary, circles, packing.angle_errors)
+    and inspection.are_goals_of(packing.goals, pattern, boundary, circles)
 }
 
 // Packs so that no two circles overlap. If the boundary doesn't do that as it is, this lowers its
@@ -391,7 +399,7 @@ pub fn Packing.fit(self, rectangle: Bounds, tolerance: Tolerance = default_toler
     fails FitError {
   claim (fails FitError.bad_rectangle) == not fitting.is_good(rectangle)
 
-  // Whether it works or not, what comes back is the same picture, with its own gaps.
+  // Whether it works or not, what comes back is the same picture, with its own errors.
   claim if succeeds { is_scaled_copy(result, self) }
   claim if fails FitError.spoiled(_, attempt) { is_scaled_copy(attempt, self) }
 
@@ -408,6 +416,12 @@ pub fn Packing.fit(self, rectangle: Bounds, tolerance: Tolerance = default_toler
     }
   }
 
+  // Nor has it taken an angle's error over the tolerance, or a circle's neighbors to a full turn.
+  claim if succeeds {
+    distortion.keeps_errors(@angle_errors, result.packing.angle_errors, tolerance)
+      and distortion.keeps_fans_open(@circles, result.packing.circles, @goals)
+  }
+
   claim if succeeds and @find_overlap(tolerance) is none {
     extent.are_apart(result.packing.circles, tolerance)
   }
@@ -416,18 +430,22 @@ pub fn Packing.fit(self, rectangle: Bounds, tolerance: Tolerance = default_toler
 
   scaled = fitting.scale_into(@circles, rectangle) else fail :out_of_range
   edges = @contacts.map(contact => (contact.first, contact.second))
-  found = distortion.find(@circles, scaled.circles, edges, @angle_errors, tolerance)
-  fitted = Fitted { packing: @with_circles(scaled.circles), factor: scaled.factor }
+  packing = @with_circles(scaled.circles)
+  found = distortion.find(@circles, packing.circles, edges, tolerance)
+    else distortion.find_missed_angle(@angle_errors, packing.angle_errors, tolerance)
+    else distortion.find_full_turn(@circles, packing.circles, @goals)
+  fitted = Fitted { packing, factor: scaled.factor }
   if found is some(corner) { fail :spoiled(corner, fitted) }
   fitted
 }
 
-// Says that the circles are scaled by the factor and moved, that each gap is that of the new
-// circles, and that nothing else has changed.
+// Says that the circles are scaled by the factor and moved, that each gap and angle error is that
+// of the new circles, and that nothing else has changed.
 pub spec fn is_scaled_copy(fitted: Fitted, original: Packing) -> Bool {
   Fitted { packing, factor } = fitted
   fitting.is_scaled(packing.circles, original.circles, factor)
-    and identical(packing.angle_errors, original.angle_errors)
+    and identical(packing.goals, original.goals)
+    and inspection.are_errors_from(original.goals, packing.circles, packing.angle_errors)
     and packing.rounds == original.rounds
     and packing.contacts.size == original.contacts.size
     and every at, contact in packing.contacts {
@@ -439,12 +457,12 @@ pub spec fn is_scaled_copy(fitted: Fitted, original: Packing) -> Bool {
     }
 }
 
-// Scaling and moving round each circle, so the gaps are measured again. The angle errors need the
-// boundary for that, and `distortion.find` limits how far off they can be.
+// Scaling and moving round each circle, so the gaps and the angle errors are measured again.
 fn Packing.with_circles(self, take circles: List<Circle>) -> Packing {
   contacts = @contacts.map(contact => {
     Contact { ..contact, gap: inspection.gap(circles[contact.first], circles[contact.second]) }
   })
 
-  Packing { circles, contacts, angle_errors: @angle_errors, rounds: @rounds }
+  angle_errors = inspection.angle_errors(@goals, circles)
+  Packing { circles, contacts, angle_errors, rounds: @rounds, goals: @goals }
 }

@@ -705,7 +705,7 @@ fn Packing.radii(self) -> List<F64> { @circles.map(circle => circle.radius) }
 test "a circle that's under its limit keeps its least radius, and has no error" {
   pattern = fan(5)
   packing = pack(pattern, least_radii(pattern, 1.0, degrees(350)))
-  expect packing == pack(pattern, equal_radii(pattern, 1.0))
+  expect packing == Packing { ..pack(pattern, equal_radii(pattern, 1.0)), goals: packing.goals }
 }
 
 test "a circle that's left over its limit has the difference as its error" {
@@ -1399,9 +1399,27 @@ test "a loose tolerance doesn't let fitting bend the angles" {
 }
 
 test "an angle that was only just met isn't rounded out of the tolerance" {
-  beads = Packing { ..four_beads(), angle_errors: [0.0, 0.0, 1e-6 - 1e-12, 0.0, 0.0] }
-  expect beads.fit(page(0.0, 1.0, 0.0, 0.9)).packing.angle_errors == beads.angle_errors
-  expect beads.fit(page(1e6, 1e6 + 1.0, 0.0, 0.9)) fails :spoiled(2, _)
+  error = 1e-6 - 1e-12
+  boundary = Map.of([(0, 1.0), (1, 1.2), (2, pi - 2.2)], ((corner, angle)) => {
+    (corner, Condition.angle(angle - error))
+  })
+
+  packing = pack(Pattern([[0, 1, 2]]), boundary, Options { tolerance: 1e-5 })
+  expect packing.fit(page(0.0, 1.0, 0.0, 0.9)).packing.angle_errors
+    .all(e => e.is_near(error, 1e-14))
+
+  far = page(1e6, 1e6 + 1.0, 0.0, 0.9)
+  (corner, attempt) = spoiled(packing, far)
+  expect attempt.packing.angle_errors[corner] > 1e-6
+  expect packing.fit(far, 1e-5) succeeds
+}
+
+test "a circle that had grown has an error if fitting takes it under its limit" {
+  boundary: Boundary =
+    Map.of_pairs([(0, :at_least(1.0, 1.0)), (1, :radius(1.0)), (2, :radius(2.0))])
+  packing = pack(Pattern([[0, 1, 2]]), boundary)
+  fitted = packing.fit(page(4e10, 4e10 + 8.0, 4e10, 4e10 + 8.0)).packing
+  expect fitted.angle_errors[0].is_near(-5.86e-7, 5e-10)
 }
 
 fn in_page_units(boundary: Boundary, factor: F64) -> Boundary {

@@ -1,8 +1,9 @@
 // Compares circles before and after they're scaled and moved. Floats are coarser away from the
 // origin, so that can round small circles out of their places.
 
+import math { tau }
 import ./extent { are_apart, find_overlap }
-import ./inspection { gap, is_counterclockwise, is_in_range, is_real, touch }
+import ./inspection { Goal, gap, is_counterclockwise, is_in_range, is_real, swept_angle, touch }
 import ./layout { Circle }
 
 // The margin by which a boundary circle's neighbors are short of a full turn. No angle may change
@@ -11,13 +12,7 @@ const max_change = 1e-6
 
 // Returns a corner where the circles have lost something that they had before. So a failed attempt
 // isn't held to what it had already missed.
-pub fn find(
-  before: [Circle],
-  after: [Circle],
-  edges: [(Int, Int)],
-  angle_errors: [F64],
-  tolerance: F64,
-) -> Int? {
+pub fn find(before: [Circle], after: [Circle], edges: [(Int, Int)], tolerance: F64) -> Int? {
   claim if result is none {
     every circle in after { is_real(circle) }
   }
@@ -39,19 +34,57 @@ pub fn find(
     if not (gap(after[a], after[b]).abs() <= tolerance) { return a }
   }
 
-  // Without the boundary, an angle's error can't be measured again. So this allows for the most
-  // that it could have grown.
   for corner, change in angle_changes(before, after, touching) {
-    if not (change < max_change) { return corner }
-    if angle_errors.get(corner) is some(error) and error.abs() <= tolerance < error.abs() + change {
-      return corner
-    }
+    if not (change < max_change and change <= tolerance) { return corner }
   }
 
   if find_folded(before, after, touching) is some(corner) { return corner }
 
   (first, _) = try find_overlap(after, tolerance)
   if find_overlap(before, tolerance) is none { first } else { none }
+}
+
+// Says that each error which was within the tolerance still is.
+pub spec fn keeps_errors(before: [F64], after: [F64], tolerance: F64) -> Bool {
+  every corner, error in after {
+    if before.get(corner) is some(earlier) and earlier.abs() <= tolerance {
+      error.abs() <= tolerance
+    }
+  }
+}
+
+// Returns a corner whose angle error was within the tolerance, and no longer is.
+pub fn find_missed_angle(before: [F64], after: [F64], tolerance: F64) -> Int? {
+  claim (result is none) == keeps_errors(before, after, tolerance)
+
+  for corner, error in after {
+    was_met = before.get(corner) is some(earlier) and earlier.abs() <= tolerance
+    if was_met and not (error.abs() <= tolerance) { return corner }
+  }
+
+  none
+}
+
+// Says that neighbors which went less than once around a boundary circle still do.
+pub spec fn keeps_fans_open(before: [Circle], after: [Circle], goals: [Goal]) -> Bool {
+  every corner, goal in goals {
+    if goal.aim is not :closed and swept_angle(before, corner, goal.neighbors) < tau {
+      swept_angle(after, corner, goal.neighbors) < tau
+    }
+  }
+}
+
+// Returns a boundary corner whose neighbors have come to make a full turn. One fit can't use up the
+// margin that packing leaves, but several can.
+pub fn find_full_turn(before: [Circle], after: [Circle], goals: [Goal]) -> Int? {
+  claim if result is none { keeps_fans_open(before, after, goals) }
+
+  for corner, goal in goals {
+    was_open = goal.aim is not :closed and swept_angle(before, corner, goal.neighbors) < tau
+    if was_open and not (swept_angle(after, corner, goal.neighbors) < tau) { return corner }
+  }
+
+  none
 }
 
 // For each circle, the most that the angle between any two of its neighbors has changed.

@@ -4,7 +4,7 @@ import math { pi, tau }
 import ./boundary { Boundary, angle_limit, fits, is_short_of_a_turn }
 import ./layout { Circle }
 import ./pattern { Pattern, Triangle, has_side }
-import ./radii { angle_sum }
+import ./radii { angle_sum, fan_angle }
 import ./total { Total }
 
 // A place where circles fall short of being a packing.
@@ -33,6 +33,20 @@ Flaw is Shown {
   }
 }
 
+// What a corner's angle is measured against, and its neighbors in order. It holds no length, so
+// it stays true when the circles are scaled.
+pub data Goal { neighbors: List<Int>, aim: Aim }
+
+pub type Aim =
+  // An inner circle's neighbors make a full turn.
+  | closed
+  // A plain radius was given, so any angle will do.
+  | free
+  // This angle was given, or is the limit of a circle that has grown.
+  | exactly(F64)
+  // This is the limit of a circle that hasn't grown.
+  | at_most(F64)
+
 // The space between two circles, as a share of their radii added together. An overlap is negative.
 pub fn gap(a: Circle, b: Circle) -> F64 {
   reach = a.radius + b.radius
@@ -51,26 +65,46 @@ fn halved(circle: Circle) -> Circle {
   Circle { x: circle.x / 2.0, y: circle.y / 2.0, radius: circle.radius / 2.0 }
 }
 
-// How far each corner's angle is over its target, in radians. It's 0 where a plain radius was
-// given, and where a circle has kept its least radius and is under its limit.
+// What each corner's angle has to meet, now that it's known which circles have grown.
+pub fn goals(pattern: Pattern, boundary: Boundary, circles: [Circle]) -> List<Goal> {
+  proved require fits(pattern, boundary), circles.size == pattern.corner_count
+
+  claim are_goals_of(result, pattern, boundary, circles)
+
+  List.filled_by(circles.size, corner => {
+    aim: Aim = match boundary.get(corner) {
+      none => :closed
+      some(:angle(wanted)) => :exactly(wanted)
+      some(:radius(_)) => :free
+      some(:at_least(least, limit)) => if circles[corner].radius == least {
+        :at_most(limit)
+      } else {
+        :exactly(limit)
+      }
+    }
+
+    Goal { neighbors: pattern.neighbors(corner), aim }
+  })
+}
+
+// How far each corner's angle is over its goal, in radians.
 //
 // A given angle is measured between the centers, since small gaps can add up to a larger error
 // there than the radii show. Around an inner circle the centers always make whole turns, so its
 // error is how far its neighbors' radii are from closing.
-pub fn angle_errors(pattern: Pattern, boundary: Boundary, circles: [Circle]) -> List<F64> {
-  proved require fits(pattern, boundary), circles.size == pattern.corner_count
-
-  claim are_true_angle_errors(pattern, boundary, circles, result)
+pub fn angle_errors(goals: [Goal], circles: [Circle]) -> List<F64> {
+  claim are_errors_from(goals, circles, result)
 
   radii = circles.map(circle => circle.radius)
-  List.filled_by(circles.size, corner => {
-    match boundary.get(corner) {
-      none => angle_sum(pattern, radii, corner) - tau
-      some(:angle(wanted)) => swept_angle(circles, corner, pattern.neighbors(corner)) - wanted
-      some(:radius(_)) => 0.0
-      some(:at_least(least, limit)) => {
-        angle = swept_angle(circles, corner, pattern.neighbors(corner))
-        if radii[corner] == least and angle < limit { 0.0 } else { angle - limit }
+  List.filled_by(goals.size, corner => {
+    Goal { neighbors, aim } = goals[corner]
+    match aim {
+      :closed => fan_angle(radii, corner, neighbors, neighbors.size) - tau
+      :exactly(wanted) => swept_angle(circles, corner, neighbors) - wanted
+      :free => 0.0
+      :at_most(limit) => {
+        angle = swept_angle(circles, corner, neighbors)
+        if angle < limit { 0.0 } else { angle - limit }
       }
     }
   })
@@ -139,6 +173,50 @@ pub spec fn are_true_angle_errors(
         error == 0.0
       }
     }
+}
+
+// Says that each corner's goal has its neighbors, and is what the boundary asks of these circles.
+pub spec fn are_goals_of(
+  goals: [Goal],
+  pattern: Pattern,
+  boundary: Boundary,
+  circles: [Circle],
+) -> Bool {
+  circles.size == pattern.corner_count
+    and goals.size == pattern.corner_count
+    and every corner, goal in goals {
+      goal.neighbors == pattern.neighbors(corner) and match boundary.get(corner) {
+        none => goal.aim is :closed
+        some(:radius(_)) => goal.aim is :free
+        some(:angle(wanted)) => identical(goal.aim, Aim.exactly(wanted))
+        some(:at_least(least, limit)) => if circles[corner].radius == least {
+          identical(goal.aim, Aim.at_most(limit))
+        } else {
+          identical(goal.aim, Aim.exactly(limit))
+        }
+      }
+    }
+}
+
+// Says that there's an error for each goal, and that it's how far these circles are from that.
+pub spec fn are_errors_from(goals: [Goal], circles: [Circle], errors: [F64]) -> Bool {
+  errors.size == goals.size and every corner, goal in goals {
+    Goal { neighbors, aim } = goal
+    error = errors[corner]
+    match aim {
+      :closed => identical(
+        error,
+        fan_angle(circles.map(circle => circle.radius), corner, neighbors, neighbors.size) - tau,
+      )
+      :free => error == 0.0
+      :exactly(wanted) => identical(error, swept_angle(circles, corner, neighbors) - wanted)
+      :at_most(limit) => if swept_angle(circles, corner, neighbors) < limit {
+        error == 0.0
+      } else {
+        identical(error, swept_angle(circles, corner, neighbors) - limit)
+      }
+    }
+  }
 }
 
 pub spec fn all_touch(triangles: [Triangle], circles: [Circle], tolerance: F64) -> Bool {

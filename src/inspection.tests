@@ -55,7 +55,7 @@ test "a mirror image and a double turn are found, though every contact holds" {
 
 test "an angle that doesn't close is measured and found" {
   pattern = Pattern(flower(5))
-  errors = angle_errors(pattern, equal_radii(pattern, 1.0), coins(5))
+  errors = angle_errors(goals(pattern, equal_radii(pattern, 1.0), coins(5)), coins(5))
   expect errors[0].is_near(-tau / 6.0, 1e-12) and errors[1..].all(error => error == 0.0)
   expect find_flaw(pattern, coins(5), errors, 1e-9) == :wrong_angle(0, errors[0])
 }

@@ -127,9 +127,13 @@ fn target_angle(boundary: Boundary, corner: Int, cut: F64) -> F64? {
 
 // The angle that a corner's triangles add up to.
 pub fn angle_sum(pattern: Pattern, radii: [F64], corner: Int) -> F64 {
-  neighbors = pattern.neighbors(corner)
+  fan_angle(radii, corner, pattern.neighbors(corner), pattern.triangle_count_at(corner))
+}
+
+// Adds up a corner's angle in the first `count` triangles that it makes with these neighbors.
+pub fn fan_angle(radii: [F64], corner: Int, neighbors: [Int], count: Int) -> F64 {
   var sum = Total()
-  for at in 0..pattern.triangle_count_at(corner) {
+  for at in 0..count {
     next = neighbors[(at + 1) % neighbors.size]
     sum.add(angle(radii[corner], radii[neighbors[at]], radii[next]))
   }

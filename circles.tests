@@ -1,6 +1,6 @@
 import math { pi, tau }
 import random
-import ./src/samples { flower, grid, irregular, ragged, renumbered }
+import ./src/samples { comb, flower, grid, irregular, ragged, renumbered }
 
 const nearly_a_turn = tau - 1e-6
 
@@ -1046,6 +1046,37 @@ test "if no step helps, the failure shows the attempt from the given boundary" {
     and refused.flaw == flaw
     and refused.attempt.has_radius(0, radius)
     and refused.attempt == checked_attempt(pattern, boundary)
+}
+
+fn overlap_refusal(
+  pattern: Pattern,
+  boundary: Boundary,
+  options: Options = Options {},
+) -> NotPacked {
+  _ = pack_without_overlap(pattern, boundary, options) catch NotPacked(refused) { return refused }
+  panic("it packed")
+}
+
+test "if the lowest step is beyond floats, the failure says so" {
+  pattern = Pattern(comb(30, 5))
+  boundary = least_radii(pattern, 1.0, degrees(195))
+  refused = overlap_refusal(pattern, boundary)
+  expect pattern.corner_count == 420 and refused.attempt == pack(pattern, boundary)
+  expect refused.flaw is :overlap(_, _)
+
+  lowest = refusal(pattern, least_radii(pattern, 1.0, pi), Options {})
+  expect "{refused}"
+    == "no packing after {refused.attempt.rounds} rounds: {refused.flaw}; with the limits lowered to 180 degrees, {lowest.flaw}, and the sizes may be too far apart for floats"
+}
+
+test "a failure only gives a step if a lower limit was tried" {
+  flaw = "the neighbors of circle 0 go a full turn or more around it"
+  var boundary = equal_radii(fan(7), 1.0)
+  expect "{overlap_refusal(fan(7), boundary)}" == "no packing after 0 rounds: {flaw}"
+
+  boundary[1] = :at_least(1.0, degrees(350))
+  expect "{overlap_refusal(fan(7), boundary)}"
+    == "no packing after 0 rounds: {flaw}; with the limits lowered to 180 degrees, {flaw}"
 }
 
 test "an overlap's message names both circles" {

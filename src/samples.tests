@@ -67,3 +67,13 @@ pub fn ragged(corner_count: Int, edit rng: random.Rng) -> List<Triangle> {
 pub fn renumbered(triangles: [Triangle], numbers: [Int]) -> List<Triangle> {
   triangles.map([a, b, c] => [numbers[a], numbers[b], numbers[c]])
 }
+
+// A row of unit squares, with a column of `height` more on every other one. The corners are
+// numbered row by row from the bottom.
+pub fn comb(teeth: Int, height: Int) -> List<Triangle> {
+  columns = 2 * teeth - 1
+  grid(columns, height + 1).filter(triangle => {
+    (x, y) = (triangle[2] % (columns + 1), triangle[0] / (columns + 1))
+    y == 0 or x % 2 == 0
+  })
+}

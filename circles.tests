@@ -1114,21 +1114,50 @@ test "if every circle may grow and no limit is under 180 degrees, there's an ans
   expect not has_overlap(pack(pattern, least_radii(pattern, 1.0, pi)), 1e-6)
 }
 
+fn with_limits_at_most(boundary: Boundary, widest: F64) -> Boundary {
+  var lowered = copy boundary
+  for corner, condition in boundary {
+    if condition is :at_least(least, limit) {
+      lowered[corner] = :at_least(least, min(limit, widest))
+    }
+  }
+
+  lowered
+}
+
 // The model tries the given boundary, which no limit of 360 changes, and then every step.
 fn first_step_apart(pattern: Pattern, boundary: Boundary, options: Options) -> Boundary? {
   for count in 0..=12 {
-    var lowered = copy boundary
-    for corner, condition in boundary {
-      if condition is :at_least(least, limit) {
-        lowered[corner] = :at_least(least, min(limit, degrees(360 - 15 * count)))
-      }
-    }
-
+    lowered = with_limits_at_most(boundary, degrees(360 - 15 * count))
     packing = pack(pattern, lowered, options) catch _ { continue }
     if not has_overlap(packing, options.tolerance) { return lowered }
   }
 
   none
+}
+
+// What a failure adds about lower limits. The model goes up from 180 degrees, to the first step
+// that lowers a limit and isn't impossible.
+fn lowest_step_words(pattern: Pattern, boundary: Boundary, options: Options) -> Text {
+  for step in 180..360 by 15 {
+    lowered = with_limits_at_most(boundary, degrees(step))
+    if lowered == boundary { break }
+
+    var flaw: Flaw? = none
+    attempt = pack(pattern, lowered, options) catch e {
+      NotPacked(refused) = e else continue
+      flaw = refused.flaw
+      refused.attempt
+    }
+
+    own = flaw else attempt.find_overlap(options.tolerance).map(((a, b)) => Flaw.overlap(a, b))
+    sizes = attempt.radii()
+    is_beyond = sizes.any(large => sizes.any(small => large > 1e10 * small))
+    hint = if is_beyond { ", and the sizes may be too far apart for floats" } else { "" }
+    return "; with the limits lowered to {step} degrees, {own else panic("it packed")}{hint}"
+  }
+
+  ""
 }
 
 test "the answer is from the first step that packs with no overlap, on any boundary" (seed: u32) {
@@ -1172,6 +1201,9 @@ test "the answer is from the first step that packs with no overlap, on any bound
     expect pack_without_overlap(pattern, boundary, options) fails NotPacked(refused)
       and refused.attempt == own
       and if own_flaw is some(flaw) { refused.flaw == flaw } else { refused.flaw is :overlap(_, _) }
+
+    refused = overlap_refusal(pattern, boundary, options)
+    expect "{refused}".ends_with(": {refused.flaw}{lowest_step_words(pattern, boundary, options)}")
   }
 }
 

@@ -43,7 +43,7 @@ demo/main.stet draws one pattern packed three ways, and a ragged coast before an
 Each failure prints as a sentence, and says where the trouble is.
 - `PatternError`: a badly numbered corner, two triangles that clash on an edge, a pinch, a separate piece, a hole, a handle or a closed surface.
 - `BoundaryError`: a condition that's missing, stray or out of range, or angles and limits that can't all be met.
-- `NotPacked`: the circles missed the tolerance, some circle's neighbors are out of order, or `pack_without_overlap` couldn't cure an overlap. It holds the `flaw`, and the `attempt` with its errors.
+- `NotPacked`: the circles missed the tolerance, some circle's neighbors are out of order, or `pack_without_overlap` couldn't cure an overlap. It holds the `flaw`, the `attempt` with its errors, and the `lowest_try` if lower limits were tried.
 - `FitError`: a `bad_rectangle`, a factor or circles that are `out_of_range` for a float, or a shape that rounding has `spoiled`.
 
 The angle at a boundary corner runs inside the patch, from its first neighbor past the others to its last. It has to be short of a full turn by more than a millionth of a radian, whatever the tolerance. If you give one that isn't, `pack` and `subdivide` refuse it as a `bad_angle`. If one comes out that wide, as equal radii on a ragged coast often make it, the result is `NotPacked` with the flaw `full_turn`.
@@ -70,6 +70,8 @@ fn main() {
 A corner with `:at_least(r, limit)` keeps exactly the radius r if its angle is then at or under the limit, and otherwise its circle grows until the angle is at the limit. You get the smallest radii that meet every condition, from `pack` too. A limit is in radians. It has to be over 0 and short of a full turn, like an angle, but it may be wider than the corner's triangles could make.
 
 `pack_without_overlap` tries your boundary first. If that isn't packed, or two circles overlap by more than the tolerance, it lowers every wider limit to 345 degrees, then to 330, and so on down to 180, and returns the first that works. If none does, it fails as `NotPacked` with the attempt from your own boundary, and with that attempt's flaw or else `overlap(first, second)`. If every boundary corner may grow and no limit is under 180 degrees, there's always an answer, as far as floats and your rounds allow.
+
+If it tried lower limits, the failure's `lowest_try` has the lowest `step` that wasn't impossible, in radians, that try's own `flaw`, and its `size_ratio`, which is the largest radius over the smallest. The sentence gives the step in degrees and the flaw. If the ratio is over 10^10, it adds that the sizes may be too far apart for floats. More rounds are then unlikely to help, so simplify the map.
 
 It can pack up to 13 times. A fan of 27,000 circles that needs 12 tries takes about 3 seconds, and one of 430,000 takes over a minute.
 
@@ -99,7 +101,15 @@ Fitting adjusts no radii. A million circles take about 1.5 seconds, nearly all o
 - **A speck can miss a huge neighbor.** The tolerance is a share of the two radii added together. So at the default, a circle that's under a millionth of its neighbor's size can miss it by more than its own radius, and still count as touching. A tighter tolerance narrows that.
 - **A boundary that mixes radii and angles can shrink each time that it's subdivided.** In a triangle with one radius and two angles of 1.4, a side goes from 1.205 to 0.296 in three steps. `fit` the result to the size that you need.
 - **A very long, thin strip may be `NotPacked`.** Its two sides are laid out separately, and can drift apart by the square of its length. Some strips fail from about 100,000 circles long at the default tolerance, or 3,000 at 1e-9. A looser tolerance accepts longer ones.
-- **Opening out a long, ragged coast can take more than floats have.** At 180 degrees, the largest circle can be 10^10 times the smallest. Of 200 random maps of 1,000 places, 2 needed that step and were `NotPacked` at the default tolerance. None of 5,000 maps of 80 places was.
+- **Opening out a long, ragged coast can take more than floats have.** At 180 degrees, the largest circle can be far over 10^10 times the smallest. This is how often `pack_without_overlap` failed on random maps, with least radius 1, limit 350 degrees and the default options. Every failure said that the sizes may be too far apart for floats. None of 5,000 ragged maps of 80 places failed.
+
+  | Places | Ragged, as in the demo | Very ragged |
+  |-|-|-|
+  | 1,000 | 7 of 200 | 26 of 100 |
+  | 2,000 | 14 of 100 | 74 of 100 |
+  | 5,000 | 90 of 100 | 50 of 50 |
+
+  Each step in making a ragged map fills in a corner of the coast half of the time, and otherwise adds a place. For a very ragged one, that's 3 times in 10.
 
 ## What's proved, checked and tested
 **Proved,** for every call that returns or fails:
@@ -132,7 +142,7 @@ It's proved that `fit` can't succeed unless every circle has a finite center and
 - The two ways of measuring an angle, and the two tests of order, which the proofs take as they are. They're compared with other formulas, and with exact arithmetic. That passing them puts the neighbors in order is tested on ragged coasts, by comparing the directions to each circle's neighbors.
 - That `pack` succeeds when it should, and finds the right radii. They're compared with known packings, and with a plain version that adjusts one radius at a time.
 - That just the circles grow that have to, to the smallest radii, and none by rounding alone. That's compared with the plain version too.
-- That `pack_without_overlap` tries the steps from 345 to 180 degrees and answers from the first that works, that it refuses exactly what `pack` does, and that it has an answer when every circle may grow.
+- That `pack_without_overlap` tries the steps from 345 to 180 degrees and answers from the first that works, that it refuses exactly what `pack` does, and that it has an answer when every circle may grow. So is all that a failure says of its `lowest_try`.
 - That angles and limits which are each in range are refused exactly when they're impossible together, and that the group which is named is at fault.
 - That a fitted packing lies inside its rectangle, is centered there and reaches two opposite sides, all within 1e-14 of the rectangle's largest number.
 - That `fit` refuses to turn a triangle over, or to change any angle by a millionth of a radian, or by more than a tighter tolerance.

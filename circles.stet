@@ -37,6 +37,9 @@ const default_tolerance = 1e-6
 // outline.
 const steps = [345.0, 330.0, 315.0, 300.0, 285.0, 270.0, 255.0, 240.0, 225.0, 210.0, 195.0, 180.0]
 
+// Floats may be unable to place circles whose sizes are over this many times apart.
+const safe_size_ratio = 1e10
+
 pub data Options {
   // The most that a contact's gap or a corner's angle error may be, in either direction.
   tolerance: Tolerance = default_tolerance,
@@ -67,11 +70,32 @@ pub data Separated { packing: Packing, boundary: Boundary }
 
 // The circles missed the tolerance, are out of order, or overlap where they mustn't. `attempt` is
 // how far they got, with its errors.
-pub data NotPacked { flaw: Flaw, attempt: Packing }
+pub data NotPacked {
+  flaw: Flaw,
+  attempt: Packing,
+  // Only packing without overlap has this, and only if it tried a lower limit that's possible.
+  lowest_try: LowestTry? = none,
+}
+
+// How packing went with every wider limit lowered to `step`, which is in radians. `size_ratio` is
+// that try's largest radius over its smallest.
+pub data LowestTry { step: F64, flaw: Flaw, size_ratio: F64 }
 
 NotPacked is Shown {
   fn text(self) -> Text {
-    "no packing after {@attempt.rounds.with_noun("round", "rounds")}: {@flaw}"
+    own = "no packing after {@attempt.rounds.with_noun("round", "rounds")}: {@flaw}"
+    if @lowest_try is some(lowest) { "{own}; {lowest}" } else { own }
+  }
+}
+
+LowestTry is Shown {
+  fn text(self) -> Text {
+    outcome = "with the limits lowered to {@step.to_degrees().round()} degrees, {@flaw}"
+    if @size_ratio > safe_size_ratio {
+      "{outcome}, and the sizes may be too far apart for floats"
+    } else {
+      outcome
+    }
   }
 }
 
@@ -300,13 +324,22 @@ pub fn pack_without_overlap(
   }
 
   packing = pack_apart(pattern, boundary, options) catch NotPacked(refused) {
+    var lowest_try: LowestTry? = none
     for step in steps {
       lowered = boundaries.lower_limits(boundary, step.to_radians()) else continue
-      found = pack_apart(pattern, lowered, options) catch _ { continue }
+      found = pack_apart(pattern, lowered, options) catch error {
+        if error is NotPacked(tried) {
+          size_ratio = tried.attempt.size_ratio()
+          lowest_try = LowestTry { step: step.to_radians(), flaw: tried.flaw, size_ratio }
+        }
+
+        continue
+      }
+
       return Separated { packing: found, boundary: lowered }
     }
 
-    fail refused
+    fail NotPacked { ..refused, lowest_try }
   }
 
   Separated { packing, boundary }
@@ -319,7 +352,7 @@ pub spec fn is_true_refusal(
   boundary: Boundary,
   tolerance: F64,
 ) -> Bool {
-  NotPacked { flaw, attempt } = refused
+  NotPacked { flaw, attempt, .. } = refused
   is_true_report(attempt, pattern, boundary)
     and inspection.has_flaw(pattern, attempt.circles, attempt.angle_errors, tolerance, flaw)
 }
@@ -382,6 +415,16 @@ pub spec fn is_worst(worst: F64, errors: [F64]) -> Bool {
   if errors.any(error => error.is_nan()) { return worst.is_nan() }
   errors.all(error => error.abs() <= worst)
     and (worst == 0.0 or errors.any(error => error.abs() == worst))
+}
+
+// How many times as large the largest circle is as the smallest.
+fn Packing.size_ratio(self) -> F64 {
+  var largest = 0.0, smallest = F64.infinity()
+  for circle in @circles {
+    (largest, smallest) = (max(largest, circle.radius), min(smallest, circle.radius))
+  }
+
+  largest / smallest
 }
 
 // The smallest upright rectangle that holds every circle.

@@ -1067,16 +1067,49 @@ test "if the lowest step is beyond floats, the failure says so" {
   lowest = refusal(pattern, least_radii(pattern, 1.0, pi), Options {})
   expect "{refused}"
     == "no packing after {refused.attempt.rounds} rounds: {refused.flaw}; with the limits lowered to 180 degrees, {lowest.flaw}, and the sizes may be too far apart for floats"
+  expect refused.lowest_try is some(tried)
+    and tried.step == degrees(180)
+    and tried.flaw == lowest.flaw
+    and tried.size_ratio.is_near(3.5e26, 5e24)
 }
 
 test "a failure only gives a step if a lower limit was tried" {
   flaw = "the neighbors of circle 0 go a full turn or more around it"
   var boundary = equal_radii(fan(7), 1.0)
   expect "{overlap_refusal(fan(7), boundary)}" == "no packing after 0 rounds: {flaw}"
+  expect overlap_refusal(fan(7), boundary).lowest_try is none
 
   boundary[1] = :at_least(1.0, degrees(350))
   expect "{overlap_refusal(fan(7), boundary)}"
     == "no packing after 0 rounds: {flaw}; with the limits lowered to 180 degrees, {flaw}"
+  expect overlap_refusal(fan(7), boundary).lowest_try
+    == LowestTry { step: degrees(180), flaw: :full_turn(0), size_ratio: 1.0 }
+}
+
+// The other angles leave 200 degrees for corner 4.
+test "an impossible step doesn't count as tried" {
+  var boundary = Map.of([0, 1, 2, 3, 5, 6, 7, 8], corner => {
+    (
+      corner,
+      Condition.angle(degrees(match corner {
+        0 => 345
+        1 | 8 => 60
+        else => 119
+      })),
+    )
+  })
+
+  (limit, step) = each((350, some(degrees(210))), (205, none))
+  boundary[4] = :at_least(1.0, degrees(limit))
+  expect overlap_refusal(fan(7), boundary).lowest_try?.step == step
+}
+
+test "floats are only blamed for sizes that are over 10^10 times apart" {
+  radius = each(1e-10, 0.999e-10)
+  var boundary = equal_radii(fan(13), 1.0)
+  boundary[1] = :at_least(1.0, degrees(350))
+  boundary[14] = :radius(radius)
+  expect "{overlap_refusal(fan(13), boundary)}".ends_with("for floats") == (radius < 1e-10)
 }
 
 test "an overlap's message names both circles" {

@@ -798,6 +798,33 @@ test "a circle that's barely over its limit grows, unless that's rounding and wi
   expect (packing.circles[0].radius > 1.0) == has_grown
 }
 
+fn uneven_square(second: Condition, fourth_least: F64) -> Boundary {
+  right = degrees(90)
+  Map.of_pairs([
+    (1, :at_least(1.0, right)),
+    (2, second),
+    (3, :at_least(2.0, right)),
+    (4, :at_least(fourth_least, right)),
+  ])
+}
+
+test "a circle that ends right at its limit keeps exactly its least radius" {
+  pattern = Pattern(flower(4))
+  boundary = uneven_square(each(:at_least(3.0, degrees(90)), :radius(3.0)), 3.0)
+  for packing in [pack(pattern, boundary), pack_without_overlap(pattern, boundary).packing] {
+    expect packing.circles[2].radius == 3.0 and packing.circles[4].radius == 3.0
+    for corner in [1, 3] { expect packing.circles[corner].radius.is_near(3.0, 1e-12) }
+  }
+}
+
+test "a circle that needs to grow by under a part in 10^9 still does" {
+  pattern = Pattern(flower(4))
+  boundary = uneven_square(each(:at_least(3.0, degrees(90)), :radius(3.0)), 2.999999999)
+  for packing in [pack(pattern, boundary), pack_without_overlap(pattern, boundary).packing] {
+    expect packing.circles[4].radius.is_near(3.0, 1e-12)
+  }
+}
+
 test "stopped after any round, no circle is under its least radius" (seed: u32) {
   var rng = random.new(seed)
   pattern = Pattern(ragged(rng.between(3, 20), edit rng))

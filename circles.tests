@@ -825,6 +825,49 @@ test "a circle that needs to grow by under a part in 10^9 still does" {
   }
 }
 
+// The limits are a packing's own angles, so it's the answer if some least radius is its own too.
+// Each of the others is its own, a part in 10^9 less, or half.
+fn expect_just_those_grow(pattern: Pattern, given: Boundary, own_share: F64, edit rng: random.Rng) {
+  known = checked_attempt(pattern, given).radii()
+  var boundary = copy given
+  for at, corner in pattern.boundary {
+    angle = radii.angle_sum(pattern, known, corner)
+    share = if at == 0 or rng.chance(own_share) { 1.0 } else { [1.0 - 1e-9, 0.5][rng.below(2)] }
+    if angle < nearly_a_turn { boundary[corner] = :at_least(known[corner] * share, angle) }
+  }
+
+  found = checked_attempt(pattern, boundary).radii()
+  for corner, condition in boundary {
+    :at_least(least, _) = condition else continue
+    expect (found[corner] == least) == (known[corner] == least)
+  }
+}
+
+test "among circles that all end at their limits, just those grow that need to" (seed: u32) {
+  var rng = random.new(seed)
+  pattern = Pattern(irregular(rng.between(1, 8), rng.between(1, 3), rng.below(10), edit rng))
+  spread = each(1.0, 100.0)
+  given = Map.of(pattern.boundary, corner => (corner, Condition.radius(spread.pow(rng.float()))))
+  expect_just_those_grow(pattern, given, rng.float(), edit rng)
+}
+
+test "a circle with a thin angle grows by a part in 10^9 too" {
+  (pattern, huge) = (Pattern([[0, 1, 2]]), each(1e3, 1e4, 1e5))
+  var boundary = equal_radii(pattern, 1.0)
+  limit = 2.0 * (1.0 / (1.0 + huge)).asin()
+  boundary[0] = :at_least(huge * (1.0 - 1e-9), limit)
+  expect (pack(pattern, boundary).circles[0].radius / huge).is_near(1.0, 1e-12)
+
+  boundary[0] = :at_least(huge, limit)
+  expect pack(pattern, boundary).circles[0].radius == huge
+}
+
+test "a circle doesn't grow by rounding when the rounds run out either" {
+  (pattern, boundary) = (Pattern(flower(4)), uneven_square(:radius(3.0), 3.0))
+  packing = pack(pattern, boundary, Options { max_rounds: each(0..12) }) catch _ { return }
+  expect packing.circles[4].radius == 3.0 or packing.worst_angle_error() > 1e-13
+}
+
 test "stopped after any round, no circle is under its least radius" (seed: u32) {
   var rng = random.new(seed)
   pattern = Pattern(ragged(rng.between(3, 20), edit rng))

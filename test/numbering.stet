@@ -100,7 +100,31 @@ fn pack_drawn_strip(seed: Int) {
   }
 }
 
+// Only equal radii meet these limits, so the largest circles end right at theirs. Along a strip,
+// the rounding of pi alone would make all but one of them grow.
+fn pack_around_equal_circles() {
+  pattern = Pattern(strip(8000))
+  largest = [6262, 8328, 9186, 11_248]
+  boundary = Map.of(pattern.boundary, corner => {
+    least = if largest.has(corner) { 3.0 } else { F64(1 + corner % 2) }
+    (corner, Condition.at_least(least, F64(pattern.triangle_count_at(corner)) * pi / 3.0))
+  })
+
+  var numbers = List.filled_by(pattern.corner_count, corner => corner), rng = random.new(1)
+  for _ in 0..3 {
+    (other, conditions) = renumbered(pattern, boundary, numbers)
+    packing = circles.pack(other, conditions)
+    for corner in largest {
+      radius = packing.circles[numbers[corner]].radius
+      if radius != 3.0 { panic("circle {corner} grew to {radius}") }
+    }
+
+    rng.shuffle(edit numbers)
+  }
+}
+
 fn main() {
+  pack_around_equal_circles()
   for seed in 0..16 { pack_drawn_strip(seed) }
   pack_around_one_large_circle(10_000, 2.0, 1.30619)
   pack_around_one_large_circle(20_000, 5.0, 2.23595)

@@ -2,6 +2,7 @@
 
 ## Open questions about the spec
 - Should angles that nearly close the outline share the difference? The boundary's first corner used to take it all, which made the radii depend on the numbering. The ticket rules that out (rule 13), though it also says that other answers stay. For now they share it, which slightly changes their radii and errors.
+- Should a circle grow by a part in 10^9 where rounding could move it by more? The ticket says that it does, but also that rounding alone never makes one grow (rule 14). Along a strip of over about 1,000 circles, or at an angle under about 1e-5 radians, floats can't tell the two apart. For now such a circle keeps its least radius.
 
 ## Rules that must always hold
 1. Every corner gets exactly one circle, of a real, positive size.
@@ -17,13 +18,15 @@
 11. Every fitted circle lies inside my rectangle, and the packing reaches two opposite sides of it, both but for rounding.
 12. Fitting changes the size and the place of the picture, and never its shape.
 13. Wherever floats have room, how I number the corners changes neither whether they pack in the default rounds nor, but for rounding, their radii.
+14. Rounding alone never makes a circle grow.
 
 ## Other rules
 - Circles that aren't neighbors may overlap in a success of ordinary packing, so long as every circle's neighbors are in order. `find_overlap` reports it.
 - The tolerance on a gap is a share of the two radii added together, though a speck can then miss a huge neighbor by more than its own radius. An angle's error is in radians.
 - Each boundary corner takes a plain radius, an angle, or a least radius with a limit on its angle. A boundary may mix all three.
-- A circle keeps exactly its least radius if its angle is then at or under its limit, and otherwise grows until it's at the limit. I get the smallest radii that meet every condition at once. Rounding alone doesn't make a circle grow.
-- An angle counts as over its limit by rounding alone if it's over by no more than about 1e-12 radians, or a little more in a large pattern. A tighter tolerance lowers that to half of itself, down to 1e-14.
+- A circle keeps exactly its least radius if its angle is then at or under its limit, and otherwise grows until it's at the limit. I get the smallest radii that meet every condition at once. One that ends right at its limit keeps exactly its least radius, and one that needs to grow by a part in 10^9 does.
+- An angle counts as over its limit by rounding alone if it's over by no more than about 1e-12 radians, or a little more in a large pattern. A tighter tolerance lowers that to half of itself, and a thin angle to what growth by a part in 10^11 would cure, both down to 1e-14.
+- Growth counts as rounding, and is undone, if it's under about a part in 10^12, or under what rounding could cause in that pattern. That's about 10^-15 times the square of a thin strip's length, and never over a millionth. Growth that's needed to meet the tolerance is kept.
 - The angle error of a circle that may grow is its angle between the centers, less its limit. It's 0 if the circle hasn't grown and is under its limit.
 - A least radius has to be positive and finite, or it's a bad radius. A limit has to be over 0 and short of a full turn by more than a millionth of a radian, or it's a bad angle. It may be wider than the corner's triangles could ever make.
 - Limits that no radii can meet, alone or with my angles, are refused as too narrow. If no corner has a plain radius, limits and angles that close the outline within the tolerance aren't refused for their sum. If they fall a little short, the corners with limits share the difference equally. If they fall short by more, the group that's named is the whole boundary.

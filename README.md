@@ -67,7 +67,7 @@ fn main() {
 }
 ```
 
-A corner with `:at_least(r, limit)` keeps exactly the radius r if its angle is then at or under the limit, and otherwise its circle grows until the angle is at the limit. You get the smallest radii that meet every condition, from `pack` too. A limit is in radians. It has to be over 0 and short of a full turn, like an angle, but it may be wider than the corner's triangles could make.
+A corner with `:at_least(r, limit)` keeps exactly the radius r if its angle is then at or under the limit, and otherwise its circle grows until the angle is at the limit. You get the smallest radii that meet every condition, from `pack` too. Rounding alone doesn't make a circle grow, so comparing its radius with r tells you whether it had to. A limit is in radians. It has to be over 0 and short of a full turn, like an angle, but it may be wider than the corner's triangles could make.
 
 `pack_without_overlap` tries your boundary first. If that isn't packed, or two circles overlap by more than the tolerance, it lowers every wider limit to 345 degrees, then to 330, and so on down to 180, and returns the first that works. If none does, it fails as `NotPacked` with the attempt from your own boundary, and with that attempt's flaw or else `overlap(first, second)`. If every boundary corner may grow and no limit is under 180 degrees, there's always an answer, as far as floats and your rounds allow.
 
@@ -100,7 +100,8 @@ Fitting adjusts no radii. A million circles take about 1.5 seconds, nearly all o
 - **A page can't hold the tiniest circles.** Floats are coarser away from the origin. If two neighbors come out about 10^10 times smaller than their coordinates, as specks do, or any circles in a small rectangle that's very far away, `fit` fails as `spoiled(corner, attempt)`. Of 3,000 random ragged maps of 80 places with equal radii, 11 had such specks on a page of 190 by 277. If you only want to draw them, the `attempt` is the `Fitted` that you'd have got, with its true gaps.
 - **A speck can miss a huge neighbor.** The tolerance is a share of the two radii added together. So at the default, a circle that's under a millionth of its neighbor's size can miss it by more than its own radius, and still count as touching. A tighter tolerance narrows that.
 - **A boundary that mixes radii and angles can shrink each time that it's subdivided.** In a triangle with one radius and two angles of 1.4, a side goes from 1.205 to 0.296 in three steps. `fit` the result to the size that you need.
-- **A very long, thin strip may be `NotPacked`.** Its two sides are laid out separately, and can drift apart by the square of its length. Some strips fail from about 100,000 circles long at the default tolerance, or 3,000 at 1e-9. A looser tolerance accepts longer ones.
+- **A very long, thin strip may be `NotPacked`.** Its two sides are laid out separately, and can drift apart by the square of its length. Some strips fail from about 100,000 circles long at the default tolerance, or 3,000 at 1e-9. Near those lengths, the corners' numbers can decide it. A looser tolerance accepts longer ones.
+- **The slightest growth can be lost in rounding.** A circle that needs to grow by a part in 10^9 does, unless rounding could move it as far. That takes a thin strip of over about 1,000 circles, or an angle under about 1e-5 radians. It then keeps its least radius.
 - **Opening out a long, ragged coast can take more than floats have.** At 180 degrees, the largest circle can be far over 10^10 times the smallest. This is how often `pack_without_overlap` failed on random maps, with least radius 1, limit 350 degrees and the default options. Every failure said that the sizes may be too far apart for floats. None of 5,000 ragged maps of 80 places failed.
 
   | Places | Ragged, as in the demo | Very ragged |
@@ -141,6 +142,7 @@ It's proved that `fit` can't succeed unless every circle has a finite center and
 **Only tested:**
 - The two ways of measuring an angle, and the two tests of order, which the proofs take as they are. They're compared with other formulas, and with exact arithmetic. That passing them puts the neighbors in order is tested on ragged coasts, by comparing the directions to each circle's neighbors.
 - That `pack` succeeds when it should, and finds the right radii. They're compared with known packings, and with a plain version that adjusts one radius at a time.
+- That renumbering the corners changes neither the outcome nor, but for rounding, the radii. That's tried on small patterns with every kind of boundary, and on strips of up to 20,000.
 - That just the circles grow that have to, to the smallest radii, and none by rounding alone. That's compared with the plain version too.
 - That `pack_without_overlap` tries the steps from 345 to 180 degrees and answers from the first that works, that it refuses exactly what `pack` does, and that it has an answer when every circle may grow. So is all that a failure says of its `lowest_try`.
 - That angles and limits which are each in range are refused exactly when they're impossible together, and that the group which is named is at fault.

@@ -14,13 +14,23 @@ import math
 import ./boundary { Boundary, excess_angle }
 import ./forecast { forecast }
 import ./pattern { Pattern }
-import ./radii { angle_sum, keeps_given, keeps_least }
+import ./radii { angle_sum, keeps_given, keeps_least, newton_matrix, sensitivity }
 
 // An angle that's over its limit by no more than this is only over by rounding.
 const rounding = 1e-12
 
 // A tight tolerance lowers that, but not below this, which is about how well an angle is measured.
 const least_rounding = 1e-14
+
+// A thin angle hardly changes as its circle grows. So it's also over by more than rounding if the
+// circle would have to grow by this share of its radius.
+const slight_growth = 1e-11
+
+// About the most that rounding moves an angle and its target apart, once the radii have settled.
+const angle_play = 6e-16
+
+// Growth by this share of a radius or more is never put down to rounding.
+const clear_growth = 1e-6
 
 // A wrong guess can undo progress, and could be made for ever. So a circle that has been held again
 // this many times is no longer guessed at.
@@ -35,21 +45,29 @@ pub type Growth {
   corners: List<Int>,
   // If the limits fall just short of closing the outline, each is widened by its share of that.
   allowance: F64,
+  // The most that an angle may be left over its limit. What would miss the tolerance can't be put
+  // down to rounding.
+  excusable: F64,
   // How many places a guess may cover. It doubles for as long as the guesses are right.
   reach: Int = 0,
   // How often each corner's circle has been held again.
   misses: Map<Int, Int> = Map(),
   // How many times circles have been let go.
   releases: Int = 0,
+  has_taken_back: Bool = false,
 }
 
 // A circle at its least radius, its position in `corners`, and how far its angle is over its limit.
 type Held { corner: Int, place: Int, excess: F64 }
 
-pub fn Growth.new(pattern: Pattern, boundary: Boundary) -> Growth {
+pub fn Growth.new(pattern: Pattern, boundary: Boundary, tolerance: F64) -> Growth {
   corners = pattern.boundary.filter(corner => boundary[corner] is :at_least(_, _))
   shortfall = if excess_angle(boundary) is some(excess) { max(-excess, 0.0) } else { 0.0 }
-  Growth { corners, allowance: shortfall / F64(max(corners.size, 1)) }
+  Growth {
+    corners,
+    allowance: shortfall / F64(max(corners.size, 1)),
+    excusable: max(tolerance / 2.0, least_rounding),
+  }
 }
 
 // The angle that a circle aims for once it's let go.
@@ -59,11 +77,11 @@ fn Growth.target(self, boundary: Boundary, corner: Int) -> F64? {
 
 // How far a held circle's angle has to be over its limit to stay over once these errors are gone.
 // Adjusting only passes angle from corner to corner, so it can't lose more than the others lack.
-pub fn doubt(errors: [F64], is_settled: Bool, tolerance: F64) -> F64 {
-  most = rounding + math.sum_of(errors, error => max(-error, 0.0))
-
-  // In the end, what would miss the tolerance can't be put down to rounding.
-  if is_settled { min(most, max(tolerance / 2.0, least_rounding)) } else { most }
+pub fn Growth.doubt(self, errors: [F64], is_settled: Bool) -> F64 {
+  // A circle that was taken back is left over its limit by the rounding that had made it grow.
+  excused = if @has_taken_back { max(rounding, @excusable) } else { rounding }
+  most = excused + math.sum_of(errors, error => max(-error, 0.0))
+  if is_settled { min(most, @excusable) } else { most }
 }
 
 // Lets go of the held circles that are over their limits by more than `doubt`, and of those next in
@@ -74,6 +92,7 @@ pub fn Growth.let_go(
   boundary: Boundary,
   radii: [F64],
   doubt: F64,
+  is_settled: Bool,
   edit targets: [F64?],
 ) -> Bool {
   claim if holds_given(boundary, old targets) { holds_given(boundary, targets) }
@@ -85,7 +104,12 @@ pub fn Growth.let_go(
     }
   }
 
-  over = held.filter(circle => circle.excess > doubt).map(circle => circle.corner)
+  looks_closely = is_settled and not @has_taken_back
+  over = held.filter_map(circle => {
+    is_over = circle.excess > doubt or (looks_closely and circle.must_grow(pattern, radii))
+    if is_over { circle.corner } else { none }
+  })
+
   if over.is_empty() { return false }
 
   // The boundary is a ring, and only the numbering says where it starts. So this goes around twice.
@@ -108,6 +132,18 @@ pub fn Growth.let_go(
 
   if has_changed { @releases += 1 }
   has_changed
+}
+
+// Says that a circle is over its limit by more than a slight growth would cure.
+fn Held.must_grow(self, pattern: Pattern, radii: [F64]) -> Bool {
+  if not (@excess > least_rounding) { return false }
+
+  var narrowing = 0.0
+  for at in 0..pattern.neighbors(@corner).size {
+    narrowing += slight_growth * sensitivity(pattern, radii, @corner, at)
+  }
+
+  @excess > narrowing
 }
 
 // The corners within `reach` places after some that are over their limits, for as long as that
@@ -164,6 +200,44 @@ pub fn Growth.skip_ahead_if_slow(
 
   _ = @hold(boundary, edit radii, edit targets)
   (@reach, @misses) = (0, Map())
+}
+
+// Holds again the circles that have grown by no more than rounding could explain, as one does if
+// it's let go and then ends right at its limit. Says if there were any. Only the first call looks.
+pub fn Growth.take_back(
+  edit self,
+  pattern: Pattern,
+  boundary: Boundary,
+  edit radii: [F64],
+  edit targets: [F64?],
+) -> Bool {
+  proved require every _, condition in boundary {
+    if condition is :at_least(least, _) { least > 0.0 }
+  }
+
+  claim if keeps_least(boundary, old radii) { keeps_least(boundary, radii) }
+  claim if keeps_given(boundary, old radii) { keeps_given(boundary, radii) }
+  claim if holds_given(boundary, old targets) { holds_given(boundary, targets) }
+
+  if replace(edit @has_taken_back, true) { return false }
+
+  has_barely_grown = @corners.any(corner => {
+    boundary[corner] is :at_least(least, _) and 0.0 < radii[corner] / least - 1.0 < clear_growth
+  })
+
+  if not has_barely_grown { return false }
+
+  // This is how far each radius would move if every angle's rounding pushed it the same way. Along
+  // a thin strip, that goes up with the square of the length.
+  pushes = targets.map(target => if target is none { 0.0 } else { angle_play })
+  play = newton_matrix(pattern, targets, radii, pushes).solve(pushes, 0.01)
+  for corner, condition in boundary {
+    :at_least(least, _) = condition else continue
+    explained = min(play[corner] + min(rounding, @excusable), clear_growth)
+    if radii[corner] / least - 1.0 < explained { radii[corner] = least }
+  }
+
+  @hold(boundary, edit radii, edit targets)
 }
 
 // Holds again the circles that a round left at or under their least radii. Says if there were any.

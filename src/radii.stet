@@ -8,7 +8,7 @@ import math { tau }
 import ./boundary {
   Boundary, BoundaryError, blames_given_angles, excess_angle, fits, has_only_angles,
 }
-import ./growth { Growth, doubt, holds_given }
+import ./growth { Growth, holds_given }
 import ./linear { Link, Matrix }
 import ./obstruction { check_angles }
 import ./pattern { Pattern }
@@ -66,7 +66,7 @@ pub fn settle(pattern: Pattern, boundary: Boundary, max_rounds: Size, tolerance:
   // If no radius is given, one is held still. Its angle is then settled by all of the others.
   if is_size_free { targets[pattern.boundary[0]] = none }
 
-  var growing = Growth(pattern, boundary)
+  var growing = Growth(pattern, boundary, tolerance)
   var trial = measure(pattern, targets, first_radii(pattern, boundary))
   var least_error = trial.typical_error, rounds = 0, is_stalled = false
   while rounds < max_rounds {
@@ -76,13 +76,16 @@ pub fn settle(pattern: Pattern, boundary: Boundary, max_rounds: Size, tolerance:
     invariant keeps_least(boundary, trial.radii)
 
     is_settled = is_stalled or not (trial.typical_error > rounding)
-    margin = doubt(trial.errors, is_settled, tolerance)
-    if growing.let_go(pattern, boundary, trial.radii, margin, edit targets) {
+    margin = growing.doubt(trial.errors, is_settled)
+    if growing.let_go(pattern, boundary, trial.radii, margin, is_settled, edit targets) {
       growing.skip_ahead_if_slow(pattern, boundary, edit trial.radii, edit targets)
       trial = measure(pattern, targets, trial.radii)
       least_error = trial.typical_error
     } else if is_settled {
-      break
+      if not growing.take_back(pattern, boundary, edit trial.radii, edit targets) { break }
+
+      trial = measure(pattern, targets, trial.radii)
+      least_error = trial.typical_error
     }
 
     prove holds_given(boundary, targets) and keeps_given(boundary, trial.radii)
@@ -105,6 +108,8 @@ pub fn settle(pattern: Pattern, boundary: Boundary, max_rounds: Size, tolerance:
     check_angles(pattern, boundary, trial.radii)
   }
 
+  // The rounds may have run out just as the radii settled.
+  _ = growing.take_back(pattern, boundary, edit trial.radii, edit targets)
   radii = if is_size_free { with_unit_outline(pattern, trial.radii) } else { trial.radii }
   Settled { radii, rounds }
 }
@@ -216,7 +221,7 @@ pub fn newton_matrix(pattern: Pattern, targets: [F64?], radii: [F64], errors: [F
 }
 
 // How fast a corner's angle grows with the logarithm of the radius of its neighbor number `at`.
-fn sensitivity(pattern: Pattern, radii: [F64], corner: Int, at: Int) -> F64 {
+pub fn sensitivity(pattern: Pattern, radii: [F64], corner: Int, at: Int) -> F64 {
   neighbors = pattern.neighbors(corner)
   is_inner = pattern.is_inner(corner)
   radius = radii[corner]

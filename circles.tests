@@ -732,6 +732,21 @@ test "a limit has to be over 0, and short of a full turn by over the margin" {
   expect subdivide(pattern, boundary) fails BoundaryError.bad_angle(3)
 }
 
+test "a bad limit's sentence gives only the rules for a limit" {
+  pattern = Pattern([[0, 1, 2]])
+  var boundary = equal_radii(pattern, 1.0)
+  boundary[0] = :at_least(1.0, degrees(each(0, 360)))
+  sentence = "the limit at corner 0 has to be over 0, and short of a full turn by more than a millionth of a radian"
+  expect pack(pattern, boundary) fails BoundaryError(error) and "{error}" == sentence
+  expect subdivide(pattern, boundary) fails BoundaryError(error) and "{error}" == sentence
+
+  boundary[0] = :at_least(1.0, degrees(350))
+  expect pack(pattern, boundary) succeeds
+
+  boundary[0] = :angle(degrees(350))
+  expect pack(pattern, boundary) fails BoundaryError.bad_angle(0)
+}
+
 test "a limit may be wider than its corner's triangles could make" {
   pattern = Pattern([[0, 1, 2]])
   expect pack(pattern, least_radii(pattern, 1.0, tau - 1.001e-6)).radii() == [1.0, 1.0, 1.0]

@@ -21,6 +21,7 @@ pub type BoundaryError =
   | not_on_boundary(corner: Int)
   | bad_radius(corner: Int)
   | bad_angle(corner: Int)
+  | bad_limit(corner: Int)
   | outline_open(excess: F64)
   | angles_too_wide(corners: List<Int>)
   | angles_too_narrow(corners: List<Int>)
@@ -32,6 +33,7 @@ BoundaryError is Shown {
       :not_on_boundary(corner) => "corner {corner} has a condition, but isn't on the boundary"
       :bad_radius(corner) => "the radius at corner {corner} isn't positive and finite"
       :bad_angle(corner) => "the angle at corner {corner} has to be over 0, under pi for each of its triangles, and short of a full turn by more than a millionth of a radian"
+      :bad_limit(corner) => "the limit at corner {corner} has to be over 0, and short of a full turn by more than a millionth of a radian"
       :outline_open(excess) => "the angles add up to {excess.abs()} radians too {if excess > 0.0 { "much" } else { "little" }} to close the outline"
       :angles_too_wide(corners) =>
         "no radii can make the angles at corners {corners} that wide together"
@@ -55,7 +57,9 @@ pub spec fn fits(pattern: Pattern, boundary: Boundary) -> Bool {
 }
 
 spec fn is_in_range(pattern: Pattern, corner: Int, condition: Condition) -> Bool {
-  not has_bad_radius(condition) and not has_bad_angle(pattern, corner, condition)
+  not has_bad_radius(condition)
+    and not has_bad_angle(pattern, corner, condition)
+    and not has_bad_limit(condition)
 }
 
 spec fn has_bad_radius(condition: Condition) -> Bool {
@@ -66,13 +70,14 @@ spec fn has_bad_radius(condition: Condition) -> Bool {
 }
 
 spec fn has_bad_angle(pattern: Pattern, corner: Int, condition: Condition) -> Bool {
-  match condition {
-    :radius(_) => false
-    :angle(angle) => not (0 <= corner < pattern.corner_count
+  condition is :angle(angle)
+    and not (0 <= corner < pattern.corner_count
       and 0.0 < angle < pi * F64(pattern.triangle_count_at(corner))
       and is_short_of_a_turn(angle))
-    :at_least(_, limit) => not (limit > 0.0 and is_short_of_a_turn(limit))
-  }
+}
+
+spec fn has_bad_limit(condition: Condition) -> Bool {
+  condition is :at_least(_, limit) and not (limit > 0.0 and is_short_of_a_turn(limit))
 }
 
 // Says that the corner which the error names has that fault. Of angles that are only wrong
@@ -85,6 +90,7 @@ pub spec fn is_at_fault(pattern: Pattern, boundary: Boundary, error: BoundaryErr
     :bad_radius(corner) => boundary.get(corner) is some(condition) and has_bad_radius(condition)
     :bad_angle(corner) =>
       boundary.get(corner) is some(condition) and has_bad_angle(pattern, corner, condition)
+    :bad_limit(corner) => boundary.get(corner) is some(condition) and has_bad_limit(condition)
     :outline_open(_) => fits(pattern, boundary)
       and every _, condition in boundary { condition is :angle(_) }
     :angles_too_wide(_) | :angles_too_narrow(_) =>

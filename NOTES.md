@@ -28,9 +28,8 @@
 - An angle counts as over its limit by rounding alone if it's over by no more than about 1e-12 radians, or a little more in a large pattern. A tighter tolerance lowers that to half of itself, and a thin angle to what growth by a part in 10^11 would cure, both down to 1e-14.
 - Growth counts as rounding, and is undone, if it's under about a part in 10^12, or under what rounding could cause in that pattern. That's about 10^-15 times the square of a thin strip's length, and never over a millionth. Growth that's needed to meet the tolerance is kept.
 - The angle error of a circle that may grow is its angle between the centers, less its limit. It's 0 if the circle hasn't grown and is under its limit.
-- A least radius has to be positive and finite, or it's a bad radius. A limit has to be over 0 and short of a full turn by more than a millionth of a radian, or it's a bad angle. It may be wider than the corner's triangles could ever make.
+- A least radius has to be positive and finite, or it's a bad radius. A limit has to be over 0 and short of a full turn by more than a millionth of a radian, or it's a bad limit, whose sentence gives just those rules. It may be wider than the corner's triangles could ever make.
 - Limits that no radii can meet, alone or with my angles, are refused as too narrow. If no corner has a plain radius, limits and angles that close the outline within the tolerance aren't refused for their sum. If they fall a little short, the corners with limits share the difference equally. If they fall short by more, the group that's named is the whole boundary.
-- A bad limit gets the same sentence as a bad angle, though the part about its triangles doesn't apply.
 - Packing without overlap refuses what ordinary packing does. It tries my own boundary, and then lowers every wider limit to 345 degrees, 330 and so on down to 180, passing over a step that's impossible. The answer is the first success in which no gap is below zero by more than the tolerance, with the boundary that was used. The options apply to each try.
 - If no step succeeds, I get the attempt from my own boundary. Its flaw is its own, or else names two circles that overlap. If a lower limit was tried, I also get the lowest step that wasn't impossible, with that try's own flaw. The step is in radians, and in degrees in the sentence. If that try's largest circle is over 10^10 times its smallest, the sentence says that the sizes may be too far apart for floats. If every boundary corner may grow and no limit is under 180 degrees, there's always an answer, as far as floats and my rounds allow.
 - A mixed boundary may shrink each time that it's subdivided.

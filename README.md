@@ -67,7 +67,7 @@ fn main() {
 }
 ```
 
-A corner with `:at_least(r, limit)` keeps exactly the radius r if its angle is then at or under the limit, and otherwise its circle grows until the angle is at the limit. You get the smallest radii that meet every condition, from `pack` too. Rounding alone doesn't make a circle grow, so comparing its radius with r tells you whether it had to. A limit is in radians. It has to be over 0 and short of a full turn, like an angle, but it may be wider than the corner's triangles could make.
+A corner with `:at_least(r, limit)` keeps exactly the radius r if its angle is then at or under the limit, and otherwise its circle grows until the angle is at the limit. You get the smallest radii that meet every condition, from `pack` too. Rounding alone doesn't make a circle grow, so comparing its radius with r tells you whether it had to. A limit is in radians. It has to be over 0 and short of a full turn, like an angle, or it's refused as a `bad_limit`. But it may be wider than the corner's triangles could make.
 
 `pack_without_overlap` tries your boundary first. If that isn't packed, or two circles overlap by more than the tolerance, it lowers every wider limit to 345 degrees, then to 330, and so on down to 180, and returns the first that works. If none does, it fails as `NotPacked` with the attempt from your own boundary, and with that attempt's flaw or else `overlap(first, second)`. If every boundary corner may grow and no limit is under 180 degrees, there's always an answer, as far as floats and your rounds allow.
 

@@ -728,8 +728,8 @@ test "a limit has to be over 0, and short of a full turn by over the margin" {
   pattern = Pattern(flower(4))
   var boundary = least_radii(pattern, 1.0, degrees(350))
   boundary[3] = :at_least(1.0, each(0.0, -1.0, F64.nan(), degrees(360), nearly_a_turn))
-  expect pack(pattern, boundary) fails BoundaryError.bad_angle(3)
-  expect subdivide(pattern, boundary) fails BoundaryError.bad_angle(3)
+  expect pack(pattern, boundary) fails BoundaryError.bad_limit(3)
+  expect subdivide(pattern, boundary) fails BoundaryError.bad_limit(3)
 }
 
 test "a bad limit's sentence gives only the rules for a limit" {
@@ -1114,7 +1114,7 @@ test "without overlap, a boundary is refused as ordinary packing refuses it" {
 
   // Lowering this limit would hide its fault.
   boundary[3] = :at_least(1.0, degrees(360))
-  expect pack_without_overlap(pattern, boundary) fails BoundaryError.bad_angle(3)
+  expect pack_without_overlap(pattern, boundary) fails BoundaryError.bad_limit(3)
 }
 
 test "if no step helps, the failure shows the attempt from the given boundary" {

@@ -192,7 +192,7 @@ pub fn check_conditions(pattern: Pattern, boundary: Boundary) fails BoundaryErro
       }
       :at_least(radius, limit) => {
         if not (0.0 < radius < F64.infinity()) { fail :bad_radius(corner) }
-        if not (0.0 < limit < angle_limit) { fail :bad_angle(corner) }
+        if not (0.0 < limit < angle_limit) { fail :bad_limit(corner) }
       }
     }
   }

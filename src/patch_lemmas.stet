@@ -45,7 +45,11 @@ proof fn next_neighbor_is_new(triangles: [Triangle], corner: Int, around: [Int],
   claim every at in 1..around.size { around[at] != next } by {
     // Otherwise two triangles would share the side that leads from `next` back to the corner.
     triangle_has_sides(triangles, corner, around[at - 1], around[at])
+
+    // This is the second of them.
     triangle_has_sides(triangles, corner, around[around.size - 1], next)
+
+    // But a side belongs to only one triangle.
     side_decides_triangle(triangles, next, corner, around[at - 1], around[around.size - 1])
   }
 }

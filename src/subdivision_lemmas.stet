@@ -46,6 +46,8 @@ proof fn corners_of_quarters(coarse: Pattern, fine: Pattern, edges: [(Int, Int)]
 
   // The last edge is a side in one direction or the other, so its middle is in use.
   side_is_halved(coarse, fine, edges, a, b)
+
+  // This is the other direction.
   side_is_halved(coarse, fine, edges, b, a)
   prove any t in fine.triangles { t.has(fine.corner_count - 1) }
 }
@@ -79,6 +81,8 @@ proof fn middles_on_rim_differ(coarse: Pattern, edges: [(Int, Int)], a: Int, b: 
 
   // An edge is open in only one direction, so two corners can't lead along the same one.
   open_side_is_on_boundary(coarse, a, coarse.neighbors(a)[0])
+
+  // The same holds of the second corner.
   open_side_is_on_boundary(coarse, b, coarse.neighbors(b)[0])
   middle_of_edge(coarse, edges, a, coarse.neighbors(a)[0])
   middle_of_edge(coarse, edges, b, coarse.neighbors(b)[0])

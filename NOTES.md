@@ -33,7 +33,7 @@
 - Packing without overlap refuses what ordinary packing does. It tries my own boundary, and then lowers every wider limit to 345 degrees, 330 and so on down to 180, passing over a step that's impossible. The answer is the first success in which no gap is below zero by more than the tolerance, with the boundary that was used. The options apply to each try.
 - If no step succeeds, I get the attempt from my own boundary. Its flaw is its own, or else names two circles that overlap. If a lower limit was tried, I also get the lowest step that wasn't impossible, with that try's own flaw. The step is in radians, and in degrees in the sentence. If that try's largest circle is over 10^10 times its smallest, the sentence says that the sizes may be too far apart for floats. If every boundary corner may grow and no limit is under 180 degrees, there's always an answer, as far as floats and my rounds allow.
 - A mixed boundary may shrink each time that it's subdivided.
-- A very long, thin strip may be `NotPacked`, since its two sides are laid out separately and can drift apart. The owner doesn't want a new way of laying out for it.
+- A very long, thin strip may be `NotPacked`, since its two sides are laid out separately and can drift apart. Where that drift is near the tolerance, floats have no room, and the numbering can decide it. The owner doesn't want a new way of laying out for it.
 - A triangle that runs the other way from its neighbor is refused, and not turned over. If all of them are listed clockwise, the packing is the mirror image.
 - Corner numbers can't skip any, since a corner in no triangle isn't part of the patch.
 - Triangles alone don't say which rim is the outside, so the longest is taken to be, and the next longest is reported as the hole.

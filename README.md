@@ -100,7 +100,7 @@ Fitting adjusts no radii. A million circles take about 1.5 seconds, nearly all o
 - **A page can't hold the tiniest circles.** Floats are coarser away from the origin. If two neighbors come out about 10^10 times smaller than their coordinates, as specks do, or any circles in a small rectangle that's very far away, `fit` fails as `spoiled(corner, attempt)`. Of 3,000 random ragged maps of 80 places with equal radii, 11 had such specks on a page of 190 by 277. If you only want to draw them, the `attempt` is the `Fitted` that you'd have got, with its true gaps.
 - **A speck can miss a huge neighbor.** The tolerance is a share of the two radii added together. So at the default, a circle that's under a millionth of its neighbor's size can miss it by more than its own radius, and still count as touching. A tighter tolerance narrows that.
 - **A boundary that mixes radii and angles can shrink each time that it's subdivided.** In a triangle with one radius and two angles of 1.4, a side goes from 1.205 to 0.296 in three steps. `fit` the result to the size that you need.
-- **A very long, thin strip may be `NotPacked`.** Its two sides are laid out separately, and can drift apart by the square of its length. Some strips fail from about 100,000 circles long at the default tolerance, or 3,000 at 1e-9. Near those lengths, the corners' numbers can decide it. A looser tolerance accepts longer ones.
+- **A very long, thin strip may be `NotPacked`.** Its two sides are laid out separately, and can drift apart by the square of its length. Some strips fail from about 100,000 circles long at the default tolerance, or 3,000 at 1e-9. If the radii are 100 times apart, some fail from about 15,000. Near those lengths, the corners' numbers can decide it. A looser tolerance accepts longer ones.
 - **The slightest growth can be lost in rounding.** A circle that needs to grow by a part in 10^9 does, unless rounding could move it as far. That takes a thin strip of over about 1,000 circles, or an angle under about 1e-5 radians. It then keeps its least radius.
 - **Opening out a long, ragged coast can take more than floats have.** At 180 degrees, the largest circle can be far over 10^10 times the smallest. This is how often `pack_without_overlap` failed on random maps, with least radius 1, limit 350 degrees and the default options. Every failure said that the sizes may be too far apart for floats. None of 5,000 ragged maps of 80 places failed.
 

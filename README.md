@@ -32,11 +32,11 @@ demo/main.stet draws one pattern packed three ways, and a ragged coast before an
 | `Pattern(triangles)` | Checks the triangles. The result has `corner_count`, `boundary`, `neighbors(corner)`, `is_inner(corner)` and `edges()`. |
 | `pack(pattern, boundary)` | Returns a `Packing`, with `circles`, `contacts` and their gaps, `angle_errors` and `rounds`. A third argument, as in `Options { tolerance: 1e-9, max_rounds: 50 }`, changes the defaults of 1e-6 and 500. |
 | `pack_without_overlap(pattern, boundary)` | Returns a `Separated`, with a `packing` in which no two circles overlap, and the `boundary` that was used. It takes the same options, which apply to each try. |
-| `equal_radii(pattern, radius)` | Makes the simplest boundary. In general, a boundary is a Map from each boundary corner to `:radius(r)`, `:angle(radians)` or `:at_least(r, limit)`. |
+| `equal_radii(pattern, radius)` | Makes the simplest boundary. In general, a boundary is a Map from each boundary corner to `:radius(r)`, `:angle(radians)` or `:at_least(r, limit)`. It may mix all three. A radius has to be positive and finite. |
 | `least_radii(pattern, radius, limit)` | Gives every boundary corner `:at_least(radius, limit)`. |
 | `subdivide(pattern, boundary)` | Cuts each triangle into four, and returns the finer pattern and its boundary. If that mixes radii and angles, the finer packing can be much smaller. |
 | `packing.fit(rectangle)` | Returns a `Fitted`, with a `packing` that's scaled and moved to fill the rectangle, and the `factor`. If you packed with a tolerance of your own, give it as a second argument. |
-| `packing.worst_gap()`, `worst_angle_error()` | The largest errors. A gap is a share of the two circles' radii added together. |
+| `packing.worst_gap()`, `worst_angle_error()` | The largest errors. A gap is a share of the two circles' radii added together, and an angle error is in radians. |
 | `packing.bounds()` | The rectangle that holds the circles. The smallest circle is at the origin, and angles alone give an outline that's 1 long, until you `fit` the packing. |
 | `packing.find_overlap()` | Two circles that overlap, if any do. Those that aren't neighbors can, when the boundary curls the patch onto itself. |
 
@@ -69,7 +69,7 @@ fn main() {
 
 A corner with `:at_least(r, limit)` keeps exactly the radius r if its angle is then at or under the limit, and otherwise its circle grows until the angle is at the limit. You get the smallest radii that meet every condition, from `pack` too. Rounding alone doesn't make a circle grow, so comparing its radius with r tells you whether it had to. A limit is in radians. It has to be over 0 and short of a full turn, like an angle, or it's refused as a `bad_limit`. But it may be wider than the corner's triangles could make.
 
-`pack_without_overlap` tries your boundary first. If that isn't packed, or two circles overlap by more than the tolerance, it lowers every wider limit to 345 degrees, then to 330, and so on down to 180, and returns the first that works. If none does, it fails as `NotPacked` with the attempt from your own boundary, and with that attempt's flaw or else `overlap(first, second)`. If every boundary corner may grow and no limit is under 180 degrees, there's always an answer, as far as floats and your rounds allow.
+`pack_without_overlap` tries your boundary first. If that isn't packed, or two circles overlap by more than the tolerance, it lowers every wider limit to 345 degrees, then to 330, and so on down to 180, passing over a step that's impossible, and returns the first that works. If none does, it fails as `NotPacked` with the attempt from your own boundary, and with that attempt's flaw or else `overlap(first, second)`. If every boundary corner may grow and no limit is under 180 degrees, there's always an answer, as far as floats and your rounds allow.
 
 If it tried lower limits, the failure's `lowest_try` has the lowest `step` that wasn't impossible, in radians, that try's own `flaw`, and its `size_ratio`, which is the largest radius over the smallest. The sentence gives the step in degrees and the flaw. If the ratio is over 10^10, it adds that the sizes may be too far apart for floats. More rounds are then unlikely to help, so simplify the map.
 
@@ -90,7 +90,7 @@ fn main() {
 }
 ```
 
-The packing is made as large as fits, counting whole circles, and its bounds are centered in the rectangle. It isn't turned, mirrored or stretched. The factor scales every radius, including those that you gave, and every distance between centers. The result is a packing like any other, with the same corner numbers and contacts, and the first stays as it was. Its gaps and angle errors are measured again, from its own circles. A packing holds each corner's neighbors and angle or limit for that, in `goals`.
+The packing is made as large as fits, counting whole circles, and its bounds are centered in the rectangle. It isn't turned, mirrored or stretched. The factor scales every radius, including those that you gave, and every distance between centers. The result is a packing like any other, with the same corner numbers, contacts and rounds, and the first stays as it was. Its gaps and angle errors are measured again, from its own circles. A packing holds each corner's neighbors and angle or limit for that, in `goals`.
 
 After `pack_without_overlap`, write `found.packing.fit(page)`. You can fit a failed `attempt` too. A rectangle is bad unless its four numbers are finite, and its width and height are positive and finite.
 
@@ -101,6 +101,8 @@ Fitting adjusts no radii. A million circles take about 1.5 seconds, nearly all o
 - **A speck can miss a huge neighbor.** The tolerance is a share of the two radii added together. So at the default, a circle that's under a millionth of its neighbor's size can miss it by more than its own radius, and still count as touching. A tighter tolerance narrows that.
 - **A boundary that mixes radii and angles can shrink each time that it's subdivided.** In a triangle with one radius and two angles of 1.4, a side goes from 1.205 to 0.296 in three steps. `fit` the result to the size that you need.
 - **A very long, thin strip may be `NotPacked`.** Its two sides are laid out separately, and can drift apart by the square of its length. Some strips fail from about 100,000 circles long at the default tolerance, or 3,000 at 1e-9. If the radii are 100 times apart, some fail from about 15,000. Near those lengths, the corners' numbers can decide it. A looser tolerance accepts longer ones.
+- **A strip with small circles inside fails at a much shorter length.** With every triangle cut into three, three times over, a strip of 5,000 packs and one of 10,000 doesn't.
+- **A pattern that's beyond floats can take minutes to fail.** A capped tube of 36,001 corners takes about 18 seconds to fail in `pack`, and 3 to 4 minutes in `pack_without_overlap`.
 - **The slightest growth can be lost in rounding.** A circle that needs to grow by a part in 10^9 does, unless rounding could move it as far. That takes a thin strip of over about 1,000 circles, or an angle under about 1e-5 radians. It then keeps its least radius.
 - **Opening out a long, ragged coast can take more than floats have.** At 180 degrees, the largest circle can be far over 10^10 times the smallest. This is how often `pack_without_overlap` failed on random maps, with least radius 1, limit 350 degrees and the default options. Every failure said that the sizes may be too far apart for floats. None of 5,000 ragged maps of 80 places failed.
 

@@ -1,6 +1,8 @@
 import math { pi, tau }
 import random
-import ./src/samples { comb, flower, grid, irregular, ragged, renumbered }
+import ./src/samples {
+  comb, fan, flower, grid, irregular, nested_rings, ragged, random_radii, renumbered,
+}
 
 const nearly_a_turn = tau - 1e-6
 
@@ -103,20 +105,8 @@ test "an irregular pattern packs, with uneven radii in any unit" (seed: u32) {
   var rng = random.new(seed)
   pattern = Pattern(irregular(rng.between(1, 8), rng.between(1, 8), rng.below(60), edit rng))
   unit = 10.0.powi(rng.between(-200, 200))
-  boundary =
-    Map.of(pattern.boundary, corner => (corner, Condition.radius(unit * 1000.0.pow(rng.float()))))
+  boundary = random_radii(pattern, 1000.0, edit rng, unit)
   _ = checked_attempt(pattern, boundary)
-}
-
-// Each ring of three corners lies inside the last, and is about a tenth of its size.
-fn nested_rings(count: Int) -> List<Triangle> {
-  var triangles: List<Triangle> = [[3 * count - 3, 3 * count - 2, 3 * count - 1]]
-  for outer in 0..3 * (count - 1) {
-    next = outer / 3 * 3 + (outer + 1) % 3
-    triangles.extend([[outer, next, outer + 3], [next, next + 3, outer + 3]])
-  }
-
-  triangles
 }
 
 test "circles of very different sizes still touch" {
@@ -243,8 +233,7 @@ test "a tolerance of over half a turn still keeps the order" { expect_true_at_ev
 fn expect_true_at_every_round(seed: u32) {
   var rng = random.new(seed)
   pattern = Pattern(irregular(rng.between(1, 2), rng.between(1, 2), rng.below(5), edit rng))
-  var boundary =
-    Map.of(pattern.boundary, corner => (corner, Condition.radius(30.0.pow(rng.float()))))
+  var boundary = random_radii(pattern, 30.0, edit rng)
   exact = checked_attempt(pattern, boundary)
   for corner in pattern.boundary {
     if rng.chance(0.6) { give_angle(edit boundary, pattern, exact, corner) }
@@ -372,8 +361,7 @@ fn give_angle(edit boundary: Boundary, pattern: Pattern, packing: Packing, corne
 test "a packing's own angles, in place of some or all of its radii, give it back" (seed: u32) {
   var rng = random.new(seed)
   pattern = Pattern(irregular(rng.between(1, 6), rng.between(1, 6), rng.below(30), edit rng))
-  var boundary =
-    Map.of(pattern.boundary, corner => (corner, Condition.radius(100.0.pow(rng.float()))))
+  var boundary = random_radii(pattern, 100.0, edit rng)
   first = checked_attempt(pattern, boundary)
 
   share = if rng.chance(0.3) { 1.0 } else { rng.float() }
@@ -516,8 +504,7 @@ fn outline_length(pattern: Pattern, packing: Packing) -> F64 {
 test "subdividing keeps an edge between two radii, and an unmixed outline, as long" (seed: u32) {
   var rng = random.new(seed)
   pattern = Pattern(irregular(rng.between(1, 3), rng.between(1, 3), rng.below(5), edit rng))
-  var boundary =
-    Map.of(pattern.boundary, corner => (corner, Condition.radius(100.0.pow(rng.float()))))
+  var boundary = random_radii(pattern, 100.0, edit rng)
   by_radii = checked_attempt(pattern, boundary)
   share = each(0.0, 0.4, 1.0)
   for corner in pattern.boundary {
@@ -574,12 +561,9 @@ test "an overlap counts only if it's over the tolerance" {
   expect packing.find_overlap(0.009) == (0, 1) and packing.find_overlap(0.011) is none
 }
 
-// Corner 0 is on the boundary, and its neighbors are 1 to `count + 1`.
-fn fan(count: Int) -> Pattern { Pattern(List.filled_by(count, i => [0, i + 1, i + 2])) }
-
 test "neighbors that go past a full turn are a failure, which can still be drawn" {
   count = each(7, 13)
-  pattern = fan(count)
+  pattern = Pattern(fan(count))
   boundary = equal_radii(pattern, 1.0)
   refused = refusal(pattern, boundary, Options {})
   expect "{refused}"
@@ -592,18 +576,18 @@ test "neighbors that go past a full turn are a failure, which can still be drawn
 }
 
 test "exactly one turn is a failure, whatever the tolerance" {
-  pattern = fan(6)
+  pattern = Pattern(fan(6))
   options = Options { tolerance: each(1e-12, 1e-6, 0.1) }
   expect refusal(pattern, equal_radii(pattern, 1.0), options).flaw == :full_turn(0)
 }
 
 test "a fan that's well short of a turn packs, with no overlap" {
-  pattern = fan(5)
+  pattern = Pattern(fan(5))
   expect pack(pattern, equal_radii(pattern, 1.0)).find_overlap() is none
 }
 
 test "a loose tolerance neither excuses a full turn, nor counts against less than one" {
-  pattern = fan(7)
+  pattern = Pattern(fan(7))
   options = Options { tolerance: 0.1 }
   var boundary = equal_radii(pattern, 1.0)
   boundary[0] = :radius(1.3)
@@ -615,7 +599,7 @@ test "a loose tolerance neither excuses a full turn, nor counts against less tha
 
 test "the margin is a millionth of a radian, whatever the tolerance" {
   count = each(3, 7, 1000)
-  pattern = fan(count)
+  pattern = Pattern(fan(count))
   options = Options { tolerance: each(1e-10, 1e-6, 0.1) }
   short_by = each(0.999e-6, 1.001e-6)
   var boundary = equal_radii(pattern, 1.0)
@@ -628,7 +612,7 @@ test "the margin is a millionth of a radian, whatever the tolerance" {
 }
 
 test "a given angle that isn't short of a full turn by over the margin is refused" {
-  pattern = fan(7)
+  pattern = Pattern(fan(7))
   var boundary = equal_radii(pattern, 1.0)
   boundary[0] = :angle(each(7.0, tau, tau - 1e-7, tau - 1e-6))
   options = Options { tolerance: each(1e-12, 1e-6, 0.1) }
@@ -637,7 +621,7 @@ test "a given angle that isn't short of a full turn by over the margin is refuse
 }
 
 test "a given angle that's just short of a full turn is met, and can be subdivided" {
-  pattern = fan(7)
+  pattern = Pattern(fan(7))
   (angle, radius) = each((6.0, 1.40632), (tau - 1e-5, 1.30477), (tau - 1.001e-6, 1.30477))
   var boundary = equal_radii(pattern, 1.0)
   boundary[0] = :angle(angle)
@@ -650,7 +634,7 @@ test "a given angle that's just short of a full turn is met, and can be subdivid
 }
 
 test "a given angle that's met within the tolerance, but by a full turn, is a failure" {
-  pattern = fan(6)
+  pattern = Pattern(fan(6))
   var boundary = equal_radii(pattern, 1.0)
   boundary[0] = :angle(6.2)
   expect refusal(pattern, boundary, Options { tolerance: 0.1, max_rounds: 0 }).flaw == :full_turn(0)
@@ -684,7 +668,7 @@ test "on a ragged coast, neighbors are in order in a success, and out of it wher
   var rng = random.new(seed)
   pattern = Pattern(ragged(rng.between(3, 80), edit rng))
   spread = each(1.0, 3.0)
-  boundary = Map.of(pattern.boundary, corner => (corner, Condition.radius(spread.pow(rng.float()))))
+  boundary = random_radii(pattern, spread, edit rng)
   options = Options { tolerance: 0.1.powi(rng.between(0, 9)), max_rounds: rng.between(0, 20) }
   packing = pack(pattern, boundary, options) catch NotPacked(refused) {
     if refused.flaw is :full_turn(_) {
@@ -703,13 +687,13 @@ fn degrees(count: Int) -> F64 { F64(count).to_radians() }
 fn Packing.radii(self) -> List<F64> { @circles.map(circle => circle.radius) }
 
 test "a circle that's under its limit keeps its least radius, and has no error" {
-  pattern = fan(5)
+  pattern = Pattern(fan(5))
   packing = pack(pattern, least_radii(pattern, 1.0, degrees(350)))
   expect packing == Packing { ..pack(pattern, equal_radii(pattern, 1.0)), goals: packing.goals }
 }
 
 test "a circle that's left over its limit has the difference as its error" {
-  pattern = fan(5)
+  pattern = Pattern(fan(5))
   boundary = least_radii(pattern, 1.0, degrees(290))
   refused = refusal(pattern, boundary, Options { max_rounds: 0 })
   expect refused.flaw is :wrong_angle(0, error) and error.is_near(degrees(10), 1e-12)
@@ -764,7 +748,7 @@ fn Packing.has_radius(self, corner: Int, rounded: F64) -> Bool {
 }
 
 test "a circle that's over its limit grows until it's at it, though others may still overlap" {
-  pattern = fan(7)
+  pattern = Pattern(fan(7))
   (limit, radius, overlap) = each((350, 1.36620, some((1, 8))), (180, 3.49396, none))
   packing = checked_packing(pattern, least_radii(pattern, 1.0, degrees(limit)))
   expect packing.has_radius(0, radius) and packing.radii()[1..] == List.filled(8, 1.0)
@@ -794,8 +778,7 @@ test "circles that are exactly at their limits don't grow, in any unit" {
 test "a packing's own radii and angles, as least radii and limits, make nothing grow" (seed: u32) {
   var rng = random.new(seed)
   pattern = Pattern(irregular(rng.between(1, 8), rng.between(1, 8), rng.below(30), edit rng))
-  var boundary =
-    Map.of(pattern.boundary, corner => (corner, Condition.radius(10.0.pow(rng.float()))))
+  var boundary = random_radii(pattern, 10.0, edit rng)
   first = checked_attempt(pattern, boundary).radii()
   for corner in pattern.boundary {
     angle = radii.angle_sum(pattern, first, corner)
@@ -807,7 +790,7 @@ test "a packing's own radii and angles, as least radii and limits, make nothing 
 }
 
 test "a circle that's barely over its limit grows, unless that's rounding and within the tolerance" {
-  pattern = fan(3)
+  pattern = Pattern(fan(3))
   (over, tolerance, has_grown) = each((1e-11, 0.1, true), (5e-13, 0.1, false), (5e-13, 1e-13, true))
   packing = checked_packing(pattern, least_radii(pattern, 1.0, pi - over), tolerance)
   expect (packing.circles[0].radius > 1.0) == has_grown
@@ -862,7 +845,7 @@ test "among circles that all end at their limits, just those grow that need to" 
   var rng = random.new(seed)
   pattern = Pattern(irregular(rng.between(1, 8), rng.between(1, 3), rng.below(10), edit rng))
   spread = each(1.0, 100.0)
-  given = Map.of(pattern.boundary, corner => (corner, Condition.radius(spread.pow(rng.float()))))
+  given = random_radii(pattern, spread, edit rng)
   expect_just_those_grow(pattern, given, rng.float(), edit rng)
 }
 
@@ -1031,7 +1014,7 @@ fn outcome(pattern: Pattern, boundary: Boundary, options: Options) -> (Bool, Lis
 test "on any boundary, renumbering changes neither the outcome nor the radii" (seed: u32) {
   var rng = random.new(seed)
   pattern = Pattern(ragged(rng.between(3, 20), edit rng))
-  var boundary = Map.of(pattern.boundary, corner => (corner, Condition.radius(1.0 + rng.float())))
+  var boundary = random_radii(pattern, 2.0, edit rng)
   known = checked_attempt(pattern, boundary).radii()
   (angle_share, limit_share) = each((1.0, 0.0), (0.0, 1.0), (0.4, 0.7))
   for corner in pattern.boundary {
@@ -1084,7 +1067,7 @@ fn checked_separated(
 }
 
 test "without overlap, limits are lowered until a fan's two ends only touch" {
-  pattern = fan(7)
+  pattern = Pattern(fan(7))
   Separated { packing, boundary } =
     checked_separated(pattern, least_radii(pattern, 1.0, degrees(350)))
   expect boundary == least_radii(pattern, 1.0, degrees(315))
@@ -1093,14 +1076,14 @@ test "without overlap, limits are lowered until a fan's two ends only touch" {
 }
 
 test "a boundary that gives no overlap is used as it is" {
-  pattern = fan(5)
+  pattern = Pattern(fan(5))
   boundary = least_radii(pattern, 1.0, degrees(350))
   found = checked_separated(pattern, boundary)
   expect found.boundary == boundary and found.packing.radii() == List.filled(7, 1.0)
 }
 
 test "an overlap that's within the tolerance doesn't lower a limit" {
-  pattern = fan(7)
+  pattern = Pattern(fan(7))
   found =
     checked_separated(pattern, least_radii(pattern, 1.0, degrees(350)), Options { tolerance: 0.4 })
   expect found.boundary == least_radii(pattern, 1.0, degrees(330))
@@ -1118,7 +1101,7 @@ test "without overlap, a boundary is refused as ordinary packing refuses it" {
 }
 
 test "if no step helps, the failure shows the attempt from the given boundary" {
-  pattern = fan(7)
+  pattern = Pattern(fan(7))
   (condition, radius, flaw) = each(
     (Condition.radius(1.31), 1.31, Flaw.overlap(1, 8)),
     (Condition.angle(6.0), 1.40632, Flaw.overlap(1, 8)),
@@ -1159,20 +1142,22 @@ test "if the lowest step is beyond floats, the failure says so" {
 }
 
 test "a failure only gives a step if a lower limit was tried" {
+  pattern = Pattern(fan(7))
   flaw = "the neighbors of circle 0 go a full turn or more around it"
-  var boundary = equal_radii(fan(7), 1.0)
-  expect "{overlap_refusal(fan(7), boundary)}" == "no packing after 0 rounds: {flaw}"
-  expect overlap_refusal(fan(7), boundary).lowest_try is none
+  var boundary = equal_radii(pattern, 1.0)
+  expect "{overlap_refusal(pattern, boundary)}" == "no packing after 0 rounds: {flaw}"
+  expect overlap_refusal(pattern, boundary).lowest_try is none
 
   boundary[1] = :at_least(1.0, degrees(350))
-  expect "{overlap_refusal(fan(7), boundary)}"
+  expect "{overlap_refusal(pattern, boundary)}"
     == "no packing after 0 rounds: {flaw}; with the limits lowered to 180 degrees, {flaw}"
-  expect overlap_refusal(fan(7), boundary).lowest_try
+  expect overlap_refusal(pattern, boundary).lowest_try
     == LowestTry { step: degrees(180), flaw: :full_turn(0), size_ratio: 1.0 }
 }
 
 // The other angles leave 200 degrees for corner 4.
 test "an impossible step doesn't count as tried" {
+  pattern = Pattern(fan(7))
   var boundary = Map.of([0, 1, 2, 3, 5, 6, 7, 8], corner => {
     (
       corner,
@@ -1186,15 +1171,16 @@ test "an impossible step doesn't count as tried" {
 
   (limit, step) = each((350, some(degrees(210))), (205, none))
   boundary[4] = :at_least(1.0, degrees(limit))
-  expect overlap_refusal(fan(7), boundary).lowest_try?.step == step
+  expect overlap_refusal(pattern, boundary).lowest_try?.step == step
 }
 
 test "floats are only blamed for sizes that are over 10^10 times apart" {
+  pattern = Pattern(fan(13))
   radius = each(1e-10, 0.999e-10)
-  var boundary = equal_radii(fan(13), 1.0)
+  var boundary = equal_radii(pattern, 1.0)
   boundary[1] = :at_least(1.0, degrees(350))
   boundary[14] = :radius(radius)
-  expect "{overlap_refusal(fan(13), boundary)}".ends_with("for floats") == (radius < 1e-10)
+  expect "{overlap_refusal(pattern, boundary)}".ends_with("for floats") == (radius < 1e-10)
 }
 
 test "an overlap's message names both circles" {
@@ -1326,7 +1312,7 @@ test "the answer is from the first step that packs with no overlap, on any bound
 }
 
 test "two circles overlap even if their radii add up to more than a float holds" {
-  pattern = fan(4)
+  pattern = Pattern(fan(4))
   var boundary = equal_radii(pattern, 1e306)
   for corner in [1, 5] { boundary[corner] = :radius(1e308) }
   expect pack(pattern, boundary).find_overlap() == (1, 5)
@@ -1398,7 +1384,8 @@ test "a packing from angles alone is fitted" {
 }
 
 test "a packing without overlap is fitted" {
-  found = pack_without_overlap(fan(7), least_radii(fan(7), 1.0, degrees(350)))
+  pattern = Pattern(fan(7))
+  found = pack_without_overlap(pattern, least_radii(pattern, 1.0, degrees(350)))
   Fitted { packing, factor } = found.packing.fit(page(10.0, 200.0, 10.0, 287.0))
   expect factor.is_near(26.29302, 5e-6) and packing.has_bounds(page(10.0, 200.0, 53.5, 243.5))
   expect packing.has_circle(0, 105.0, 148.5, 42.41396)
@@ -1461,8 +1448,7 @@ test "in any unit, a packing or a failed attempt fills its rectangle and keeps i
   var rng = random.new(seed)
   pattern = Pattern(ragged(rng.between(3, 30), edit rng))
   unit = 10.0.powi(rng.between(-140, 140))
-  boundary =
-    Map.of(pattern.boundary, corner => (corner, Condition.radius(unit * 4.0.pow(rng.float()))))
+  boundary = random_radii(pattern, 4.0, edit rng, unit)
   var packing = checked_attempt(pattern, boundary)
   for _ in 0..3 {
     target = random_page(10.0.powi(rng.between(-140, 140)), 10.0.powi(rng.below(4)), edit rng)
@@ -1658,7 +1644,8 @@ test "a fit shows its own angle errors, and is spoiled once they're over the tol
 }
 
 test "a fit's errors are from the limits that were used, and know which circles had grown" {
-  found = pack_without_overlap(fan(7), least_radii(fan(7), 1.0, degrees(350)))
+  pattern = Pattern(fan(7))
+  found = pack_without_overlap(pattern, least_radii(pattern, 1.0, degrees(350)))
   once = found.packing.fit(page(10.0, 200.0, 10.0, 287.0))
   expect once.factor.is_near(26.29302, 5e-6)
   for packing in [once.packing, once.packing.fit(page(0.0, 1.0, 0.0, 1.0)).packing] {
@@ -1702,11 +1689,12 @@ test "however often it's fitted, a circle's neighbors go less than once around i
 test "several small changes don't add up to a full turn" { expect_in_order_after_fits(778) }
 
 fn expect_in_order_after_fits(seed: u32) {
-  var rng = random.new(seed), boundary = equal_radii(fan(7), 1.0)
+  pattern = Pattern(fan(7))
+  var rng = random.new(seed), boundary = equal_radii(pattern, 1.0)
   boundary[0] = :radius(1.0 / ((tau - 1.001e-6) / 14.0).sin() - 1.0)
-  var packing = pack(fan(7), boundary)
+  var packing = pack(pattern, boundary)
   for _ in 0..30 {
     packing = (packing.fit(random_page(1.0, 3e9, edit rng), 0.1) catch _ { continue }).packing
-    expect meets_in_order(fan(7), packing, 0)
+    expect meets_in_order(pattern, packing, 0)
   }
 }

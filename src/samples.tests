@@ -1,10 +1,25 @@
-// Lists of triangles that several modules' tests use.
+// Lists of triangles, and a boundary for them, that several modules' tests use.
 import random
-import ./pattern { Triangle }
+import ./boundary { Boundary, Condition }
+import ./pattern { Pattern, Triangle }
 
 // Corner 0, with corners 1 to `petals` around it.
 pub fn flower(petals: Int) -> List<Triangle> {
   List.filled_by(petals, i => [0, i + 1, (i + 1) % petals + 1])
+}
+
+// Corner 0 is on the boundary, and its neighbors are 1 to `count + 1`.
+pub fn fan(count: Int) -> List<Triangle> { List.filled_by(count, i => [0, i + 1, i + 2]) }
+
+// Each ring of three corners lies inside the last, and is about a tenth of its size.
+pub fn nested_rings(count: Int) -> List<Triangle> {
+  var triangles: List<Triangle> = [[3 * count - 3, 3 * count - 2, 3 * count - 1]]
+  for outer in 0..3 * (count - 1) {
+    next = outer / 3 * 3 + (outer + 1) % 3
+    triangles.extend([[outer, next, outer + 3], [next, next + 3, outer + 3]])
+  }
+
+  triangles
 }
 
 // Rows of squares, each cut in two. The corner at (x, y) is number y * (columns + 1) + x.
@@ -76,4 +91,14 @@ pub fn comb(teeth: Int, height: Int) -> List<Triangle> {
     (x, y) = (triangle[2] % (columns + 1), triangle[0] / (columns + 1))
     y == 0 or x % 2 == 0
   })
+}
+
+// Plain radii that are drawn from `unit` up to `spread` times that.
+pub fn random_radii(
+  pattern: Pattern,
+  spread: F64,
+  edit rng: random.Rng,
+  unit: F64 = 1.0,
+) -> Boundary {
+  Map.of(pattern.boundary, corner => (corner, Condition.radius(unit * spread.pow(rng.float()))))
 }

@@ -3,73 +3,9 @@ import random
 import ./src/samples {
   comb, fan, flower, grid, irregular, nested_rings, ragged, random_radii, renumbered,
 }
-
-const nearly_a_turn = tau - 1e-6
-
-// Checks a packing against the spec from its centers and radii, with none of the package's helpers.
-fn expect_packed(triangles: [Triangle], boundary: Boundary, packing: Packing, slack: F64 = 1e-6) {
-  angles = checked_angles(triangles, boundary, packing, slack)
-  for corner, _ in boundary { expect angles[corner] < nearly_a_turn }
-}
-
-// Checks all but how far the neighbors go around each boundary circle, and returns every corner's
-// angle, as measured between the centers.
-fn checked_angles(
-  triangles: [Triangle],
-  boundary: Boundary,
-  packing: Packing,
-  slack: F64,
-) -> List<F64> {
-  circles = packing.circles
-  expect circles.size == Set.of(triangles.flat_map(triangle => triangle)).size
-
-  // A loose tolerance excuses gaps and angles, but never the order.
-  rounding = min(slack, 1e-5)
-  var turns = List.filled(circles.size, 0.0), gaps = Map<(Int, Int), F64>()
-  for triangle in triangles {
-    for at, corner in triangle {
-      next = triangle[(at + 1) % 3]
-      (a, b, c) = (circles[corner], circles[next], circles[triangle[(at + 2) % 3]])
-      gap = (b.x - a.x).hypot(b.y - a.y) / (a.radius + b.radius) - 1.0
-      expect a.radius > 0.0 and gap.abs() <= slack
-      gaps[(min(corner, next), max(corner, next))] = gap
-
-      // A clockwise triangle would add more than half a turn, and spoil the total.
-      turn = (c.y - a.y).atan2(c.x - a.x) - (b.y - a.y).atan2(b.x - a.x)
-      turns[corner] += (turn + rounding).floor_mod(tau) - rounding
-      expect (turn + rounding).floor_mod(tau) < pi + 2.0 * rounding
-    }
-  }
-
-  for corner, turn in turns {
-    match boundary.get(corner) {
-      none => expect turn.is_near(tau, slack)
-      some(:radius(radius)) => expect circles[corner].radius == radius
-      some(:angle(angle)) => expect turn.is_near(angle, slack)
-      some(:at_least(least, limit)) => {
-        expect circles[corner].radius >= least and turn <= limit + slack
-        expect circles[corner].radius == least or turn.is_near(limit, slack)
-      }
-    }
-  }
-
-  expect packing.contacts.map(c => (c.first, c.second)).sorted() == gaps.keys().sorted()
-  for c in packing.contacts { expect c.gap.is_near(gaps[(c.first, c.second)], 1e-15) }
-  expect packing.angle_errors.size == circles.size and packing.worst_angle_error() <= slack
-  turns
-}
-
-// Checks that the corner which is blamed has a full turn, and that the attempt is otherwise packed.
-fn expect_full_turn(
-  triangles: [Triangle],
-  boundary: Boundary,
-  refused: NotPacked,
-  slack: F64 = 1e-6,
-) {
-  angles = checked_angles(triangles, boundary, refused.attempt, slack)
-  expect refused.flaw is :full_turn(corner)
-    and boundary.has(corner)
-    and angles[corner] >= nearly_a_turn
+import ./tests/checks {
+  expect_fitted, expect_full_turn, expect_packed, expect_true_errors, has_overlap, meets_in_order,
+  nearly_a_turn,
 }
 
 // A drawn boundary can force a full turn. This checks that packing fails exactly then, and returns
@@ -160,64 +96,6 @@ test "an angle that the radii meet but the centers miss is a failure" {
   expect refused.flaw is :wrong_angle(2, error) and error.is_near(-0.0121, 1e-4)
   expect_true_errors(pattern.triangles, boundary, refused.attempt)
   expect_packed(pattern.triangles, boundary, pack(pattern, boundary, Options { tolerance: 0.01 }))
-}
-
-// The angle between the sides `a` and `b` of a triangle, by the law of cosines.
-fn angle_opposite(c: F64, a: F64, b: F64) -> F64 {
-  ((a * a + b * b - c * c) / (2.0 * a * b)).acos()
-}
-
-// Measures a packing's errors again, however large they are, with none of the package's helpers.
-fn expect_true_errors(triangles: [Triangle], boundary: Boundary, packing: Packing) {
-  circles = packing.circles
-  var angles = List.filled(circles.size, 0.0), gaps = Map<(Int, Int), F64>()
-  for [i, j, k] in triangles {
-    for (corner, next, last) in [(i, j, k), (j, k, i), (k, i, j)] {
-      (a, b, c) = (circles[corner], circles[next], circles[last])
-      gaps[(corner, next)] = (b.x - a.x).hypot(b.y - a.y) / (a.radius + b.radius) - 1.0
-      angles[corner] += angle_opposite(
-        b.radius + c.radius,
-        a.radius + b.radius,
-        a.radius + c.radius,
-      )
-    }
-  }
-
-  edges = Set.of(gaps.keys().map(((a, b)) => (min(a, b), max(a, b))))
-  expect packing.contacts.map(c => (c.first, c.second)).sorted() == edges.keys().sorted()
-  for c in packing.contacts {
-    expect c.gap.is_near(gaps.get((c.first, c.second)) else gaps[(c.second, c.first)], 1e-9)
-  }
-
-  rim = gaps.keys().filter(((a, b)) => not gaps.has((b, a)))
-  (after, before) = (Map.of_pairs(rim), Map.of(rim, ((a, b)) => (b, a)))
-  expect packing.angle_errors.size == circles.size
-  for corner, error in packing.angle_errors {
-    match boundary.get(corner) {
-      none => expect error.is_near(angles[corner] - tau, 1e-6)
-      some(:radius(radius)) => expect error == 0.0 and circles[corner].radius == radius
-      some(:angle(angle)) => expect spans(
-        circles[corner],
-        circles[after[corner]],
-        circles[before[corner]],
-        angle + error,
-      )
-      some(:at_least(least, limit)) => {
-        expect circles[corner].radius >= least
-        if circles[corner].radius == least { expect error >= 0.0 }
-        expect (circles[corner].radius == least and error == 0.0)
-          or spans(circles[corner], circles[after[corner]], circles[before[corner]], limit + error)
-      }
-    }
-  }
-}
-
-// Says that turning by this angle at `a`'s center leads from `b`'s center to `c`'s.
-fn spans(a: Circle, b: Circle, c: Circle, angle: F64) -> Bool {
-  (bx, by, cx, cy) = (b.x - a.x, b.y - a.y, c.x - a.x, c.y - a.y)
-  lengths = bx.hypot(by) * cx.hypot(cy)
-  (bx * cx + by * cy).is_near(lengths * angle.cos(), 1e-9 * lengths)
-    and (bx * cy - by * cx).is_near(lengths * angle.sin(), 1e-9 * lengths)
 }
 
 test "an attempt that puts two neighbors on one center still has true errors" {
@@ -651,17 +529,6 @@ test "a strip that curls onto itself packs, since each circle's neighbors are in
   expect packing.find_overlap() is not none
 }
 
-// Says that going once around a circle from its first neighbor meets the others in the given order.
-// It adds up no angles, and only compares directions.
-fn meets_in_order(pattern: Pattern, packing: Packing, corner: Int) -> Bool {
-  from = packing.circles[corner]
-  headings = pattern.neighbors(corner).map(neighbor => {
-    (packing.circles[neighbor].y - from.y).atan2(packing.circles[neighbor].x - from.x)
-  })
-
-  headings.map(heading => (heading - headings[0]).floor_mod(tau)).is_sorted()
-}
-
 test "on a ragged coast, neighbors are in order in a success, and out of it where blamed" (
   seed: u32,
 ) {
@@ -1042,17 +909,6 @@ test "on any boundary, renumbering changes neither the outcome nor the radii" (s
   }
 }
 
-// Tries every pair, with none of the package's helpers.
-fn has_overlap(packing: Packing, tolerance: F64) -> Bool {
-  for first, a in packing.circles {
-    for b in packing.circles[first + 1..] {
-      if (b.x - a.x).hypot(b.y - a.y) < (a.radius + b.radius) * (1.0 - tolerance) { return true }
-    }
-  }
-
-  false
-}
-
 // Packs without overlap, and checks the result against the spec.
 fn checked_separated(
   pattern: Pattern,
@@ -1407,33 +1263,6 @@ test "a rectangle has to be finite, with a positive and finite width and height"
   expect four_beads().fit(page(0.0, 100.0, low, high)) fails :bad_rectangle
   expect "{FitError.bad_rectangle}"
     == "the rectangle's sides have to be finite, and its width and height positive and finite"
-}
-
-// Checks the place and the shape against the ticket, with none of the package's helpers. Rounding
-// is a share of the rectangle's largest number.
-fn expect_fitted(before: Packing, target: Bounds, fitted: Fitted) {
-  Fitted { packing, factor } = fitted
-  rounding = 1e-14 * max(max(-target.min_x, target.max_x), max(-target.min_y, target.max_y))
-  [left, right, below, above] = [
-    packing.circles.map(c => c.x - target.min_x - c.radius).min() else panic("no circles"),
-    packing.circles.map(c => target.max_x - c.x - c.radius).min() else panic("no circles"),
-    packing.circles.map(c => c.y - target.min_y - c.radius).min() else panic("no circles"),
-    packing.circles.map(c => target.max_y - c.y - c.radius).min() else panic("no circles"),
-  ]
-
-  expect left.is_near(right, rounding) and below.is_near(above, rounding)
-  expect min(left, below).is_near(0.0, rounding)
-
-  expect factor > 0.0 and packing.radii() == before.radii().map(radius => radius * factor)
-  (from, to) = (before.circles[0], packing.circles[0])
-  for corner, circle in before.circles {
-    expect (packing.circles[corner].x - to.x).is_near((circle.x - from.x) * factor, rounding)
-    expect (packing.circles[corner].y - to.y).is_near((circle.y - from.y) * factor, rounding)
-  }
-
-  expect packing.rounds == before.rounds
-    and packing.contacts.map(c => (c.first, c.second))
-      == before.contacts.map(c => (c.first, c.second))
 }
 
 // A rectangle of about this size, up to `away` times as far from the origin.

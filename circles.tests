@@ -1,5 +1,6 @@
 import math { pi, tau }
 import random
+import ./src/radii { angle_sum }
 import ./src/samples {
   comb, fan, flower, grid, irregular, nested_rings, ragged, random_radii, renumbered,
 }
@@ -7,17 +8,9 @@ import ./tests/checks {
   expect_fitted, expect_full_turn, expect_packed, expect_true_errors, has_overlap, meets_in_order,
   nearly_a_turn,
 }
-
-// A drawn boundary can force a full turn. This checks that packing fails exactly then, and returns
-// the circles either way.
-fn checked_attempt(pattern: Pattern, boundary: Boundary) -> Packing {
-  packing = pack(pattern, boundary) catch NotPacked(refused) {
-    expect_full_turn(pattern.triangles, boundary, refused)
-    return refused.attempt
-  }
-
-  expect_packed(pattern.triangles, boundary, packing)
-  packing
+import ./tests/helpers {
+  degrees, distance, four_beads, give_angle, has_circle, has_radius, most_twelfths,
+  pack_allowing_full_turn, pack_and_check, page, radii_of, random_page, rectangle_angles, refusal,
 }
 
 test "six coins fit around a seventh" {
@@ -42,7 +35,7 @@ test "an irregular pattern packs, with uneven radii in any unit" (seed: u32) {
   pattern = Pattern(irregular(rng.between(1, 8), rng.between(1, 8), rng.below(60), edit rng))
   unit = 10.0.powi(rng.between(-200, 200))
   boundary = random_radii(pattern, 1000.0, edit rng, unit)
-  _ = checked_attempt(pattern, boundary)
+  _ = pack_allowing_full_turn(pattern, boundary)
 }
 
 test "circles of very different sizes still touch" {
@@ -53,14 +46,9 @@ test "circles of very different sizes still touch" {
   expect_packed(pattern.triangles, boundary, packing)
 }
 
-fn refusal(pattern: Pattern, boundary: Boundary, options: Options) -> NotPacked {
-  _ = pack(pattern, boundary, options) catch NotPacked(refused) { return refused }
-  panic("it packed")
-}
-
 test "running out of rounds is a failure, which shows what's left" {
   pattern = Pattern(flower(5))
-  refused = refusal(pattern, equal_radii(pattern, 1.0), Options { max_rounds: 0 })
+  refused = refusal(() => pack(pattern, equal_radii(pattern, 1.0), Options { max_rounds: 0 }))
   expect refused.flaw is :wrong_angle(0, _)
   expect refused.attempt.worst_angle_error().is_near(pi / 3.0, 1e-12)
   expect refused.attempt.worst_gap().is_near(3.0.sqrt() - 1.0, 1e-12)
@@ -73,26 +61,26 @@ test "the options have the defaults that the README gives, and rounds stop at th
   expect Options {} == Options { tolerance: 1e-6, max_rounds: 500 }
 
   pattern = Pattern(flower(50))
-  max_rounds = each(1, 2)
-  expect refusal(pattern, equal_radii(pattern, 1.0), Options { max_rounds }).attempt.rounds
-    == max_rounds
+  options = Options { max_rounds: each(1, 2) }
+  refused = refusal(() => pack(pattern, equal_radii(pattern, 1.0), options))
+  expect refused.attempt.rounds == options.max_rounds
 }
 
 test "two specks that floats can't both place are a failure" {
   pattern = Pattern(grid(5, 1))
   var boundary = equal_radii(pattern, 1.0)
   for corner in [0, 6, 5, 11] { boundary[corner] = :radius(1e-20) }
-  expect refusal(pattern, boundary, Options {}).flaw is :no_contact(5, 11, _)
+  expect refusal(() => pack(pattern, boundary)).flaw is :no_contact(5, 11, _)
 
   // Smaller still, a speck rounds onto the line between its two large neighbors.
   for corner in [0, 6, 5, 11] { boundary[corner] = :radius(1e-30) }
-  expect refusal(pattern, boundary, Options {}).flaw == :folded(8)
+  expect refusal(() => pack(pattern, boundary)).flaw == :folded(8)
 }
 
 test "an angle that the radii meet but the centers miss is a failure" {
   pattern = Pattern([[2, 0, 1], [1, 3, 2], [1, 0, 3]])
   boundary: Boundary = Map.of_pairs([(0, :radius(20.0)), (3, :radius(1.0)), (2, :angle(2.7))])
-  refused = refusal(pattern, boundary, Options { tolerance: 0.01, max_rounds: 5 })
+  refused = refusal(() => pack(pattern, boundary, Options { tolerance: 0.01, max_rounds: 5 }))
   expect refused.flaw is :wrong_angle(2, error) and error.is_near(-0.0121, 1e-4)
   expect_true_errors(pattern.triangles, boundary, refused.attempt)
   expect_packed(pattern.triangles, boundary, pack(pattern, boundary, Options { tolerance: 0.01 }))
@@ -112,7 +100,7 @@ fn expect_true_at_every_round(seed: u32) {
   var rng = random.new(seed)
   pattern = Pattern(irregular(rng.between(1, 2), rng.between(1, 2), rng.below(5), edit rng))
   var boundary = random_radii(pattern, 30.0, edit rng)
-  exact = checked_attempt(pattern, boundary)
+  exact = pack_allowing_full_turn(pattern, boundary)
   for corner in pattern.boundary {
     if rng.chance(0.6) { give_angle(edit boundary, pattern, exact, corner) }
   }
@@ -153,7 +141,7 @@ test "whatever the radii, success means that the circles touch" (given: [F64; 5]
 test "circles too small for floats to place are a failure" {
   pattern = Pattern([[0, 1, 2]])
   boundary = equal_radii(pattern, each(5e-324, 1e-320))
-  expect refusal(pattern, boundary, Options {}).flaw == :out_of_range(0)
+  expect refusal(() => pack(pattern, boundary)).flaw == :out_of_range(0)
 }
 
 // Multiplying by a power of two is exact, so this measures where floats have all of their digits.
@@ -175,18 +163,9 @@ test "in any unit, success means that the circles touch once they're enlarged" (
   expect_packed(pattern.triangles, equal_radii(pattern, size), Packing { ..packing, circles })
 }
 
-// Right angles at the four corners of `grid(columns, rows)`, and straight sides between them.
-fn rectangle(pattern: Pattern, columns: Int) -> Boundary {
-  last = pattern.corner_count - 1
-  Map.of(pattern.boundary, corner => {
-    is_square = [0, columns, last - columns, last].has(corner)
-    (corner, Condition.angle(if is_square { pi / 2.0 } else { pi }))
-  })
-}
-
 test "angles alone make a rectangle, whose outline is 1 long" {
   pattern = Pattern(grid(7, 4))
-  boundary = rectangle(pattern, 7)
+  boundary = rectangle_angles(pattern, 7)
   packing = pack(pattern, boundary)
   expect_packed(pattern.triangles, boundary, packing, 1e-12)
 
@@ -207,8 +186,8 @@ test "angles that nearly close the outline share the difference equally" {
 test "angles that nearly close the outline give the same radii, whichever corner is first" {
   square = Map.of([1, 2, 3, 4], corner => (corner, Condition.angle(1.571)))
   options = Options { tolerance: 1e-3 }
-  first = pack(Pattern(flower(4)), square, options).radii()
-  turned = pack(Pattern(renumbered(flower(4), [0, 2, 3, 4, 1])), square, options).radii()
+  first = radii_of(pack(Pattern(flower(4)), square, options))
+  turned = radii_of(pack(Pattern(renumbered(flower(4), [0, 2, 3, 4, 1])), square, options))
   expect turned[2].is_near(first[1], 1e-12)
 }
 
@@ -225,29 +204,18 @@ test "a gear's angles close its outline, though all of its notches come before i
   expect_packed(pattern.triangles, boundary, packing, 1e-10)
 }
 
-// Asks for the angle that a corner has in this packing. A full turn has to be refused, and then the
-// corner keeps its radius.
-fn give_angle(edit boundary: Boundary, pattern: Pattern, packing: Packing, corner: Int) {
-  angle = radii.angle_sum(pattern, packing.circles.map(circle => circle.radius), corner)
-  before = replace(edit boundary[corner], :angle(angle))
-  if angle >= nearly_a_turn {
-    expect pack(pattern, boundary) fails BoundaryError.bad_angle(blamed) and blamed == corner
-    boundary[corner] = before
-  }
-}
-
 test "a packing's own angles, in place of some or all of its radii, give it back" (seed: u32) {
   var rng = random.new(seed)
   pattern = Pattern(irregular(rng.between(1, 6), rng.between(1, 6), rng.below(30), edit rng))
   var boundary = random_radii(pattern, 100.0, edit rng)
-  first = checked_attempt(pattern, boundary)
+  first = pack_allowing_full_turn(pattern, boundary)
 
   share = if rng.chance(0.3) { 1.0 } else { rng.float() }
   for corner in pattern.boundary {
     if rng.chance(share) { give_angle(edit boundary, pattern, first, corner) }
   }
 
-  second = checked_attempt(pattern, boundary)
+  second = pack_allowing_full_turn(pattern, boundary)
   scale = second.circles[0].radius / first.circles[0].radius
   for corner, circle in second.circles {
     expect (circle.radius / first.circles[corner].radius / scale).is_near(1.0, 1e-9)
@@ -280,7 +248,7 @@ test "two long parallel sides can't meet at a corner" {
 
   length = 100_000
   pattern = Pattern(grid(length, 1))
-  var boundary = rectangle(pattern, length)
+  var boundary = rectangle_angles(pattern, length)
   boundary[length] = :angle(pi)
   boundary[2 * length + 1] = :radius(1.0)
   expect pack(pattern, boundary) fails BoundaryError.angles_too_wide(_)
@@ -320,11 +288,6 @@ fn impossible_groups(
   found
 }
 
-// The widest angle that's in range by itself is under pi for each triangle, and under a full turn.
-fn most_twelfths(pattern: Pattern, corner: Int) -> Int {
-  min(12 * pattern.triangle_count_at(corner), 24) - 1
-}
-
 test "angles are refused exactly when some group of them is impossible" (seed: u32) {
   var rng = random.new(seed)
   pattern = Pattern(irregular(rng.between(1, 3), 1, rng.below(3), edit rng))
@@ -347,7 +310,7 @@ test "angles are refused exactly when some group of them is impossible" (seed: u
   var boundary = equal_radii(pattern, 1.0)
   for corner, count in twelfths { boundary[corner] = :angle(F64(count) * pi / 12.0) }
   impossible = impossible_groups(pattern, twelfths)
-  _ = checked_attempt(pattern, boundary) catch BoundaryError(error) {
+  _ = pack_allowing_full_turn(pattern, boundary) catch BoundaryError(error) {
     expect impossible.has(error)
     return
   }
@@ -356,7 +319,7 @@ test "angles are refused exactly when some group of them is impossible" (seed: u
 
   // Angles that can be met can still be met once they're subdivided.
   finer = subdivide(pattern, boundary)
-  _ = checked_attempt(finer.pattern, finer.boundary)
+  _ = pack_allowing_full_turn(finer.pattern, finer.boundary)
 }
 
 test "a triangle's outline stays the same as it's subdivided" {
@@ -371,32 +334,28 @@ test "a triangle's outline stays the same as it's subdivided" {
   }
 }
 
-fn Packing.distance(self, a: Int, b: Int) -> F64 {
-  (@circles[b].x - @circles[a].x).hypot(@circles[b].y - @circles[a].y)
-}
-
 fn outline_length(pattern: Pattern, packing: Packing) -> F64 {
-  math.sum_of(pattern.boundary, corner => packing.distance(corner, pattern.neighbors(corner)[0]))
+  math.sum_of(pattern.boundary, corner => distance(packing, corner, pattern.neighbors(corner)[0]))
 }
 
 test "subdividing keeps an edge between two radii, and an unmixed outline, as long" (seed: u32) {
   var rng = random.new(seed)
   pattern = Pattern(irregular(rng.between(1, 3), rng.between(1, 3), rng.below(5), edit rng))
   var boundary = random_radii(pattern, 100.0, edit rng)
-  by_radii = checked_attempt(pattern, boundary)
+  by_radii = pack_allowing_full_turn(pattern, boundary)
   share = each(0.0, 0.4, 1.0)
   for corner in pattern.boundary {
     if rng.chance(share) { give_angle(edit boundary, pattern, by_radii, corner) }
   }
 
   finer = subdivide(pattern, boundary)
-  coarse = checked_attempt(pattern, boundary)
-  fine = checked_attempt(finer.pattern, finer.boundary)
+  coarse = pack_allowing_full_turn(pattern, boundary)
+  fine = pack_allowing_full_turn(finer.pattern, finer.boundary)
   for corner in pattern.boundary {
     (next, middle) = (pattern.neighbors(corner)[0], finer.pattern.neighbors(corner)[0])
     if boundary[corner] is :radius(_) and boundary[next] is :radius(_) {
-      halves = fine.distance(corner, middle) + fine.distance(middle, next)
-      expect (halves / coarse.distance(corner, next)).is_near(1.0, 1e-9)
+      halves = distance(fine, corner, middle) + distance(fine, middle, next)
+      expect (halves / distance(coarse, corner, next)).is_near(1.0, 1e-9)
     }
   }
 
@@ -411,12 +370,12 @@ test "subdividing keeps an edge between two radii, and an unmixed outline, as lo
 test "a triangle with one radius and two angles keeps its shape, but shrinks" {
   boundary: Boundary = Map.of_pairs([(0, :radius(1.0)), (1, :angle(1.4)), (2, :angle(1.4))])
   var level = Subdivision { pattern: Pattern([[0, 1, 2]]), boundary }
-  expect pack(level.pattern, level.boundary).distance(0, 1).is_near(1.205, 1e-3)
+  expect distance(pack(level.pattern, level.boundary), 0, 1).is_near(1.205, 1e-3)
 
   for _ in 0..3 { level = subdivide(level.pattern, level.boundary) }
   packing = pack(level.pattern, level.boundary)
-  expect packing.circles[0].radius == 0.125 and packing.distance(0, 1).is_near(0.296, 1e-3)
-  expect (packing.distance(1, 2) / packing.distance(0, 1)).is_near(2.0 * 1.4.cos(), 1e-9)
+  expect packing.circles[0].radius == 0.125 and distance(packing, 0, 1).is_near(0.296, 1e-3)
+  expect (distance(packing, 1, 2) / distance(packing, 0, 1)).is_near(2.0 * 1.4.cos(), 1e-9)
 }
 
 test "thousands of neighbors close around one circle without drifting" {
@@ -443,7 +402,7 @@ test "neighbors that go past a full turn are a failure, which can still be drawn
   count = each(7, 13)
   pattern = Pattern(fan(count))
   boundary = equal_radii(pattern, 1.0)
-  refused = refusal(pattern, boundary, Options {})
+  refused = refusal(() => pack(pattern, boundary))
   expect "{refused}"
     == "no packing after 0 rounds: the neighbors of circle 0 go a full turn or more around it"
 
@@ -456,7 +415,7 @@ test "neighbors that go past a full turn are a failure, which can still be drawn
 test "exactly one turn is a failure, whatever the tolerance" {
   pattern = Pattern(fan(6))
   options = Options { tolerance: each(1e-12, 1e-6, 0.1) }
-  expect refusal(pattern, equal_radii(pattern, 1.0), options).flaw == :full_turn(0)
+  expect refusal(() => pack(pattern, equal_radii(pattern, 1.0), options)).flaw == :full_turn(0)
 }
 
 test "a fan that's well short of a turn packs, with no overlap" {
@@ -469,7 +428,7 @@ test "a loose tolerance neither excuses a full turn, nor counts against less tha
   options = Options { tolerance: 0.1 }
   var boundary = equal_radii(pattern, 1.0)
   boundary[0] = :radius(1.3)
-  expect refusal(pattern, boundary, options).flaw == :full_turn(0)
+  expect refusal(() => pack(pattern, boundary, options)).flaw == :full_turn(0)
 
   boundary[0] = :radius(1.31)
   expect pack(pattern, boundary, options).find_overlap() == (1, 8)
@@ -485,7 +444,7 @@ test "the margin is a millionth of a radian, whatever the tolerance" {
   if short_by > 1e-6 {
     expect pack(pattern, boundary, options) succeeds
   } else {
-    expect refusal(pattern, boundary, options).flaw == :full_turn(0)
+    expect refusal(() => pack(pattern, boundary, options)).flaw == :full_turn(0)
   }
 }
 
@@ -515,7 +474,8 @@ test "a given angle that's met within the tolerance, but by a full turn, is a fa
   pattern = Pattern(fan(6))
   var boundary = equal_radii(pattern, 1.0)
   boundary[0] = :angle(6.2)
-  expect refusal(pattern, boundary, Options { tolerance: 0.1, max_rounds: 0 }).flaw == :full_turn(0)
+  expect refusal(() => pack(pattern, boundary, Options { tolerance: 0.1, max_rounds: 0 })).flaw
+    == :full_turn(0)
 }
 
 test "a strip that curls onto itself packs, since each circle's neighbors are in order" {
@@ -549,10 +509,6 @@ test "on a ragged coast, neighbors are in order in a success, and out of it wher
   for corner in 0..pattern.corner_count { expect meets_in_order(pattern, packing, corner) }
 }
 
-fn degrees(count: Int) -> F64 { F64(count).to_radians() }
-
-fn Packing.radii(self) -> List<F64> { @circles.map(circle => circle.radius) }
-
 test "a circle that's under its limit keeps its least radius, and has no error" {
   pattern = Pattern(fan(5))
   packing = pack(pattern, least_radii(pattern, 1.0, degrees(350)))
@@ -562,7 +518,7 @@ test "a circle that's under its limit keeps its least radius, and has no error" 
 test "a circle that's left over its limit has the difference as its error" {
   pattern = Pattern(fan(5))
   boundary = least_radii(pattern, 1.0, degrees(290))
-  refused = refusal(pattern, boundary, Options { max_rounds: 0 })
+  refused = refusal(() => pack(pattern, boundary, Options { max_rounds: 0 }))
   expect refused.flaw is :wrong_angle(0, error) and error.is_near(degrees(10), 1e-12)
   expect_true_errors(pattern.triangles, boundary, refused.attempt)
 }
@@ -600,25 +556,14 @@ test "a bad limit's sentence gives only the rules for a limit" {
 
 test "a limit may be wider than its corner's triangles could make" {
   pattern = Pattern([[0, 1, 2]])
-  expect pack(pattern, least_radii(pattern, 1.0, tau - 1.001e-6)).radii() == [1.0, 1.0, 1.0]
-}
-
-// Packs, and checks the result against the spec.
-fn checked_packing(pattern: Pattern, boundary: Boundary, tolerance: F64 = 1e-6) -> Packing {
-  packing = pack(pattern, boundary, Options { tolerance })
-  expect_packed(pattern.triangles, boundary, packing, tolerance)
-  packing
-}
-
-fn Packing.has_radius(self, corner: Int, rounded: F64) -> Bool {
-  @circles[corner].radius.is_near(rounded, 5e-6)
+  expect radii_of(pack(pattern, least_radii(pattern, 1.0, tau - 1.001e-6))) == [1.0, 1.0, 1.0]
 }
 
 test "a circle that's over its limit grows until it's at it, though others may still overlap" {
   pattern = Pattern(fan(7))
   (limit, radius, overlap) = each((350, 1.36620, some((1, 8))), (180, 3.49396, none))
-  packing = checked_packing(pattern, least_radii(pattern, 1.0, degrees(limit)))
-  expect packing.has_radius(0, radius) and packing.radii()[1..] == List.filled(8, 1.0)
+  packing = pack_and_check(pattern, least_radii(pattern, 1.0, degrees(limit)))
+  expect has_radius(packing, 0, radius) and radii_of(packing)[1..] == List.filled(8, 1.0)
   expect packing.find_overlap() == overlap
 }
 
@@ -629,8 +574,8 @@ test "one circle's growth can make another grow" {
     (2, :radius(1.0)),
   ])
 
-  packing = checked_packing(Pattern([[0, 1, 2]]), boundary)
-  expect packing.has_radius(0, 2.10821) and packing.has_radius(1, 1.20446)
+  packing = pack_and_check(Pattern([[0, 1, 2]]), boundary)
+  expect has_radius(packing, 0, 2.10821) and has_radius(packing, 1, 1.20446)
   expect packing.circles[2].radius == 1.0
 }
 
@@ -638,28 +583,28 @@ test "circles that are exactly at their limits don't grow, in any unit" {
   (petals, limit) = each((6, 120), (3, 60), (4, 90), (5, 108), (360, 179))
   unit = each(1.0, 0.1, 1e-250, 1e250)
   pattern = Pattern(flower(petals))
-  packing = checked_packing(pattern, least_radii(pattern, unit, degrees(limit)))
-  expect packing.radii()[1..] == List.filled(petals, unit)
+  packing = pack_and_check(pattern, least_radii(pattern, unit, degrees(limit)))
+  expect radii_of(packing)[1..] == List.filled(petals, unit)
 }
 
 test "a packing's own radii and angles, as least radii and limits, make nothing grow" (seed: u32) {
   var rng = random.new(seed)
   pattern = Pattern(irregular(rng.between(1, 8), rng.between(1, 8), rng.below(30), edit rng))
   var boundary = random_radii(pattern, 10.0, edit rng)
-  first = checked_attempt(pattern, boundary).radii()
+  first = radii_of(pack_allowing_full_turn(pattern, boundary))
   for corner in pattern.boundary {
-    angle = radii.angle_sum(pattern, first, corner)
+    angle = angle_sum(pattern, first, corner)
     if angle < nearly_a_turn { boundary[corner] = :at_least(first[corner], angle) }
   }
 
-  second = checked_attempt(pattern, boundary).radii()
+  second = radii_of(pack_allowing_full_turn(pattern, boundary))
   for corner in pattern.boundary { expect second[corner] == first[corner] }
 }
 
 test "a circle that's barely over its limit grows, unless that's rounding and within the tolerance" {
   pattern = Pattern(fan(3))
   (over, tolerance, has_grown) = each((1e-11, 0.1, true), (5e-13, 0.1, false), (5e-13, 1e-13, true))
-  packing = checked_packing(pattern, least_radii(pattern, 1.0, pi - over), tolerance)
+  packing = pack_and_check(pattern, least_radii(pattern, 1.0, pi - over), tolerance)
   expect (packing.circles[0].radius > 1.0) == has_grown
 }
 
@@ -693,15 +638,15 @@ test "a circle that needs to grow by under a part in 10^9 still does" {
 // The limits are a packing's own angles, so it's the answer if some least radius is its own too.
 // Each of the others is its own, a part in 10^9 less, or half.
 fn expect_just_those_grow(pattern: Pattern, given: Boundary, own_share: F64, edit rng: random.Rng) {
-  known = checked_attempt(pattern, given).radii()
+  known = radii_of(pack_allowing_full_turn(pattern, given))
   var boundary = copy given
   for at, corner in pattern.boundary {
-    angle = radii.angle_sum(pattern, known, corner)
+    angle = angle_sum(pattern, known, corner)
     share = if at == 0 or rng.chance(own_share) { 1.0 } else { [1.0 - 1e-9, 0.5][rng.below(2)] }
     if angle < nearly_a_turn { boundary[corner] = :at_least(known[corner] * share, angle) }
   }
 
-  found = checked_attempt(pattern, boundary).radii()
+  found = radii_of(pack_allowing_full_turn(pattern, boundary))
   for corner, condition in boundary {
     :at_least(least, _) = condition else continue
     expect (found[corner] == least) == (known[corner] == least)
@@ -746,15 +691,15 @@ test "stopped after any round, no circle is under its least radius" (seed: u32) 
     expect_true_errors(pattern.triangles, boundary, attempt)
   }
 
-  _ = checked_packing(pattern, boundary)
+  _ = pack_and_check(pattern, boundary)
 }
 
 test "limits that just close the outline are all met, by the smallest circles that can" {
   pattern = Pattern(flower(4))
   var boundary = least_radii(pattern, 1.0, degrees(90))
   boundary[2] = :at_least(2.0, degrees(90))
-  packing = checked_packing(pattern, boundary)
-  expect packing.has_radius(0, 0.82843) and packing.circles[2].radius == 2.0
+  packing = pack_and_check(pattern, boundary)
+  expect has_radius(packing, 0, 0.82843) and packing.circles[2].radius == 2.0
   for corner in 1..=4 { expect packing.circles[corner].radius.is_near(2.0, 1e-12) }
 }
 
@@ -772,8 +717,8 @@ test "limits that close the outline within the tolerance share the difference" {
     tolerance: 3.8e-4,
   }) fails BoundaryError.angles_too_narrow(_)
 
-  packing = checked_packing(pattern, boundary, 3.9e-4)
-  expect packing.radii()[1..] == [1.0, 1.0, 1.0, 1.0]
+  packing = pack_and_check(pattern, boundary, 3.9e-4)
+  expect radii_of(packing)[1..] == [1.0, 1.0, 1.0, 1.0]
   for error in packing.angle_errors[1..] { expect error.is_near(pi / 2.0 - 1.5707, 1e-12) }
 }
 
@@ -816,7 +761,7 @@ test "limits and angles are refused exactly when some group of them is impossibl
   }
 
   impossible = impossible_groups(pattern, twelfths, limits)
-  _ = checked_attempt(pattern, boundary) catch BoundaryError(error) {
+  _ = pack_allowing_full_turn(pattern, boundary) catch BoundaryError(error) {
     expect impossible.has(error)
     return
   }
@@ -829,7 +774,7 @@ test "growth runs the length of a thin strip in far fewer rounds than it has cir
   limit = pi + each(0.0, 1e-5)
   var boundary = least_radii(pattern, 1.0, limit)
   boundary[300] = :at_least(2.0, limit)
-  packing = checked_packing(pattern, boundary)
+  packing = pack_and_check(pattern, boundary)
   expect packing.circles[500].radius > 1.0 and packing.rounds < 60
 }
 
@@ -839,7 +784,7 @@ test "growth that fades along a strip leaves the far circles at exactly their le
   var boundary = least_radii(pattern, unit, pi)
   for corner in 301..602 { boundary[corner] = :radius(unit) }
   boundary[0] = :at_least(each(2.0, 50.0, 1e4) * unit, pi)
-  found = checked_packing(pattern, boundary).radii()
+  found = radii_of(pack_and_check(pattern, boundary))
   expect found[10] > unit and found[40..].all(radius => radius == unit)
 }
 
@@ -851,7 +796,7 @@ fn pack_nearly_even_strip(seed: u32) -> Packing {
     boundary[corner] = :at_least(1.0 + 0.001 * (F64(at) + rng.float()), pi)
   }
 
-  checked_packing(pattern, boundary, 1e-10)
+  pack_and_check(pattern, boundary, 1e-10)
 }
 
 test "a strip of nearly even least radii packs" (seed: u32) { _ = pack_nearly_even_strip(seed) }
@@ -863,18 +808,19 @@ test "guesses at which circles grow don't go in circles" {
 test "a tolerance that floats can't meet makes nothing grow, and doesn't use up the rounds" {
   pattern = Pattern(grid(8, 8))
   options = Options { tolerance: 1e-300 }
-  attempt = refusal(pattern, least_radii(pattern, each(1.0, 0.1, 0.7), pi), options).attempt
+  boundary = least_radii(pattern, each(1.0, 0.1, 0.7), pi)
+  attempt = refusal(() => pack(pattern, boundary, options)).attempt
   expect pattern.boundary.all(corner => attempt.circles[corner].radius == attempt.circles[0].radius)
   expect attempt.rounds < 10
 }
 
 // Says whether it packed, and gives the radii, unless the boundary is refused.
-fn outcome(pattern: Pattern, boundary: Boundary, options: Options) -> (Bool, List<F64>) {
+fn success_and_radii(pattern: Pattern, boundary: Boundary, options: Options) -> (Bool, List<F64>) {
   packing = pack(pattern, boundary, options) catch e {
-    return (false, if e is NotPacked(refused) { refused.attempt.radii() } else { [] })
+    return (false, if e is NotPacked(refused) { radii_of(refused.attempt) } else { [] })
   }
 
-  (true, packing.radii())
+  (true, radii_of(packing))
 }
 
 // The conditions are drawn near a packing's own, so that they can nearly always be met.
@@ -882,10 +828,10 @@ test "on any boundary, renumbering changes neither the outcome nor the radii" (s
   var rng = random.new(seed)
   pattern = Pattern(ragged(rng.between(3, 20), edit rng))
   var boundary = random_radii(pattern, 2.0, edit rng)
-  known = checked_attempt(pattern, boundary).radii()
+  known = radii_of(pack_allowing_full_turn(pattern, boundary))
   (angle_share, limit_share) = each((1.0, 0.0), (0.0, 1.0), (0.4, 0.7))
   for corner in pattern.boundary {
-    angle = radii.angle_sum(pattern, known, corner) + 1e-5 * rng.normal()
+    angle = angle_sum(pattern, known, corner) + 1e-5 * rng.normal()
     if rng.chance(angle_share) {
       boundary[corner] = :angle(angle)
     } else if rng.chance(limit_share) {
@@ -896,8 +842,8 @@ test "on any boundary, renumbering changes neither the outcome nor the radii" (s
   var numbers = List.filled_by(pattern.corner_count, corner => corner)
   rng.shuffle(edit numbers)
   options = Options { tolerance: 1e-3 }
-  first = outcome(pattern, boundary, options)
-  second = outcome(
+  first = success_and_radii(pattern, boundary, options)
+  second = success_and_radii(
     Pattern(renumbered(pattern.triangles, numbers)),
     Map.of_pairs(boundary.map((corner, condition) => (numbers[corner], condition))),
     options,
@@ -910,7 +856,7 @@ test "on any boundary, renumbering changes neither the outcome nor the radii" (s
 }
 
 // Packs without overlap, and checks the result against the spec.
-fn checked_separated(
+fn separate_and_check(
   pattern: Pattern,
   boundary: Boundary,
   options: Options = Options {},
@@ -925,23 +871,23 @@ fn checked_separated(
 test "without overlap, limits are lowered until a fan's two ends only touch" {
   pattern = Pattern(fan(7))
   Separated { packing, boundary } =
-    checked_separated(pattern, least_radii(pattern, 1.0, degrees(350)))
+    separate_and_check(pattern, least_radii(pattern, 1.0, degrees(350)))
   expect boundary == least_radii(pattern, 1.0, degrees(315))
-  expect packing.has_radius(0, 1.61313) and packing.radii()[1..] == List.filled(8, 1.0)
-  expect packing.distance(1, 8).is_near(2.0, 1e-12)
+  expect has_radius(packing, 0, 1.61313) and radii_of(packing)[1..] == List.filled(8, 1.0)
+  expect distance(packing, 1, 8).is_near(2.0, 1e-12)
 }
 
 test "a boundary that gives no overlap is used as it is" {
   pattern = Pattern(fan(5))
   boundary = least_radii(pattern, 1.0, degrees(350))
-  found = checked_separated(pattern, boundary)
-  expect found.boundary == boundary and found.packing.radii() == List.filled(7, 1.0)
+  found = separate_and_check(pattern, boundary)
+  expect found.boundary == boundary and radii_of(found.packing) == List.filled(7, 1.0)
 }
 
 test "an overlap that's within the tolerance doesn't lower a limit" {
   pattern = Pattern(fan(7))
   found =
-    checked_separated(pattern, least_radii(pattern, 1.0, degrees(350)), Options { tolerance: 0.4 })
+    separate_and_check(pattern, least_radii(pattern, 1.0, degrees(350)), Options { tolerance: 0.4 })
   expect found.boundary == least_radii(pattern, 1.0, degrees(330))
 }
 
@@ -968,27 +914,18 @@ test "if no step helps, the failure shows the attempt from the given boundary" {
   boundary[0] = condition
   expect pack_without_overlap(pattern, boundary) fails NotPacked(refused)
     and refused.flaw == flaw
-    and refused.attempt.has_radius(0, radius)
-    and refused.attempt == checked_attempt(pattern, boundary)
-}
-
-fn overlap_refusal(
-  pattern: Pattern,
-  boundary: Boundary,
-  options: Options = Options {},
-) -> NotPacked {
-  _ = pack_without_overlap(pattern, boundary, options) catch NotPacked(refused) { return refused }
-  panic("it packed")
+    and has_radius(refused.attempt, 0, radius)
+    and refused.attempt == pack_allowing_full_turn(pattern, boundary)
 }
 
 test "if the lowest step is beyond floats, the failure says so" {
   pattern = Pattern(comb(30, 5))
   boundary = least_radii(pattern, 1.0, degrees(195))
-  refused = overlap_refusal(pattern, boundary)
+  refused = refusal(() => pack_without_overlap(pattern, boundary))
   expect pattern.corner_count == 420 and refused.attempt == pack(pattern, boundary)
   expect refused.flaw is :overlap(_, _)
 
-  lowest = refusal(pattern, least_radii(pattern, 1.0, pi), Options {})
+  lowest = refusal(() => pack(pattern, least_radii(pattern, 1.0, pi)))
   expect "{refused}"
     == "no packing after {refused.attempt.rounds} rounds: {refused.flaw}; with the limits lowered to 180 degrees, {lowest.flaw}, and the sizes may be too far apart for floats"
   expect refused.lowest_try is some(tried)
@@ -1001,13 +938,15 @@ test "a failure only gives a step if a lower limit was tried" {
   pattern = Pattern(fan(7))
   flaw = "the neighbors of circle 0 go a full turn or more around it"
   var boundary = equal_radii(pattern, 1.0)
-  expect "{overlap_refusal(pattern, boundary)}" == "no packing after 0 rounds: {flaw}"
-  expect overlap_refusal(pattern, boundary).lowest_try is none
+  plain = refusal(() => pack_without_overlap(pattern, boundary))
+  expect "{plain}" == "no packing after 0 rounds: {flaw}"
+  expect plain.lowest_try is none
 
   boundary[1] = :at_least(1.0, degrees(350))
-  expect "{overlap_refusal(pattern, boundary)}"
+  lowered = refusal(() => pack_without_overlap(pattern, boundary))
+  expect "{lowered}"
     == "no packing after 0 rounds: {flaw}; with the limits lowered to 180 degrees, {flaw}"
-  expect overlap_refusal(pattern, boundary).lowest_try
+  expect lowered.lowest_try
     == LowestTry { step: degrees(180), flaw: :full_turn(0), size_ratio: 1.0 }
 }
 
@@ -1027,7 +966,7 @@ test "an impossible step doesn't count as tried" {
 
   (limit, step) = each((350, some(degrees(210))), (205, none))
   boundary[4] = :at_least(1.0, degrees(limit))
-  expect overlap_refusal(pattern, boundary).lowest_try?.step == step
+  expect refusal(() => pack_without_overlap(pattern, boundary)).lowest_try?.step == step
 }
 
 test "floats are only blamed for sizes that are over 10^10 times apart" {
@@ -1036,7 +975,8 @@ test "floats are only blamed for sizes that are over 10^10 times apart" {
   var boundary = equal_radii(pattern, 1.0)
   boundary[1] = :at_least(1.0, degrees(350))
   boundary[14] = :radius(radius)
-  expect "{overlap_refusal(pattern, boundary)}".ends_with("for floats") == (radius < 1e-10)
+  refused = refusal(() => pack_without_overlap(pattern, boundary))
+  expect "{refused}".ends_with("for floats") == (radius < 1e-10)
 }
 
 test "an overlap's message names both circles" {
@@ -1046,12 +986,12 @@ test "an overlap's message names both circles" {
 test "a strip that curls onto itself is opened out" {
   pattern = Pattern(grid(11, 1))
   curled = least_radii_of_strip(pattern, degrees(350))
-  Separated { packing, boundary } = checked_separated(pattern, curled)
+  Separated { packing, boundary } = separate_and_check(pattern, curled)
   expect boundary == least_radii_of_strip(pattern, degrees(195))
-  for corner in [1, 10] { expect packing.has_radius(corner, 2.02070) }
-  for corner in [5, 6] { expect packing.has_radius(corner, 2.38934) }
+  for corner in [1, 10] { expect has_radius(packing, corner, 2.02070) }
+  for corner in [5, 6] { expect has_radius(packing, corner, 2.38934) }
   expect packing.circles[0].radius == 1.0 and packing.circles[11].radius == 1.0
-  expect packing.radii()[12..] == List.filled(12, 3.0)
+  expect radii_of(packing)[12..] == List.filled(12, 3.0)
 }
 
 fn least_radii_of_strip(pattern: Pattern, limit: F64) -> Boundary {
@@ -1068,7 +1008,7 @@ test "if every circle may grow and no limit is under 180 degrees, there's an ans
     (corner, Condition.at_least(spread.pow(rng.float()), degrees(rng.between(180, 359))))
   })
 
-  _ = checked_separated(pattern, boundary)
+  _ = separate_and_check(pattern, boundary)
 
   // The last step alone is enough.
   expect not has_overlap(pack(pattern, least_radii(pattern, 1.0, pi)), 1e-6)
@@ -1111,7 +1051,7 @@ fn lowest_step_words(pattern: Pattern, boundary: Boundary, options: Options) -> 
     }
 
     own = flaw else attempt.find_overlap(options.tolerance).map(((a, b)) => Flaw.overlap(a, b))
-    sizes = attempt.radii()
+    sizes = radii_of(attempt)
     is_beyond = sizes.any(large => sizes.any(small => large > 1e10 * small))
     hint = if is_beyond { ", and the sizes may be too far apart for floats" } else { "" }
     return "; with the limits lowered to {step} degrees, {own else panic("it packed")}{hint}"
@@ -1156,13 +1096,13 @@ test "the answer is from the first step that packs with no overlap, on any bound
   }
 
   if first_step_apart(pattern, boundary, options) is some(expected) {
-    expect checked_separated(pattern, boundary, options).boundary == expected
+    expect separate_and_check(pattern, boundary, options).boundary == expected
   } else {
     expect pack_without_overlap(pattern, boundary, options) fails NotPacked(refused)
       and refused.attempt == own
       and if own_flaw is some(flaw) { refused.flaw == flaw } else { refused.flaw is :overlap(_, _) }
 
-    refused = overlap_refusal(pattern, boundary, options)
+    refused = refusal(() => pack_without_overlap(pattern, boundary, options))
     expect "{refused}".ends_with(": {refused.flaw}{lowest_step_words(pattern, boundary, options)}")
   }
 }
@@ -1176,15 +1116,6 @@ test "two circles overlap even if their radii add up to more than a float holds"
     and refused.flaw == :overlap(1, 5)
 }
 
-fn page(min_x: F64, max_x: F64, min_y: F64, max_y: F64) -> Bounds {
-  Bounds { min_x, min_y, max_x, max_y }
-}
-
-fn Packing.has_circle(self, corner: Int, x: F64, y: F64, radius: F64) -> Bool {
-  circle = @circles[corner]
-  circle.x.is_near(x, 5e-6) and circle.y.is_near(y, 5e-6) and @has_radius(corner, radius)
-}
-
 fn Packing.has_bounds(self, rounded: Bounds) -> Bool {
   box = @bounds()
   box.min_x.is_near(rounded.min_x, 5e-6)
@@ -1193,42 +1124,37 @@ fn Packing.has_bounds(self, rounded: Bounds) -> Bool {
     and box.max_y.is_near(rounded.max_y, 5e-6)
 }
 
-fn four_beads(radius: F64 = 10.0) -> Packing {
-  pattern = Pattern(flower(4))
-  pack(pattern, equal_radii(pattern, radius))
-}
-
 test "fitting enlarges a packing and centers it, and leaves the first as it was" {
   beads = four_beads()
   Fitted { packing, factor } = beads.fit(page(0.0, 200.0, 0.0, 100.0))
-  expect factor.is_near(2.5, 5e-6) and packing.has_circle(0, 100.0, 50.0, 10.35534)
+  expect factor.is_near(2.5, 5e-6) and has_circle(packing, 0, 100.0, 50.0, 10.35534)
   for at, (x, y) in [(75.0, 25.0), (125.0, 25.0), (125.0, 75.0), (75.0, 75.0)] {
-    expect packing.has_circle(at + 1, x, y, 25.0)
+    expect has_circle(packing, at + 1, x, y, 25.0)
   }
 
   expect packing.has_bounds(page(50.0, 150.0, 0.0, 100.0))
-  expect beads.has_circle(1, -10.0, -10.0, 10.0)
+  expect has_circle(beads, 1, -10.0, -10.0, 10.0)
 }
 
 test "fitting shrinks a packing too" {
   Fitted { packing, factor } = four_beads().fit(page(-3.0, -1.0, 10.0, 20.0))
   expect factor.is_near(0.05, 5e-6)
-  expect packing.has_circle(0, -2.0, 15.0, 0.20711) and packing.has_circle(1, -2.5, 14.5, 0.5)
+  expect has_circle(packing, 0, -2.0, 15.0, 0.20711) and has_circle(packing, 1, -2.5, 14.5, 0.5)
 }
 
 test "fitting counts whole circles, and its result can be fitted again" {
   boundary: Boundary = Map.of_pairs([(0, :radius(1.0)), (1, :radius(2.0)), (2, :radius(3.0))])
   Fitted { packing, factor } = pack(Pattern([[0, 1, 2]]), boundary).fit(page(0.0, 90.0, 0.0, 90.0))
   expect factor.is_near(10.0, 5e-6) and packing.has_bounds(page(5.0, 85.0, 0.0, 90.0))
-  expect packing.has_circle(0, 35.0, 20.0, 10.0)
-    and packing.has_circle(1, 65.0, 20.0, 20.0)
-    and packing.has_circle(2, 35.0, 60.0, 30.0)
+  expect has_circle(packing, 0, 35.0, 20.0, 10.0)
+    and has_circle(packing, 1, 65.0, 20.0, 20.0)
+    and has_circle(packing, 2, 35.0, 60.0, 30.0)
 
   again = packing.fit(page(-3.0, 5.0, -2.0, 7.0))
   expect again.factor.is_near(0.1, 5e-6)
-  expect again.packing.has_circle(0, 0.0, 0.0, 1.0)
-    and again.packing.has_circle(1, 3.0, 0.0, 2.0)
-    and again.packing.has_circle(2, 0.0, 4.0, 3.0)
+  expect has_circle(again.packing, 0, 0.0, 0.0, 1.0)
+    and has_circle(again.packing, 1, 3.0, 0.0, 2.0)
+    and has_circle(again.packing, 2, 0.0, 4.0, 3.0)
 }
 
 test "a packing from angles alone is fitted" {
@@ -1236,7 +1162,7 @@ test "a packing from angles alone is fitted" {
   square = Map.of(pattern.boundary, corner => (corner, Condition.angle(pi / 2.0)))
   Fitted { packing, factor } = pack(pattern, square).fit(page(0.0, 100.0, 0.0, 100.0))
   expect factor.is_near(200.0, 5e-6)
-  expect packing.has_circle(0, 50.0, 50.0, 10.35534) and packing.has_circle(3, 75.0, 75.0, 25.0)
+  expect has_circle(packing, 0, 50.0, 50.0, 10.35534) and has_circle(packing, 3, 75.0, 75.0, 25.0)
 }
 
 test "a packing without overlap is fitted" {
@@ -1244,8 +1170,8 @@ test "a packing without overlap is fitted" {
   found = pack_without_overlap(pattern, least_radii(pattern, 1.0, degrees(350)))
   Fitted { packing, factor } = found.packing.fit(page(10.0, 200.0, 10.0, 287.0))
   expect factor.is_near(26.29302, 5e-6) and packing.has_bounds(page(10.0, 200.0, 53.5, 243.5))
-  expect packing.has_circle(0, 105.0, 148.5, 42.41396)
-    and packing.has_circle(1, 173.70698, 148.5, 26.29302)
+  expect has_circle(packing, 0, 105.0, 148.5, 42.41396)
+    and has_circle(packing, 1, 173.70698, 148.5, 26.29302)
   expect not has_overlap(packing, 1e-6)
 }
 
@@ -1265,12 +1191,6 @@ test "a rectangle has to be finite, with a positive and finite width and height"
     == "the rectangle's sides have to be finite, and its width and height positive and finite"
 }
 
-// A rectangle of about this size, up to `away` times as far from the origin.
-fn random_page(size: F64, away: F64, edit rng: random.Rng) -> Bounds {
-  (x, y) = (size * away * (2.0 * rng.float() - 1.0), size * away * (2.0 * rng.float() - 1.0))
-  page(x, x + size * 10.0.pow(rng.float()), y, y + size * 10.0.pow(rng.float()))
-}
-
 test "in any unit, a packing or a failed attempt fills its rectangle and keeps its shape" (
   seed: u32,
 ) {
@@ -1278,7 +1198,7 @@ test "in any unit, a packing or a failed attempt fills its rectangle and keeps i
   pattern = Pattern(ragged(rng.between(3, 30), edit rng))
   unit = 10.0.powi(rng.between(-140, 140))
   boundary = random_radii(pattern, 4.0, edit rng, unit)
-  var packing = checked_attempt(pattern, boundary)
+  var packing = pack_allowing_full_turn(pattern, boundary)
   for _ in 0..3 {
     target = random_page(10.0.powi(rng.between(-140, 140)), 10.0.powi(rng.below(4)), edit rng)
     fitted = packing.fit(target)
@@ -1317,7 +1237,7 @@ test "circles that floats can't measure aren't fitted" {
   expect packing.fit(page(0.0, 1e-20, 0.0, 1e-20)) fails :out_of_range
 }
 
-fn spoiled(packing: Packing, target: Bounds) -> (Int, Fitted) {
+fn spoiled_fit(packing: Packing, target: Bounds) -> (Int, Fitted) {
   _ = packing.fit(target) catch :spoiled(corner, attempt) { return (corner, attempt) }
   panic("it fitted")
 }
@@ -1329,7 +1249,7 @@ fn specks() -> Packing {
 
 test "specks that floats can't place on the page are refused, but can still be drawn" {
   target = page(0.0, 200.0, 0.0, 100.0)
-  (corner, attempt) = spoiled(specks(), target)
+  (corner, attempt) = spoiled_fit(specks(), target)
   expect_fitted(specks(), target, attempt)
   expect attempt.packing.contacts.any(
     contact => contact.first == corner and contact.gap.abs() > 1e-6
@@ -1363,7 +1283,8 @@ test "fitting never makes an overlap, even between circles that needn't touch" {
 
 test "a failed attempt is fitted with the gaps and overlaps that it had" {
   pattern = Pattern(flower(each(5, 7)))
-  attempt = refusal(pattern, equal_radii(pattern, 1.0), Options { max_rounds: 0 }).attempt
+  attempt =
+    refusal(() => pack(pattern, equal_radii(pattern, 1.0), Options { max_rounds: 0 })).attempt
   packing = attempt.fit(page(0.0, 200.0, 0.0, 100.0)).packing
   expect packing.worst_gap().is_near(attempt.worst_gap(), 1e-12)
   expect has_overlap(packing, 1e-6) == has_overlap(attempt, 1e-6)
@@ -1378,7 +1299,7 @@ test "fitting holds the contacts to the tolerance that it's given" {
 
 test "a speck that's rounded onto the line between its neighbors is refused" {
   boundary: Boundary = Map.of_pairs([(0, :radius(1.0)), (1, :radius(1.0)), (2, :radius(1e-30))])
-  (_, attempt) = spoiled(pack(Pattern([[0, 1, 2]]), boundary), page(0.0, 200.0, 2000.0, 2100.0))
+  (_, attempt) = spoiled_fit(pack(Pattern([[0, 1, 2]]), boundary), page(0.0, 200.0, 2000.0, 2100.0))
   expect attempt.packing.worst_gap() < 1e-15
   expect attempt.packing.circles.all(circle => circle.y == 2050.0)
 }
@@ -1405,7 +1326,7 @@ test "an angle that was only just met isn't rounded out of the tolerance" {
     .all(e => e.is_near(error, 1e-14))
 
   far = page(1e6, 1e6 + 1.0, 0.0, 0.9)
-  (corner, attempt) = spoiled(packing, far)
+  (corner, attempt) = spoiled_fit(packing, far)
   expect attempt.packing.angle_errors[corner] > 1e-6
   expect packing.fit(far, 1e-5) succeeds
 }
@@ -1447,7 +1368,7 @@ test "wherever it's put, a fit that works meets all that the packing did" (seed:
   for digits in [0, rng.between(1, 7), rng.between(8, 15)] {
     target = random_page(1.0, 10.0.powi(digits), edit rng)
     fitted = packing.fit(target, tolerance) catch :spoiled(_, _) {
-      smallest = packing.radii().min() else panic("no circles")
+      smallest = radii_of(packing).min() else panic("no circles")
       box = packing.bounds()
       size = max(box.max_x - box.min_x, box.max_y - box.min_y)
       expect 1e-14 * 10.0.powi(digits) * size / smallest > min(tolerance, 1e-6)
@@ -1468,7 +1389,7 @@ test "a fit shows its own angle errors, and is spoiled once they're over the tol
   once = pack(Pattern([[0, 1, 2]]), boundary).fit(page(4e10, 4e10 + 8.0, 4e10, 4e10 + 8.0)).packing
   expect once.angle_errors[0].is_near(-5.86e-7, 5e-10)
 
-  (corner, twice) = spoiled(once, page(4e10, 4e10 + 9.0, 4e10, 4e10 + 9.0))
+  (corner, twice) = spoiled_fit(once, page(4e10, 4e10 + 9.0, 4e10, 4e10 + 9.0))
   expect corner == 0 and twice.packing.angle_errors[0].is_near(-1.18e-6, 5e-9)
 }
 

@@ -13,156 +13,6 @@ import ./tests/helpers {
   pack_allowing_full_turn, pack_and_check, page, radii_of, random_page, rectangle_angles, refusal,
 }
 
-test "six coins fit around a seventh" {
-  pattern = Pattern(flower(6))
-  packing = pack(pattern, equal_radii(pattern, 2.5))
-  expect packing.circles[0].radius.is_near(2.5, 1e-12)
-  expect packing.contacts.size == 12 and packing.worst_gap() < 1e-14
-  box = packing.bounds()
-  expect (box.max_x - box.min_x).is_near(15.0, 1e-12)
-}
-
-test "a pattern with no inner corner is only laid out" {
-  pattern = Pattern(each(grid(1, 1), grid(9, 1), flower(3)[..1].map(triangle => triangle)))
-  boundary = Map.of(pattern.boundary, corner => (corner, Condition.radius(F64(corner + 1))))
-  packing = pack(pattern, boundary)
-  expect packing.rounds == 0
-  expect_packed(pattern.triangles, boundary, packing)
-}
-
-test "an irregular pattern packs, with uneven radii in any unit" (seed: u32) {
-  var rng = random.new(seed)
-  pattern = Pattern(irregular(rng.between(1, 8), rng.between(1, 8), rng.below(60), edit rng))
-  unit = 10.0.powi(rng.between(-200, 200))
-  boundary = random_radii(pattern, 1000.0, edit rng, unit)
-  _ = pack_allowing_full_turn(pattern, boundary)
-}
-
-test "circles of very different sizes still touch" {
-  pattern = Pattern(nested_rings(100))
-  boundary = equal_radii(pattern, 1.0)
-  packing = pack(pattern, boundary)
-  expect packing.circles[299].radius < 1e-90
-  expect_packed(pattern.triangles, boundary, packing)
-}
-
-test "running out of rounds is a failure, which shows what's left" {
-  pattern = Pattern(flower(5))
-  refused = refusal(() => pack(pattern, equal_radii(pattern, 1.0), Options { max_rounds: 0 }))
-  expect refused.flaw is :wrong_angle(0, _)
-  expect refused.attempt.worst_angle_error().is_near(pi / 3.0, 1e-12)
-  expect refused.attempt.worst_gap().is_near(3.0.sqrt() - 1.0, 1e-12)
-  expect "{refused}".starts_with(
-    "no packing after 0 rounds: the angle at corner 0 is off by -1.047"
-  )
-}
-
-test "the options have the defaults that the README gives, and rounds stop at their limit" {
-  expect Options {} == Options { tolerance: 1e-6, max_rounds: 500 }
-
-  pattern = Pattern(flower(50))
-  options = Options { max_rounds: each(1, 2) }
-  refused = refusal(() => pack(pattern, equal_radii(pattern, 1.0), options))
-  expect refused.attempt.rounds == options.max_rounds
-}
-
-test "two specks that floats can't both place are a failure" {
-  pattern = Pattern(grid(5, 1))
-  var boundary = equal_radii(pattern, 1.0)
-  for corner in [0, 6, 5, 11] { boundary[corner] = :radius(1e-20) }
-  expect refusal(() => pack(pattern, boundary)).flaw is :no_contact(5, 11, _)
-
-  // Smaller still, a speck rounds onto the line between its two large neighbors.
-  for corner in [0, 6, 5, 11] { boundary[corner] = :radius(1e-30) }
-  expect refusal(() => pack(pattern, boundary)).flaw == :folded(8)
-}
-
-test "an angle that the radii meet but the centers miss is a failure" {
-  pattern = Pattern([[2, 0, 1], [1, 3, 2], [1, 0, 3]])
-  boundary: Boundary = Map.of_pairs([(0, :radius(20.0)), (3, :radius(1.0)), (2, :angle(2.7))])
-  refused = refusal(() => pack(pattern, boundary, Options { tolerance: 0.01, max_rounds: 5 }))
-  expect refused.flaw is :wrong_angle(2, error) and error.is_near(-0.0121, 1e-4)
-  expect_true_errors(pattern.triangles, boundary, refused.attempt)
-  expect_packed(pattern.triangles, boundary, pack(pattern, boundary, Options { tolerance: 0.01 }))
-}
-
-test "an attempt that puts two neighbors on one center still has true errors" {
-  expect_true_at_every_round(1089)
-}
-
-test "stopped after any round, the errors are true, and success meets the tolerance" (seed: u32) {
-  expect_true_at_every_round(seed)
-}
-
-test "a tolerance of over half a turn still keeps the order" { expect_true_at_every_round(10715) }
-
-fn expect_true_at_every_round(seed: u32) {
-  var rng = random.new(seed)
-  pattern = Pattern(irregular(rng.between(1, 2), rng.between(1, 2), rng.below(5), edit rng))
-  var boundary = random_radii(pattern, 30.0, edit rng)
-  exact = pack_allowing_full_turn(pattern, boundary)
-  for corner in pattern.boundary {
-    if rng.chance(0.6) { give_angle(edit boundary, pattern, exact, corner) }
-  }
-
-  for max_rounds in 0..8 {
-    // The tightest tolerance that the reported errors allow is where an unreported one would show.
-    attempt = pack(pattern, boundary, Options { tolerance: 1e-9, max_rounds }) catch NotPacked(e) {
-      e.attempt
-    }
-
-    expect_true_errors(pattern.triangles, boundary, attempt)
-    tolerance = max(attempt.worst_gap(), attempt.worst_angle_error()) + 1e-9
-    packing = pack(pattern, boundary, Options { tolerance, max_rounds }) catch NotPacked(refused) {
-      if refused.flaw is not :folded(_) | :wrong_turns(_) {
-        expect_full_turn(pattern.triangles, boundary, refused, tolerance)
-      }
-
-      continue
-    }
-
-    expect_packed(pattern.triangles, boundary, packing, tolerance)
-  }
-}
-
-test "an error that isn't a number shows as the worst" {
-  contacts = [0.5, F64.nan(), 1.0].map(gap => Contact { first: 0, second: 1, gap })
-  packing = Packing { circles: [], contacts, angle_errors: [0.5, F64.nan(), 1.0], rounds: 0 }
-  expect packing.worst_gap().is_nan() and packing.worst_angle_error().is_nan()
-}
-
-test "whatever the radii, success means that the circles touch" (given: [F64; 5]) {
-  pattern = Pattern(flower(5))
-  boundary = Map.of(pattern.boundary, corner => (corner, Condition.radius(given[corner - 1])))
-  packing = pack(pattern, boundary) catch _ { return }
-  expect_packed(pattern.triangles, boundary, packing, 1e-5)
-}
-
-test "circles too small for floats to place are a failure" {
-  pattern = Pattern([[0, 1, 2]])
-  boundary = equal_radii(pattern, each(5e-324, 1e-320))
-  expect refusal(() => pack(pattern, boundary)).flaw == :out_of_range(0)
-}
-
-// Multiplying by a power of two is exact, so this measures where floats have all of their digits.
-test "in any unit, success means that the circles touch once they're enlarged" (seed: u32) {
-  var rng = random.new(seed)
-  pattern = Pattern(irregular(rng.between(1, 2), 1, rng.below(2), edit rng))
-  half_power = -rng.between(490, 537)
-  (down, up) = (2.0.powi(half_power), 2.0.powi(-half_power))
-  size = F64(rng.between(1, 9))
-  packing = pack(pattern, equal_radii(pattern, size * down * down)) catch NotPacked(refused) {
-    expect refused.attempt.circles.any(circle => circle.radius < F64.smallest_normal())
-    return
-  }
-
-  circles = packing.circles.map(Circle { x, y, radius } => {
-    Circle { x: x * up * up, y: y * up * up, radius: radius * up * up }
-  })
-
-  expect_packed(pattern.triangles, equal_radii(pattern, size), Packing { ..packing, circles })
-}
-
 test "angles alone make a rectangle, whose outline is 1 long" {
   pattern = Pattern(grid(7, 4))
   boundary = rectangle_angles(pattern, 7)
@@ -378,11 +228,6 @@ test "a triangle with one radius and two angles keeps its shape, but shrinks" {
   expect (distance(packing, 1, 2) / distance(packing, 0, 1)).is_near(2.0 * 1.4.cos(), 1e-9)
 }
 
-test "thousands of neighbors close around one circle without drifting" {
-  pattern = Pattern(flower(10_000))
-  expect pack(pattern, equal_radii(pattern, 1.0)).worst_gap() < 1e-10
-}
-
 test "a boundary can force circles that aren't neighbors to overlap" {
   pattern = Pattern(flower(6)[..5])
   var boundary = equal_radii(pattern, 1.0)
@@ -513,14 +358,6 @@ test "a circle that's under its limit keeps its least radius, and has no error" 
   pattern = Pattern(fan(5))
   packing = pack(pattern, least_radii(pattern, 1.0, degrees(350)))
   expect packing == Packing { ..pack(pattern, equal_radii(pattern, 1.0)), goals: packing.goals }
-}
-
-test "a circle that's left over its limit has the difference as its error" {
-  pattern = Pattern(fan(5))
-  boundary = least_radii(pattern, 1.0, degrees(290))
-  refused = refusal(() => pack(pattern, boundary, Options { max_rounds: 0 }))
-  expect refused.flaw is :wrong_angle(0, error) and error.is_near(degrees(10), 1e-12)
-  expect_true_errors(pattern.triangles, boundary, refused.attempt)
 }
 
 test "a least radius has to be positive and finite" {

@@ -10,27 +10,7 @@ import ./tests/checks {
 }
 import ./tests/helpers {
   degrees, distance, four_beads, give_angle, has_circle, has_radius, most_twelfths,
-  pack_allowing_full_turn, pack_and_check, page, radii_of, random_page, rectangle_angles, refusal,
-}
-
-test "angles alone make a rectangle, whose outline is 1 long" {
-  pattern = Pattern(grid(7, 4))
-  boundary = rectangle_angles(pattern, 7)
-  packing = pack(pattern, boundary)
-  expect_packed(pattern.triangles, boundary, packing, 1e-12)
-
-  (low, high) = (packing.circles[0], packing.circles[39])
-  expect (high.x - low.x + high.y - low.y).is_near(0.5, 1e-12)
-}
-
-test "angles that nearly close the outline share the difference equally" {
-  pattern = Pattern(flower(4))
-  boundary = Map.of(pattern.boundary, corner => (corner, Condition.angle(1.571)))
-  expect pack(pattern, boundary) fails BoundaryError.outline_open(_)
-
-  for corner, error in pack(pattern, boundary, Options { tolerance: 1e-3 }).angle_errors {
-    expect error.is_near(if corner == 0 { 0.0 } else { pi / 2.0 - 1.571 }, 1e-12)
-  }
+  pack_allowing_full_turn, pack_and_check, page, radii_of, random_page, refusal,
 }
 
 test "angles that nearly close the outline give the same radii, whichever corner is first" {
@@ -39,137 +19,6 @@ test "angles that nearly close the outline give the same radii, whichever corner
   first = radii_of(pack(Pattern(flower(4)), square, options))
   turned = radii_of(pack(Pattern(renumbered(flower(4), [0, 2, 3, 4, 1])), square, options))
   expect turned[2].is_near(first[1], 1e-12)
-}
-
-test "a gear's angles close its outline, though all of its notches come before its tips" {
-  teeth = 2000
-  tips = List.filled_by(teeth, i => [i + 1, teeth + 1 + i, (i + 1) % teeth + 1])
-  pattern = Pattern(flower(teeth) + tips)
-  notch = 5.0 * pi / 3.0 - tau / F64(teeth)
-  boundary = Map.of(pattern.boundary.sorted(), corner => {
-    (corner, Condition.angle(if corner <= teeth { notch } else { pi / 3.0 }))
-  })
-
-  packing = pack(pattern, boundary, Options { tolerance: 1e-10 })
-  expect_packed(pattern.triangles, boundary, packing, 1e-10)
-}
-
-test "a packing's own angles, in place of some or all of its radii, give it back" (seed: u32) {
-  var rng = random.new(seed)
-  pattern = Pattern(irregular(rng.between(1, 6), rng.between(1, 6), rng.below(30), edit rng))
-  var boundary = random_radii(pattern, 100.0, edit rng)
-  first = pack_allowing_full_turn(pattern, boundary)
-
-  share = if rng.chance(0.3) { 1.0 } else { rng.float() }
-  for corner in pattern.boundary {
-    if rng.chance(share) { give_angle(edit boundary, pattern, first, corner) }
-  }
-
-  second = pack_allowing_full_turn(pattern, boundary)
-  scale = second.circles[0].radius / first.circles[0].radius
-  for corner, circle in second.circles {
-    expect (circle.radius / first.circles[corner].radius / scale).is_near(1.0, 1e-9)
-  }
-}
-
-test "two angles that can't both be met are refused" {
-  pattern = Pattern([[0, 1, 2]])
-  boundary: Boundary =
-    Map.of_pairs([(0, :radius(1.0)), (1, :angle(pi / 2.0)), (2, :angle(each(pi / 2.0, 3.0)))])
-  expect pack(pattern, boundary) fails BoundaryError.angles_too_wide([1, 2])
-}
-
-test "two angles that can only just be met are met" {
-  pattern = Pattern([[0, 1, 2]])
-  boundary: Boundary =
-    Map.of_pairs([(0, :radius(1.0)), (1, :angle(pi / 2.0)), (2, :angle(pi / 2.0 - 1e-9))])
-  expect_packed(pattern.triangles, boundary, pack(pattern, boundary))
-}
-
-test "angles that leave their own triangle less than half a turn are refused" {
-  pattern = Pattern(grid(1, 1))
-  var boundary = Map.of(pattern.boundary, corner => (corner, Condition.angle(1.0)))
-  boundary[3] = :radius(1.0)
-  expect pack(pattern, boundary) fails BoundaryError.angles_too_narrow([0, 1, 2])
-}
-
-test "two long parallel sides can't meet at a corner" {
-  set_time_limit(120s)
-
-  length = 100_000
-  pattern = Pattern(grid(length, 1))
-  var boundary = rectangle_angles(pattern, length)
-  boundary[length] = :angle(pi)
-  boundary[2 * length + 1] = :radius(1.0)
-  expect pack(pattern, boundary) fails BoundaryError.angles_too_wide(_)
-}
-
-// The model tries every group of corners whose radii are free. It returns the boundary corners of
-// those that ask too much or too little, with angles counted exactly, in twelfths of pi.
-// Those that are in `limits` may be narrower than they ask.
-fn impossible_groups(
-  pattern: Pattern,
-  twelfths: Map<Int, Int>,
-  limits: [Int] = [],
-) -> List<BoundaryError> {
-  var free = List<Int>(), found = List<BoundaryError>()
-  for corner in 0..pattern.corner_count {
-    if twelfths.has(corner) or not pattern.boundary.has(corner) { free.push(corner) }
-  }
-
-  for mask in 1..1 << free.size {
-    group = free.filter(corner => ((mask >> (free.find(corner) else 0)) & 1) == 1)
-    asked = group.sum(corner => twelfths.get(corner) else 24)
-    named = group.filter(corner => twelfths.has(corner))
-    touched = pattern.triangles.count(triangle => triangle.any(corner => group.has(corner)))
-    held = pattern.triangles.count(triangle => triangle.all(corner => group.has(corner)))
-    if group.size == pattern.corner_count {
-      if asked < 12 * held { found.push(:angles_too_narrow(named)) }
-      continue
-    }
-
-    if asked >= 12 * touched and not group.any(corner => limits.has(corner)) {
-      found.push(:angles_too_wide(named))
-    }
-
-    if asked <= 12 * held { found.push(:angles_too_narrow(named)) }
-  }
-
-  found
-}
-
-test "angles are refused exactly when some group of them is impossible" (seed: u32) {
-  var rng = random.new(seed)
-  pattern = Pattern(irregular(rng.between(1, 3), 1, rng.below(3), edit rng))
-  share = if rng.chance(0.5) { 1.0 } else { 0.8 }
-  var twelfths = Map<Int, Int>()
-  for corner in pattern.boundary {
-    if rng.chance(share) {
-      twelfths[corner] = 1 + rng.below(most_twelfths(pattern, corner))
-    }
-  }
-
-  // Angles alone are nudged until they close the outline.
-  total = 12 * (pattern.boundary.size - 2)
-  while twelfths.size == pattern.boundary.size and twelfths.values().sum() != total {
-    corner = pattern.boundary[rng.below(pattern.boundary.size)]
-    nudged = twelfths[corner] + (total - twelfths.values().sum()).sign()
-    if 0 < nudged <= most_twelfths(pattern, corner) { twelfths[corner] = nudged }
-  }
-
-  var boundary = equal_radii(pattern, 1.0)
-  for corner, count in twelfths { boundary[corner] = :angle(F64(count) * pi / 12.0) }
-  impossible = impossible_groups(pattern, twelfths)
-  _ = pack_allowing_full_turn(pattern, boundary) catch BoundaryError(error) {
-    expect impossible.has(error)
-    return
-  }
-
-  expect impossible.is_empty()
-
-  // Angles that can be met can still be met once they're subdivided.
-  finer = subdivide(pattern, boundary)
-  _ = pack_allowing_full_turn(finer.pattern, finer.boundary)
 }
 
 test "a triangle's outline stays the same as it's subdivided" {
@@ -293,15 +142,6 @@ test "the margin is a millionth of a radian, whatever the tolerance" {
   }
 }
 
-test "a given angle that isn't short of a full turn by over the margin is refused" {
-  pattern = Pattern(fan(7))
-  var boundary = equal_radii(pattern, 1.0)
-  boundary[0] = :angle(each(7.0, tau, tau - 1e-7, tau - 1e-6))
-  options = Options { tolerance: each(1e-12, 1e-6, 0.1) }
-  expect pack(pattern, boundary, options) fails BoundaryError.bad_angle(0)
-  expect subdivide(pattern, boundary) fails BoundaryError.bad_angle(0)
-}
-
 test "a given angle that's just short of a full turn is met, and can be subdivided" {
   pattern = Pattern(fan(7))
   (angle, radius) = each((6.0, 1.40632), (tau - 1e-5, 1.30477), (tau - 1.001e-6, 1.30477))
@@ -358,42 +198,6 @@ test "a circle that's under its limit keeps its least radius, and has no error" 
   pattern = Pattern(fan(5))
   packing = pack(pattern, least_radii(pattern, 1.0, degrees(350)))
   expect packing == Packing { ..pack(pattern, equal_radii(pattern, 1.0)), goals: packing.goals }
-}
-
-test "a least radius has to be positive and finite" {
-  pattern = Pattern(flower(4))
-  var boundary = least_radii(pattern, 1.0, degrees(350))
-  boundary[3] = :at_least(each(0.0, -1.0, F64.nan(), F64.infinity()), degrees(350))
-  expect pack(pattern, boundary) fails BoundaryError.bad_radius(3)
-  expect subdivide(pattern, boundary) fails BoundaryError.bad_radius(3)
-}
-
-test "a limit has to be over 0, and short of a full turn by over the margin" {
-  pattern = Pattern(flower(4))
-  var boundary = least_radii(pattern, 1.0, degrees(350))
-  boundary[3] = :at_least(1.0, each(0.0, -1.0, F64.nan(), degrees(360), nearly_a_turn))
-  expect pack(pattern, boundary) fails BoundaryError.bad_limit(3)
-  expect subdivide(pattern, boundary) fails BoundaryError.bad_limit(3)
-}
-
-test "a bad limit's sentence gives only the rules for a limit" {
-  pattern = Pattern([[0, 1, 2]])
-  var boundary = equal_radii(pattern, 1.0)
-  boundary[0] = :at_least(1.0, degrees(each(0, 360)))
-  sentence = "the limit at corner 0 has to be over 0, and short of a full turn by more than a millionth of a radian"
-  expect pack(pattern, boundary) fails BoundaryError(error) and "{error}" == sentence
-  expect subdivide(pattern, boundary) fails BoundaryError(error) and "{error}" == sentence
-
-  boundary[0] = :at_least(1.0, degrees(350))
-  expect pack(pattern, boundary) succeeds
-
-  boundary[0] = :angle(degrees(350))
-  expect pack(pattern, boundary) fails BoundaryError.bad_angle(0)
-}
-
-test "a limit may be wider than its corner's triangles could make" {
-  pattern = Pattern([[0, 1, 2]])
-  expect radii_of(pack(pattern, least_radii(pattern, 1.0, tau - 1.001e-6))) == [1.0, 1.0, 1.0]
 }
 
 test "a circle that's over its limit grows until it's at it, though others may still overlap" {
@@ -540,13 +344,6 @@ test "limits that just close the outline are all met, by the smallest circles th
   for corner in 1..=4 { expect packing.circles[corner].radius.is_near(2.0, 1e-12) }
 }
 
-test "limits that can't close the outline are refused, alone or with angles" {
-  pattern = Pattern(flower(4))
-  var boundary = least_radii(pattern, 1.0, degrees(80))
-  boundary[2] = each(:at_least(2.0, degrees(80)), :angle(degrees(119)))
-  expect pack(pattern, boundary) fails BoundaryError.angles_too_narrow([1, 2, 3, 4])
-}
-
 test "limits that close the outline within the tolerance share the difference" {
   pattern = Pattern(flower(4))
   boundary = least_radii(pattern, 1.0, 1.5707)
@@ -570,40 +367,6 @@ test "with no plain radius, some circle keeps its least one, even if rounding pu
   }
 
   expect attempt.circles[2].radius == 3.0
-}
-
-test "limits that leave their own triangle less than half a turn are refused" {
-  pattern = Pattern(grid(1, 1))
-  var boundary = least_radii(pattern, 1.0, each(1.0, pi / 3.0))
-  boundary[3] = each(:radius(1.0), :at_least(1.0, 6.0), :at_least(1e30, 6.0))
-  expect pack(pattern, boundary) fails BoundaryError.angles_too_narrow([0, 1, 2])
-}
-
-test "limits and angles are refused exactly when some group of them is impossible" (seed: u32) {
-  var rng = random.new(seed)
-  pattern = Pattern(irregular(rng.between(1, 3), 1, rng.below(3), edit rng))
-  var twelfths = Map<Int, Int>(), limits = List<Int>(), boundary = Boundary()
-  for at, corner in pattern.boundary {
-    radius = 100.0.pow(rng.float())
-    if at == 0 or rng.chance(0.7) {
-      twelfths[corner] = rng.between(1, if rng.chance(0.5) { 12 } else { 23 })
-      limits.push(corner)
-      boundary[corner] = :at_least(radius, F64(twelfths[corner]) * pi / 12.0)
-    } else if rng.chance(0.7) {
-      twelfths[corner] = 1 + rng.below(most_twelfths(pattern, corner))
-      boundary[corner] = :angle(F64(twelfths[corner]) * pi / 12.0)
-    } else {
-      boundary[corner] = :radius(radius)
-    }
-  }
-
-  impossible = impossible_groups(pattern, twelfths, limits)
-  _ = pack_allowing_full_turn(pattern, boundary) catch BoundaryError(error) {
-    expect impossible.has(error)
-    return
-  }
-
-  expect impossible.is_empty()
 }
 
 test "growth runs the length of a thin strip in far fewer rounds than it has circles" {

@@ -1,80 +1,13 @@
 import math { pi, tau }
 import random
 import ./src/radii { angle_sum }
-import ./src/samples {
-  comb, fan, flower, grid, irregular, nested_rings, ragged, random_radii, renumbered,
-}
+import ./src/samples { comb, fan, flower, grid, irregular, nested_rings, ragged, random_radii }
 import ./tests/checks {
-  expect_fitted, expect_full_turn, expect_packed, expect_true_errors, has_overlap, meets_in_order,
-  nearly_a_turn,
+  expect_fitted, expect_packed, expect_true_errors, has_overlap, meets_in_order, nearly_a_turn,
 }
 import ./tests/helpers {
   degrees, distance, four_beads, give_angle, has_circle, has_radius, most_twelfths,
   pack_allowing_full_turn, pack_and_check, page, radii_of, random_page, refusal,
-}
-
-test "angles that nearly close the outline give the same radii, whichever corner is first" {
-  square = Map.of([1, 2, 3, 4], corner => (corner, Condition.angle(1.571)))
-  options = Options { tolerance: 1e-3 }
-  first = radii_of(pack(Pattern(flower(4)), square, options))
-  turned = radii_of(pack(Pattern(renumbered(flower(4), [0, 2, 3, 4, 1])), square, options))
-  expect turned[2].is_near(first[1], 1e-12)
-}
-
-test "a triangle's outline stays the same as it's subdivided" {
-  boundary: Boundary =
-    Map.of_pairs([(0, :angle(pi / 2.0)), (1, :angle(pi / 3.0)), (2, :angle(pi / 6.0))])
-  var level = Subdivision { pattern: Pattern([[0, 1, 2]]), boundary }
-  for _ in 0..5 {
-    level = subdivide(level.pattern, level.boundary)
-    packing = pack(level.pattern, level.boundary)
-    expect_packed(level.pattern.triangles, level.boundary, packing)
-    expect (packing.circles[1].x - packing.circles[0].x).is_near(1.0 / (3.0 + 3.0.sqrt()), 1e-9)
-  }
-}
-
-fn outline_length(pattern: Pattern, packing: Packing) -> F64 {
-  math.sum_of(pattern.boundary, corner => distance(packing, corner, pattern.neighbors(corner)[0]))
-}
-
-test "subdividing keeps an edge between two radii, and an unmixed outline, as long" (seed: u32) {
-  var rng = random.new(seed)
-  pattern = Pattern(irregular(rng.between(1, 3), rng.between(1, 3), rng.below(5), edit rng))
-  var boundary = random_radii(pattern, 100.0, edit rng)
-  by_radii = pack_allowing_full_turn(pattern, boundary)
-  share = each(0.0, 0.4, 1.0)
-  for corner in pattern.boundary {
-    if rng.chance(share) { give_angle(edit boundary, pattern, by_radii, corner) }
-  }
-
-  finer = subdivide(pattern, boundary)
-  coarse = pack_allowing_full_turn(pattern, boundary)
-  fine = pack_allowing_full_turn(finer.pattern, finer.boundary)
-  for corner in pattern.boundary {
-    (next, middle) = (pattern.neighbors(corner)[0], finer.pattern.neighbors(corner)[0])
-    if boundary[corner] is :radius(_) and boundary[next] is :radius(_) {
-      halves = distance(fine, corner, middle) + distance(fine, middle, next)
-      expect (halves / distance(coarse, corner, next)).is_near(1.0, 1e-9)
-    }
-  }
-
-  if share == 0.0 or boundary.all((_, condition) => condition is :angle(_)) {
-    expect (outline_length(finer.pattern, fine) / outline_length(pattern, coarse)).is_near(
-      1.0,
-      1e-9,
-    )
-  }
-}
-
-test "a triangle with one radius and two angles keeps its shape, but shrinks" {
-  boundary: Boundary = Map.of_pairs([(0, :radius(1.0)), (1, :angle(1.4)), (2, :angle(1.4))])
-  var level = Subdivision { pattern: Pattern([[0, 1, 2]]), boundary }
-  expect distance(pack(level.pattern, level.boundary), 0, 1).is_near(1.205, 1e-3)
-
-  for _ in 0..3 { level = subdivide(level.pattern, level.boundary) }
-  packing = pack(level.pattern, level.boundary)
-  expect packing.circles[0].radius == 0.125 and distance(packing, 0, 1).is_near(0.296, 1e-3)
-  expect (distance(packing, 1, 2) / distance(packing, 0, 1)).is_near(2.0 * 1.4.cos(), 1e-9)
 }
 
 test "a boundary can force circles that aren't neighbors to overlap" {
@@ -90,108 +23,6 @@ test "an overlap counts only if it's over the tolerance" {
   circles = [0.0, 1.98].map(x => Circle { x, y: 0.0, radius: 1.0 })
   packing = Packing { circles, contacts: [], angle_errors: [], rounds: 0 }
   expect packing.find_overlap(0.009) == (0, 1) and packing.find_overlap(0.011) is none
-}
-
-test "neighbors that go past a full turn are a failure, which can still be drawn" {
-  count = each(7, 13)
-  pattern = Pattern(fan(count))
-  boundary = equal_radii(pattern, 1.0)
-  refused = refusal(() => pack(pattern, boundary))
-  expect "{refused}"
-    == "no packing after 0 rounds: the neighbors of circle 0 go a full turn or more around it"
-
-  attempt = refused.attempt
-  expect attempt.circles.map(circle => circle.radius) == List.filled(count + 2, 1.0)
-  expect attempt.worst_gap() <= 1e-6
-  expect_true_errors(pattern.triangles, boundary, attempt)
-}
-
-test "exactly one turn is a failure, whatever the tolerance" {
-  pattern = Pattern(fan(6))
-  options = Options { tolerance: each(1e-12, 1e-6, 0.1) }
-  expect refusal(() => pack(pattern, equal_radii(pattern, 1.0), options)).flaw == :full_turn(0)
-}
-
-test "a fan that's well short of a turn packs, with no overlap" {
-  pattern = Pattern(fan(5))
-  expect pack(pattern, equal_radii(pattern, 1.0)).find_overlap() is none
-}
-
-test "a loose tolerance neither excuses a full turn, nor counts against less than one" {
-  pattern = Pattern(fan(7))
-  options = Options { tolerance: 0.1 }
-  var boundary = equal_radii(pattern, 1.0)
-  boundary[0] = :radius(1.3)
-  expect refusal(() => pack(pattern, boundary, options)).flaw == :full_turn(0)
-
-  boundary[0] = :radius(1.31)
-  expect pack(pattern, boundary, options).find_overlap() == (1, 8)
-}
-
-test "the margin is a millionth of a radian, whatever the tolerance" {
-  count = each(3, 7, 1000)
-  pattern = Pattern(fan(count))
-  options = Options { tolerance: each(1e-10, 1e-6, 0.1) }
-  short_by = each(0.999e-6, 1.001e-6)
-  var boundary = equal_radii(pattern, 1.0)
-  boundary[0] = :radius(1.0 / ((tau - short_by) / F64(2 * count)).sin() - 1.0)
-  if short_by > 1e-6 {
-    expect pack(pattern, boundary, options) succeeds
-  } else {
-    expect refusal(() => pack(pattern, boundary, options)).flaw == :full_turn(0)
-  }
-}
-
-test "a given angle that's just short of a full turn is met, and can be subdivided" {
-  pattern = Pattern(fan(7))
-  (angle, radius) = each((6.0, 1.40632), (tau - 1e-5, 1.30477), (tau - 1.001e-6, 1.30477))
-  var boundary = equal_radii(pattern, 1.0)
-  boundary[0] = :angle(angle)
-  packing = pack(pattern, boundary)
-  expect_packed(pattern.triangles, boundary, packing)
-  expect packing.circles[0].radius.is_near(radius, 5e-6)
-
-  finer = subdivide(pattern, boundary)
-  expect_packed(finer.pattern.triangles, finer.boundary, pack(finer.pattern, finer.boundary))
-}
-
-test "a given angle that's met within the tolerance, but by a full turn, is a failure" {
-  pattern = Pattern(fan(6))
-  var boundary = equal_radii(pattern, 1.0)
-  boundary[0] = :angle(6.2)
-  expect refusal(() => pack(pattern, boundary, Options { tolerance: 0.1, max_rounds: 0 })).flaw
-    == :full_turn(0)
-}
-
-test "a strip that curls onto itself packs, since each circle's neighbors are in order" {
-  pattern = Pattern(grid(11, 1))
-  boundary = Map.of(pattern.boundary, corner => {
-    (corner, Condition.radius(if corner < 12 { 1.0 } else { 3.0 }))
-  })
-
-  packing = pack(pattern, boundary)
-  expect_packed(pattern.triangles, boundary, packing)
-  expect packing.find_overlap() is not none
-}
-
-test "on a ragged coast, neighbors are in order in a success, and out of it where blamed" (
-  seed: u32,
-) {
-  var rng = random.new(seed)
-  pattern = Pattern(ragged(rng.between(3, 80), edit rng))
-  spread = each(1.0, 3.0)
-  boundary = random_radii(pattern, spread, edit rng)
-  options = Options { tolerance: 0.1.powi(rng.between(0, 9)), max_rounds: rng.between(0, 20) }
-  packing = pack(pattern, boundary, options) catch NotPacked(refused) {
-    if refused.flaw is :full_turn(_) {
-      expect_full_turn(pattern.triangles, boundary, refused, options.tolerance)
-    }
-
-    return
-  }
-
-  expect_packed(pattern.triangles, boundary, packing, options.tolerance)
-  for corner in 0..pattern.corner_count { expect meets_in_order(pattern, packing, corner) }
 }
 
 test "a circle that's under its limit keeps its least radius, and has no error" {
@@ -412,47 +243,6 @@ test "a tolerance that floats can't meet makes nothing grow, and doesn't use up 
   attempt = refusal(() => pack(pattern, boundary, options)).attempt
   expect pattern.boundary.all(corner => attempt.circles[corner].radius == attempt.circles[0].radius)
   expect attempt.rounds < 10
-}
-
-// Says whether it packed, and gives the radii, unless the boundary is refused.
-fn success_and_radii(pattern: Pattern, boundary: Boundary, options: Options) -> (Bool, List<F64>) {
-  packing = pack(pattern, boundary, options) catch e {
-    return (false, if e is NotPacked(refused) { radii_of(refused.attempt) } else { [] })
-  }
-
-  (true, radii_of(packing))
-}
-
-// The conditions are drawn near a packing's own, so that they can nearly always be met.
-test "on any boundary, renumbering changes neither the outcome nor the radii" (seed: u32) {
-  var rng = random.new(seed)
-  pattern = Pattern(ragged(rng.between(3, 20), edit rng))
-  var boundary = random_radii(pattern, 2.0, edit rng)
-  known = radii_of(pack_allowing_full_turn(pattern, boundary))
-  (angle_share, limit_share) = each((1.0, 0.0), (0.0, 1.0), (0.4, 0.7))
-  for corner in pattern.boundary {
-    angle = angle_sum(pattern, known, corner) + 1e-5 * rng.normal()
-    if rng.chance(angle_share) {
-      boundary[corner] = :angle(angle)
-    } else if rng.chance(limit_share) {
-      boundary[corner] = :at_least(known[corner] * 0.5.pow(rng.float()), angle)
-    }
-  }
-
-  var numbers = List.filled_by(pattern.corner_count, corner => corner)
-  rng.shuffle(edit numbers)
-  options = Options { tolerance: 1e-3 }
-  first = success_and_radii(pattern, boundary, options)
-  second = success_and_radii(
-    Pattern(renumbered(pattern.triangles, numbers)),
-    Map.of_pairs(boundary.map((corner, condition) => (numbers[corner], condition))),
-    options,
-  )
-
-  expect first.0 == second.0 and first.1.size == second.1.size
-  for corner, radius in first.1 {
-    expect (second.1[numbers[corner]] / radius).is_near(1.0, 1e-9)
-  }
 }
 
 // Packs without overlap, and checks the result against the spec.

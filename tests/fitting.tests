@@ -1,14 +1,14 @@
 // A fitted packing fills its rectangle and is centered there, with one factor for every length.
 import circles {
   Boundary, Bounds, Circle, Condition, FitError, Fitted, Options, Packing, Pattern, equal_radii,
-  least_radii, pack, pack_without_overlap,
+  least_radii, pack, pack_without_overlap, subdivide,
 }
 import math { pi }
 import random
 import /src/samples { fan, flower, ragged, random_radii }
 import ./checks { expect_fitted, has_overlap }
 import ./helpers {
-  degrees, four_beads, has_circle, pack_allowing_full_turn, page, random_page, refusal,
+  degrees, four_beads, has_circle, has_radius, pack_allowing_full_turn, page, random_page, refusal,
 }
 
 test "fitting enlarges a packing and centers it, and leaves the first as it was" {
@@ -60,6 +60,18 @@ test "a packing without overlap is fitted" {
   expect has_circle(packing, 0, 105.0, 148.5, 42.41396)
     and has_circle(packing, 1, 173.70698, 148.5, 26.29302)
   expect not has_overlap(packing, 1e-6)
+}
+
+test "a pattern is subdivided, packed without overlap and fitted to a page" {
+  pattern = Pattern(fan(7))
+  finer = subdivide(pattern, least_radii(pattern, 1.0, degrees(350)))
+  found = pack_without_overlap(finer.pattern, finer.boundary)
+  expect found.packing.circles.size == 24
+  expect found.boundary == least_radii(finer.pattern, 0.5, degrees(315))
+  expect has_radius(found.packing, 0, 0.90347) and found.packing.circles[1].radius == 0.5
+
+  Fitted { packing, factor } = found.packing.fit(page(10.0, 200.0, 10.0, 287.0))
+  expect factor.is_near(32.02649, 5e-6) and has_circle(packing, 0, 107.87401, 148.06871, 28.93506)
 }
 
 test "a failed attempt is fitted with the gaps and overlaps that it had" {
@@ -132,6 +144,15 @@ test "circles that floats can't measure aren't fitted" {
 
   packing = Packing { circles, contacts: [], angle_errors: [], rounds: 0 }
   expect packing.fit(page(0.0, 1e-20, 0.0, 1e-20)) fails :out_of_range
+}
+
+test "circles that are too small for a float are neither packed nor fitted, and each failure says so" {
+  pattern = Pattern([[0, 1, 2]])
+  refused = refusal(() => pack(pattern, equal_radii(pattern, 1e-320)))
+  expect "{refused}" == "no packing after 0 rounds: circle 0 is too large or too small for a float"
+  expect refused.attempt.fit(page(0.0, 1.0, 0.0, 1.0)) fails FitError(error)
+    and "{error}"
+      == "the circles, or the factor that would fit them, are too large or too small for a float"
 }
 
 fn Packing.has_bounds(self, rounded: Bounds) -> Bool {

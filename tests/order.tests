@@ -1,11 +1,23 @@
 // In a success, each circle's neighbors are in the given order, and go less than once around a
 // boundary circle. A corner that's blamed for a full turn really has one.
-import circles { Condition, NotPacked, Options, Pattern, equal_radii, pack, subdivide }
+import circles { Boundary, Condition, NotPacked, Options, Pattern, equal_radii, pack, subdivide }
 import math { tau }
 import random
 import /src/samples { fan, grid, ragged, random_radii }
 import ./checks { expect_full_turn, expect_packed, expect_true_errors, meets_in_order }
-import ./helpers { refusal }
+import ./helpers { has_circle, refusal }
+
+test "a triangle that's listed the other way around gives the mirror image" {
+  boundary: Boundary = Map.of_pairs([(0, :radius(1.0)), (1, :radius(2.0)), (2, :radius(3.0))])
+  mirrored = pack(Pattern([[0, 2, 1]]), boundary)
+  expect has_circle(mirrored, 0, 0.0, 0.0, 1.0)
+    and has_circle(mirrored, 1, 0.0, 3.0, 2.0)
+    and has_circle(mirrored, 2, 4.0, 0.0, 3.0)
+
+  for corner, circle in pack(Pattern([[0, 1, 2]]), boundary).circles {
+    expect has_circle(mirrored, corner, circle.y, circle.x, circle.radius)
+  }
+}
 
 test "a fan that's well short of a turn packs, with no overlap" {
   pattern = Pattern(fan(5))

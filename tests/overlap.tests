@@ -60,6 +60,14 @@ test "a boundary that gives no overlap is used as it is" {
   expect found.boundary == boundary and radii_of(found.packing) == List.filled(7, 1.0)
 }
 
+test "without overlap, a boundary of angles alone comes back unchanged" {
+  pattern = Pattern(flower(4))
+  square = Map.of(pattern.boundary, corner => (corner, Condition.angle(degrees(90))))
+  Separated { packing, boundary } = separate_and_check(pattern, square)
+  expect boundary == square and has_radius(packing, 0, 0.05178)
+  for corner in 1..=4 { expect has_radius(packing, corner, 0.125) }
+}
+
 test "without overlap, limits are lowered until a fan's two ends only touch" {
   pattern = Pattern(fan(7))
   Separated { packing, boundary } =
@@ -148,6 +156,14 @@ test "a failure only gives a step if a lower limit was tried" {
     == "no packing after 0 rounds: {flaw}; with the limits lowered to 180 degrees, {flaw}"
   expect lowered.lowest_try
     == LowestTry { step: degrees(180), flaw: :full_turn(0), size_ratio: 1.0 }
+}
+
+test "the limit on rounds applies to the lowest try too" {
+  pattern = Pattern(flower(5))
+  boundary = least_radii(pattern, 1.0, degrees(350))
+  refused = refusal(() => pack_without_overlap(pattern, boundary, Options { max_rounds: 0 }))
+  expect refused.flaw is :wrong_angle(0, error) and error.is_near(-1.04720, 5e-6)
+  expect refused.lowest_try == LowestTry { step: degrees(180), flaw: refused.flaw, size_ratio: 1.0 }
 }
 
 // The other angles leave 200 degrees for corner 4.

@@ -1,14 +1,46 @@
 // A boundary is refused exactly when a condition is out of range, or some can't be met together.
-// The tests of each condition's range, and of patterns, go on in src/boundary.tests and
-// src/pattern.tests.
+// There's more on ranges in src/boundary.tests, and on refused patterns in src/pattern.tests.
 import circles {
-  Boundary, BoundaryError, Condition, Options, Pattern, equal_radii, least_radii, pack, subdivide,
+  Boundary, BoundaryError, Condition, Options, Pattern, PatternError, equal_radii, least_radii,
+  pack, subdivide,
 }
 import math { pi, tau }
 import random
 import /src/samples { fan, flower, grid, irregular }
 import ./checks { nearly_a_turn }
 import ./helpers { degrees, most_twelfths, pack_allowing_full_turn, radii_of, rectangle_angles }
+
+test "a refused pattern prints as a sentence" {
+  expect Pattern([]) fails PatternError(error) and "{error}" == "the pattern has no triangles"
+  expect Pattern(flower(3) + [[1, 3, 2]]) fails PatternError(error)
+    and "{error}" == "the triangles form a closed surface, with no boundary"
+}
+
+test "a refused boundary prints as a sentence" {
+  triangle = Pattern([[0, 1, 2]])
+  (one, right) = (Condition.radius(1.0), Condition.angle(degrees(90)))
+  expect sentence_for(triangle, by_corner([one, one])) == "boundary corner 2 has no condition"
+  expect sentence_for(triangle, by_corner([one, :radius(0.0), one]))
+    == "the radius at corner 1 isn't positive and finite"
+  expect sentence_for(triangle, by_corner([one, right, right]))
+    == "no radii can make the angles at corners [1, 2] that wide together"
+
+  square = Pattern(flower(4))
+  expect sentence_for(square, by_corner([one; 5]))
+    == "corner 0 has a condition, but isn't on the boundary"
+  expect sentence_for(square, least_radii(square, 1.0, degrees(80)))
+    == "no radii can make the angles at corners [1, 2, 3, 4] that narrow together"
+}
+
+fn sentence_for(pattern: Pattern, boundary: Boundary) -> Text {
+  _ = pack(pattern, boundary) catch BoundaryError(error) { return "{error}" }
+  panic("it packed")
+}
+
+// Gives these conditions to corners 0, 1 and so on.
+fn by_corner(conditions: [Condition]) -> Boundary {
+  Map.of_pairs(List.filled_by(conditions.size, corner => (corner, conditions[corner])))
+}
 
 test "a given angle that isn't short of a full turn by over the margin is refused" {
   pattern = Pattern(fan(7))

@@ -1,11 +1,13 @@
 // What a packing keeps when its pattern is subdivided. The finer pattern and its boundary are
 // tested in src/subdivision.tests.
-import circles { Boundary, Packing, Pattern, Subdivision, pack, subdivide }
+import circles {
+  Boundary, BoundaryError, Condition, Packing, Pattern, Subdivision, pack, subdivide,
+}
 import math { pi }
 import random
-import /src/samples { irregular, random_radii }
+import /src/samples { flower, irregular, random_radii }
 import ./checks { expect_packed }
-import ./helpers { distance, give_angle, pack_allowing_full_turn }
+import ./helpers { degrees, distance, give_angle, pack_allowing_full_turn }
 
 test "a triangle's outline stays the same as it's subdivided" {
   boundary: Boundary =
@@ -28,6 +30,14 @@ test "a triangle with one radius and two angles keeps its shape, but shrinks" {
   packing = pack(level.pattern, level.boundary)
   expect packing.circles[0].radius == 0.125 and distance(packing, 0, 1).is_near(0.296, 1e-3)
   expect (distance(packing, 1, 2) / distance(packing, 0, 1)).is_near(2.0 * 1.4.cos(), 1e-9)
+}
+
+test "angles that leave the outline open are subdivided, and only refused when they're packed" {
+  pattern = Pattern(flower(4))
+  boundary = Map.of(pattern.boundary, corner => (corner, Condition.angle(degrees(80))))
+  finer = subdivide(pattern, boundary)
+  expect pack(finer.pattern, finer.boundary) fails BoundaryError.outline_open(excess)
+    and excess.is_near(-0.69813, 5e-6)
 }
 
 test "subdividing keeps an edge between two radii, and an unmixed outline, as long" (seed: u32) {

@@ -276,8 +276,8 @@ pub spec fn keeps_limits(
 pub spec fn is_true_report(packing: Packing, pattern: Pattern, boundary: Boundary) -> Bool {
   circles = packing.circles
   circles.size == pattern.corner_count
-    and radii.keeps_given(boundary, circles.map(circle => circle.radius))
-    and radii.keeps_least(boundary, circles.map(circle => circle.radius))
+    and boundaries.keeps_given(boundary, circles.map(circle => circle.radius))
+    and boundaries.keeps_least(boundary, circles.map(circle => circle.radius))
     and patterns.are_edges_of(
       packing.contacts.map(contact => (contact.first, contact.second)),
       pattern.triangles,
@@ -313,8 +313,8 @@ pub fn pack_without_overlap(
 
   // So no circle is under the least radius that was given, and the plain radii are unchanged.
   claim if succeeds {
-    radii.keeps_least(boundary, result.packing.circles.map(circle => circle.radius))
-      and radii.keeps_given(boundary, result.packing.circles.map(circle => circle.radius))
+    boundaries.keeps_least(boundary, result.packing.circles.map(circle => circle.radius))
+      and boundaries.keeps_given(boundary, result.packing.circles.map(circle => circle.radius))
   }
 
   // A failure is about the given boundary, and is true of it.

@@ -116,6 +116,20 @@ pub spec fn have_angles_or_limits(boundary: Boundary, corners: [Int]) -> Bool {
   every corner in corners { boundary.get(corner) is some(:angle(_) | :at_least(_, _)) }
 }
 
+// Says that each plain radius is just as it was given.
+pub spec fn keeps_given(boundary: Boundary, radii: [F64]) -> Bool {
+  every corner, condition in boundary {
+    if condition is :radius(given) { 0 <= corner < radii.size and identical(radii[corner], given) }
+  }
+}
+
+// Says that no circle is under its least radius.
+pub spec fn keeps_least(boundary: Boundary, radii: [F64]) -> Bool {
+  every corner, condition in boundary {
+    if condition is :at_least(least, _) { 0 <= corner < radii.size and radii[corner] >= least }
+  }
+}
+
 // Gives every corner on the boundary the same radius.
 pub fn equal_radii(pattern: Pattern, radius: F64) -> Boundary {
   Map.of(pattern.boundary, corner => (corner, Condition.radius(radius)))

@@ -6,8 +6,8 @@
 // steps, whatever the shape and its numbering, since no step has to decide which circles grow.
 
 import math
+import ./newton { newton_matrix, target_errors }
 import ./pattern { Pattern }
-import ./radii { newton_matrix, target_errors }
 
 // If it takes more steps than this, the limits are impossible, or floats can't hold the answer.
 const max_steps = 100

@@ -11,10 +11,11 @@
 // if it goes on for long, a forecast takes over.
 
 import math
-import ./boundary { Boundary, excess_angle }
+import ./angles { angle_sum, sensitivity }
+import ./boundary { Boundary, excess_angle, keeps_given, keeps_least }
 import ./forecast { forecast }
+import ./newton { newton_matrix }
 import ./pattern { Pattern }
-import ./radii { angle_sum, keeps_given, keeps_least, newton_matrix, sensitivity }
 
 // An angle that's over its limit by no more than this is only over by rounding.
 const rounding = 1e-12

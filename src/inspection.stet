@@ -1,10 +1,10 @@
 // Measures finished circles against what was asked for. This alone decides whether packing worked.
 
 import math { pi, tau }
+import ./angles { angle_sum, fan_angle }
 import ./boundary { Boundary, angle_limit, fits, is_short_of_a_turn }
 import ./layout { Circle }
 import ./pattern { Pattern, Triangle, has_side }
-import ./radii { angle_sum, fan_angle }
 import ./total { Total }
 
 // A place where circles fall short of being a packing.

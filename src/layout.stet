@@ -1,8 +1,8 @@
 // Finds where each circle goes, once the radii are known.
 
 import math { pi, tau }
+import ./angles { angle }
 import ./pattern { Pattern }
-import ./radii { angle }
 import ./total { Total }
 
 pub data Circle { x: F64, y: F64, radius: F64 }

@@ -6,16 +6,13 @@
 
 import math { tau }
 import ./boundary {
-  Boundary, BoundaryError, blames_given_angles, excess_angle, fits, has_only_angles,
+  Boundary, BoundaryError, blames_given_angles, excess_angle, fits, has_only_angles, keeps_given,
+  keeps_least,
 }
 import ./growth { Growth, holds_given }
-import ./linear { Link, Matrix }
+import ./newton { newton_matrix, target_errors }
 import ./obstruction { check_angles }
 import ./pattern { Pattern }
-import ./total { Total }
-
-// No round changes a radius's logarithm by more than this.
-const longest_step = 4.0
 
 // A step that still doesn't help after this many halvings is lost in rounding.
 const max_halvings = 20
@@ -30,18 +27,6 @@ pub data Settled { radii: List<F64>, rounds: Int }
 
 // Radii, and how far they make each corner's angle exceed its target.
 type Trial { radii: List<F64>, errors: List<F64>, typical_error: F64 }
-
-pub spec fn keeps_given(boundary: Boundary, radii: [F64]) -> Bool {
-  every corner, condition in boundary {
-    if condition is :radius(given) { 0 <= corner < radii.size and identical(radii[corner], given) }
-  }
-}
-
-pub spec fn keeps_least(boundary: Boundary, radii: [F64]) -> Bool {
-  every corner, condition in boundary {
-    if condition is :at_least(least, _) { 0 <= corner < radii.size and radii[corner] >= least }
-  }
-}
 
 // Returns the radii once they stop improving, or after `max_rounds`. The caller has to judge them.
 //
@@ -130,35 +115,6 @@ fn target_angle(boundary: Boundary, corner: Int, cut: F64) -> F64? {
   }
 }
 
-// The angle that a corner's triangles add up to.
-pub fn angle_sum(pattern: Pattern, radii: [F64], corner: Int) -> F64 {
-  fan_angle(radii, corner, pattern.neighbors(corner), pattern.triangle_count_at(corner))
-}
-
-// Adds up a corner's angle in the first `count` triangles that it makes with these neighbors.
-pub fn fan_angle(radii: [F64], corner: Int, neighbors: [Int], count: Int) -> F64 {
-  var sum = Total()
-  for at in 0..count {
-    next = neighbors[(at + 1) % neighbors.size]
-    sum.add(angle(radii[corner], radii[neighbors[at]], radii[next]))
-  }
-
-  sum.value
-}
-
-// The angle at a circle's center between two circles that touch it and each other.
-pub fn angle(radius: F64, first: F64, second: F64) -> F64 {
-  2.0 * half_angle_tangent(radius, first, second).atan()
-}
-
-// Unlike the law of cosines, this subtracts nothing, so it stays accurate for thin triangles. It
-// uses only ratios, so the unit of length doesn't matter.
-fn half_angle_tangent(radius: F64, first: F64, second: F64) -> F64 {
-  p = first / radius
-  q = second / radius
-  (p / (1.0 + p + q) * q).sqrt()
-}
-
 // Free circles start at the geometric mean of the given radii.
 fn first_radii(pattern: Pattern, boundary: Boundary) -> List<F64> {
   given = pattern.boundary.filter_map(corner => given_radius(boundary, corner))
@@ -181,13 +137,6 @@ fn measure(pattern: Pattern, targets: [F64?], take radii: List<F64>) -> Trial {
   Trial { radii, errors, typical_error }
 }
 
-// How far each corner's angle is over its target, or 0 if it has none.
-pub fn target_errors(pattern: Pattern, targets: [F64?], radii: [F64]) -> List<F64> {
-  List.filled_by(radii.size, corner => {
-    if targets[corner] is some(target) { angle_sum(pattern, radii, corner) - target } else { 0.0 }
-  })
-}
-
 // Returns how much to add to each radius's logarithm, which is exactly 0 for a given radius.
 fn newton_step(pattern: Pattern, targets: [F64?], trial: Trial) -> List<F64> {
   claim result.size == targets.size
@@ -196,50 +145,6 @@ fn newton_step(pattern: Pattern, targets: [F64?], trial: Trial) -> List<F64> {
   error = trial.typical_error
   matrix = newton_matrix(pattern, targets, trial.radii, trial.errors)
   matrix.solve(trial.errors, min(0.1, max(error, 0.1 * rounding / error)))
-}
-
-// How fast each angle that has a target narrows as the logarithms of the radii grow.
-pub fn newton_matrix(pattern: Pattern, targets: [F64?], radii: [F64], errors: [F64]) -> Matrix {
-  var matrix = Matrix { diagonal: List.filled(targets.size, 1.0), links: [] }
-  for corner, target in targets {
-    if target is none { continue }
-
-    // Starting from here keeps the step within `longest_step`, and fades as the errors do.
-    var diagonal = errors[corner].abs() / longest_step
-    for at, neighbor in pattern.neighbors(corner) {
-      weight = sensitivity(pattern, radii, corner, at)
-      diagonal += weight
-      if corner < neighbor and targets[neighbor] is not none {
-        matrix.links.push(Link { low: corner, high: neighbor, weight })
-      }
-    }
-
-    matrix.diagonal[corner] = diagonal
-  }
-
-  matrix
-}
-
-// How fast a corner's angle grows with the logarithm of the radius of its neighbor number `at`.
-pub fn sensitivity(pattern: Pattern, radii: [F64], corner: Int, at: Int) -> F64 {
-  neighbors = pattern.neighbors(corner)
-  is_inner = pattern.is_inner(corner)
-  radius = radii[corner]
-  other = radii[neighbors[at]]
-  var tangents = 0.0
-  if is_inner or at > 0 {
-    tangents += half_angle_tangent(
-      radius,
-      other,
-      radii[neighbors[(at - 1).floor_mod(neighbors.size)]],
-    )
-  }
-
-  if is_inner or at + 1 < neighbors.size {
-    tangents += half_angle_tangent(radius, other, radii[neighbors[(at + 1) % neighbors.size]])
-  }
-
-  tangents / (1.0 + other / radius)
 }
 
 // Takes as much of the step as helps. It helps if the convex function is still falling where it

@@ -1,5 +1,6 @@
 import math { pi }
 import random
+import ./angles { angle_sum }
 import ./boundary { Condition, equal_radii }
 import ./pattern { Triangle }
 import ./samples { flower, grid, irregular, ragged }

@@ -5,7 +5,7 @@ import circles {
 }
 import math { pi }
 import random
-import /src/radii { angle_sum }
+import /src/angles { angle_sum }
 import /src/samples { flower }
 import ./checks { expect_full_turn, expect_packed, nearly_a_turn }
 

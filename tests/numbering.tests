@@ -2,7 +2,7 @@
 // tried in the script test/numbering.stet.
 import circles { Boundary, Condition, NotPacked, Options, Pattern, pack }
 import random
-import /src/radii { angle_sum }
+import /src/angles { angle_sum }
 import /src/samples { flower, ragged, random_radii, renumbered }
 import ./helpers { pack_allowing_full_turn, radii_of }
 

@@ -5,7 +5,7 @@ import circles {
 }
 import math { pi, tau }
 import random
-import /src/radii { angle_sum }
+import /src/angles { angle_sum }
 import /src/samples { fan, flower, grid, irregular, random_radii }
 import ./checks { nearly_a_turn }
 import ./helpers { degrees, pack_allowing_full_turn, pack_and_check, radii_of, refusal }

@@ -12,10 +12,11 @@
 
 import math
 import ./angles { angle_sum, sensitivity }
-import ./boundary { Boundary, excess_angle, keeps_given, keeps_least }
+import ./boundary { Boundary, keeps_given, keeps_least }
 import ./forecast { forecast }
 import ./newton { newton_matrix }
 import ./pattern { Pattern }
+import ./targets { Closing, holds_given }
 
 // An angle that's over its limit by no more than this is only over by rounding.
 const rounding = 1e-12
@@ -44,8 +45,7 @@ const patience = 40
 pub type Growth {
   // The corners whose circles may grow, in order along the boundary.
   corners: List<Int>,
-  // If the limits fall just short of closing the outline, each is widened by its share of that.
-  allowance: F64,
+  closing: Closing,
   // The most that an angle may be left over its limit. What would miss the tolerance can't be put
   // down to rounding.
   excusable: F64,
@@ -61,19 +61,14 @@ pub type Growth {
 // A circle at its least radius, its position in `corners`, and how far its angle is over its limit.
 type Held { corner: Int, place: Int, excess: F64 }
 
-pub fn Growth.new(pattern: Pattern, boundary: Boundary, tolerance: F64) -> Growth {
+pub fn Growth.new(
+  pattern: Pattern,
+  boundary: Boundary,
+  closing: Closing,
+  tolerance: F64,
+) -> Growth {
   corners = pattern.boundary.filter(corner => boundary[corner] is :at_least(_, _))
-  shortfall = if excess_angle(boundary) is some(excess) { max(-excess, 0.0) } else { 0.0 }
-  Growth {
-    corners,
-    allowance: shortfall / F64(max(corners.size, 1)),
-    excusable: max(tolerance / 2.0, least_rounding),
-  }
-}
-
-// The angle that a circle aims for once it's let go.
-fn Growth.target(self, boundary: Boundary, corner: Int) -> F64? {
-  if boundary.get(corner) is some(:at_least(_, limit)) { limit + @allowance } else { none }
+  Growth { corners, closing, excusable: max(tolerance / 2.0, least_rounding) }
 }
 
 // How far a held circle's angle has to be over its limit to stay over once these errors are gone.
@@ -100,7 +95,7 @@ pub fn Growth.let_go(
 
   var held = List<Held>()
   for place, corner in @corners {
-    if targets[corner] is none and @target(boundary, corner) is some(target) {
+    if targets[corner] is none and @closing.target(boundary, corner) is some(target) {
       held.push(Held { corner, place, excess: angle_sum(pattern, radii, corner) - target })
     }
   }
@@ -125,7 +120,7 @@ pub fn Growth.let_go(
     if fixed_count == 1 { break }
 
     if targets[corner] is none {
-      targets[corner] = @target(boundary, corner)
+      targets[corner] = @closing.target(boundary, corner)
       fixed_count -= 1
       has_changed = true
     }
@@ -186,7 +181,7 @@ pub fn Growth.skip_ahead_if_slow(
 
   if @releases != patience { return }
 
-  loose = List.filled_by(targets.size, corner => @target(boundary, corner) else targets[corner])
+  loose = List.filled_by(targets.size, corner => @closing.target(boundary, corner))
   var leasts = Map<Int, F64>()
   for corner in @corners {
     if boundary[corner] is :at_least(least, _) { leasts[corner] = least }
@@ -266,11 +261,4 @@ pub fn Growth.hold(edit self, boundary: Boundary, edit radii: [F64], edit target
 
   if has_changed { @reach /= 4 }
   has_changed
-}
-
-// Says that no corner with a plain radius has a target.
-pub spec fn holds_given(boundary: Boundary, targets: [F64?]) -> Bool {
-  every corner, condition in boundary {
-    if condition is :radius(_) { 0 <= corner < targets.size and targets[corner] is none }
-  }
 }

@@ -4,15 +4,15 @@
 // logarithms. The angles' errors are the slope of a convex function of those (Colin de Verdière,
 // 1991), so there's at most one answer, and going downhill leads to it from any start.
 
-import math { tau }
+import math
 import ./boundary {
-  Boundary, BoundaryError, blames_given_angles, excess_angle, fits, has_only_angles, keeps_given,
-  keeps_least,
+  Boundary, BoundaryError, blames_given_angles, fits, has_only_angles, keeps_given, keeps_least,
 }
-import ./growth { Growth, holds_given }
+import ./growth { Growth }
 import ./newton { newton_matrix, target_errors }
 import ./obstruction { check_angles }
 import ./pattern { Pattern }
+import ./targets { Closing, first_targets, holds_given }
 
 // A step that still doesn't help after this many halvings is lost in rounding.
 const max_halvings = 20
@@ -41,17 +41,9 @@ pub fn settle(pattern: Pattern, boundary: Boundary, max_rounds: Size, tolerance:
 
   claim if fails BoundaryError(error) { blames_given_angles(boundary, error) }
 
-  // Angles alone may not quite close the outline. If one corner took up the difference, the radii
-  // would depend on the numbering.
-  is_size_free = has_only_angles(boundary)
-  excess = if is_size_free and excess_angle(boundary) is some(all) { all } else { 0.0 }
-  cut = excess / F64(pattern.boundary.size)
-  var targets = List.filled_by(pattern.corner_count, corner => target_angle(boundary, corner, cut))
-
-  // If no radius is given, one is held still. Its angle is then settled by all of the others.
-  if is_size_free { targets[pattern.boundary[0]] = none }
-
-  var growing = Growth(pattern, boundary, tolerance)
+  closing = Closing(boundary)
+  var targets = first_targets(pattern, boundary, closing)
+  var growing = Growth(pattern, boundary, closing, tolerance)
   var trial = measure(pattern, targets, first_radii(pattern, boundary))
   var least_error = trial.typical_error, rounds = 0, is_stalled = false
   while rounds < max_rounds {
@@ -95,24 +87,15 @@ pub fn settle(pattern: Pattern, boundary: Boundary, max_rounds: Size, tolerance:
 
   // The rounds may have run out just as the radii settled.
   _ = growing.take_back(pattern, boundary, edit trial.radii, edit targets)
-  radii = if is_size_free { with_unit_outline(pattern, trial.radii) } else { trial.radii }
-  Settled { radii, rounds }
+  Settled { radii: at_final_size(pattern, boundary, trial.radii), rounds }
 }
 
-// Scales the radii so that the outline through the boundary's centers is 1 long.
-fn with_unit_outline(pattern: Pattern, radii: [F64]) -> List<F64> {
+// Angles alone leave the size open, so the outline through their centers is made 1 long.
+fn at_final_size(pattern: Pattern, boundary: Boundary, take radii: List<F64>) -> List<F64> {
+  if not has_only_angles(boundary) { return radii }
+
   length = 2.0 * math.sum_of(pattern.boundary, corner => radii[corner])
   radii.map(radius => radius / length)
-}
-
-// The angle that a corner's triangles should add up to, or none if its radius is held instead. A
-// given angle is made narrower by `cut`.
-fn target_angle(boundary: Boundary, corner: Int, cut: F64) -> F64? {
-  match boundary.get(corner) {
-    none => tau
-    some(:angle(wanted)) => wanted - cut
-    some(:radius(_) | :at_least(_, _)) => none
-  }
 }
 
 // Free circles start at the geometric mean of the given radii.

@@ -14,6 +14,7 @@ import math
 import ./angles { angle_sum, sensitivity }
 import ./boundary { Boundary, keeps_given, keeps_least }
 import ./forecast { forecast }
+import ./guessing { Guesser, Held }
 import ./newton { newton_matrix }
 import ./pattern { Pattern }
 import ./targets { Closing, holds_given }
@@ -34,10 +35,6 @@ const angle_play = 6e-16
 // Growth by this share of a radius or more is never put down to rounding.
 const clear_growth = 1e-6
 
-// A wrong guess can undo progress, and could be made for ever. So a circle that has been held again
-// this many times is no longer guessed at.
-const max_misses = 4
-
 // A forecast costs about as much as this many rounds, so it's made once circles have been let go
 // this many times. Few patterns but thin strips need half as many.
 const patience = 40
@@ -49,17 +46,11 @@ pub type Growth {
   // The most that an angle may be left over its limit. What would miss the tolerance can't be put
   // down to rounding.
   excusable: F64,
-  // How many places a guess may cover. It doubles for as long as the guesses are right.
-  reach: Int = 0,
-  // How often each corner's circle has been held again.
-  misses: Map<Int, Int> = Map(),
+  guesser: Guesser,
   // How many times circles have been let go.
   releases: Int = 0,
   has_taken_back: Bool = false,
 }
-
-// A circle at its least radius, its position in `corners`, and how far its angle is over its limit.
-type Held { corner: Int, place: Int, excess: F64 }
 
 pub fn Growth.new(
   pattern: Pattern,
@@ -68,7 +59,8 @@ pub fn Growth.new(
   tolerance: F64,
 ) -> Growth {
   corners = pattern.boundary.filter(corner => boundary[corner] is :at_least(_, _))
-  Growth { corners, closing, excusable: max(tolerance / 2.0, least_rounding) }
+  guesser = Guesser(corners.size)
+  Growth { corners, closing, excusable: max(tolerance / 2.0, least_rounding), guesser }
 }
 
 // How far a held circle's angle has to be over its limit to stay over once these errors are gone.
@@ -102,18 +94,13 @@ pub fn Growth.let_go(
 
   looks_closely = is_settled and not @has_taken_back
   over = held.filter_map(circle => {
-    is_over = circle.excess > doubt or (looks_closely and circle.must_grow(pattern, radii))
+    is_over = circle.excess > doubt or (looks_closely and must_grow(circle, pattern, radii))
     if is_over { circle.corner } else { none }
   })
 
   if over.is_empty() { return false }
 
-  // The boundary is a ring, and only the numbering says where it starts. So this goes around twice.
-  line = held + held.map(circle => Held { ..circle, place: circle.place + @corners.size })
-  var guessed = next_in_line(line, doubt, @reach) + next_in_line(line.reversed(), doubt, @reach)
-  guessed.retain(corner => (@misses.get(corner) else 0) < max_misses)
-  @reach = min(2 * @reach + 1, @corners.size)
-
+  guessed = @guesser.guess(held, doubt)
   var fixed_count = pattern.boundary.count(corner => targets[corner] is none), has_changed = false
   for corner in over + guessed {
     // Some radius has to fix the size. The last one can only be over its limit by rounding.
@@ -131,34 +118,15 @@ pub fn Growth.let_go(
 }
 
 // Says that a circle is over its limit by more than a slight growth would cure.
-fn Held.must_grow(self, pattern: Pattern, radii: [F64]) -> Bool {
-  if not (@excess > least_rounding) { return false }
+fn must_grow(circle: Held, pattern: Pattern, radii: [F64]) -> Bool {
+  if not (circle.excess > least_rounding) { return false }
 
   var narrowing = 0.0
-  for at in 0..pattern.neighbors(@corner).size {
-    narrowing += slight_growth * sensitivity(pattern, radii, @corner, at)
+  for at in 0..pattern.neighbors(circle.corner).size {
+    narrowing += slight_growth * sensitivity(pattern, radii, circle.corner, at)
   }
 
-  @excess > narrowing
-}
-
-// The corners within `reach` places after some that are over their limits, for as long as that
-// excess could use up all of the room that they have under their own.
-fn next_in_line(held: [Held], doubt: F64, reach: Int) -> List<Int> {
-  var found = List<Int>(), spare = 0.0, last_over = 0
-  for Held { corner, place, excess } in held {
-    distance = (place - last_over).abs()
-    if distance > reach + 1 { spare = 0.0 }
-    if excess > doubt {
-      spare = max(spare, 0.0) + excess
-      last_over = place
-    } else if distance <= reach {
-      spare += min(excess, 0.0)
-      if spare > 0.0 { found.push(corner) }
-    }
-  }
-
-  found
+  circle.excess > narrowing
 }
 
 // If patience has just run out, goes on from a forecast's radii, and holds the circles that it says
@@ -195,7 +163,7 @@ pub fn Growth.skip_ahead_if_slow(
   }
 
   _ = @hold(boundary, edit radii, edit targets)
-  (@reach, @misses) = (0, Map())
+  @guesser = Guesser(@corners.size)
 }
 
 // Holds again the circles that have grown by no more than rounding could explain, as one does if
@@ -246,7 +214,7 @@ pub fn Growth.hold(edit self, boundary: Boundary, edit radii: [F64], edit target
   claim if keeps_given(boundary, old radii) { keeps_given(boundary, radii) }
   claim if holds_given(boundary, old targets) { holds_given(boundary, targets) }
 
-  var has_changed = false
+  var shrunk = List<Int>()
   for corner, condition in boundary {
     :at_least(least, _) = condition else continue
     if radii[corner] > least { continue }
@@ -254,11 +222,12 @@ pub fn Growth.hold(edit self, boundary: Boundary, edit radii: [F64], edit target
     radii[corner] = least
     if targets[corner] is not none {
       targets[corner] = none
-      @misses.increment(corner)
-      has_changed = true
+      shrunk.push(corner)
     }
   }
 
-  if has_changed { @reach /= 4 }
-  has_changed
+  if shrunk.is_empty() { return false }
+
+  @guesser.note_misses(shrunk)
+  true
 }

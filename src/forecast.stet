@@ -6,7 +6,7 @@
 // steps, whatever the shape and its numbering, since no step has to decide which circles grow.
 
 import math
-import ./newton { newton_matrix, target_errors }
+import ./newton { newton_matrix, target_errors, typical }
 import ./pattern { Pattern }
 
 // If it takes more steps than this, the limits are impossible, or floats can't hold the answer.
@@ -71,8 +71,7 @@ fn take_step(
     errors[corner] += aim / growth - room
   }
 
-  typical_error = (math.dot(errors, errors) / F64(errors.size)).sqrt()
-  step = matrix.solve(errors, min(0.01, max(aim, 1e-17) / typical_error))
+  step = matrix.solve(errors, min(0.01, max(aim, 1e-17) / typical(errors)))
   room_step = circles.map(c => (aim - c.room * step[c.corner]) / c.growth - c.room)
 
   var share = 1.0

@@ -57,6 +57,7 @@ pub fn Descent.is_settled(self) -> Bool { @is_stalled or not (@typical_error > s
 // are.
 pub fn Descent.step(edit self, pattern: Pattern) -> Bool {
   claim keeps_held(old @radii, @radii, @targets)
+  claim result or identical(@radii, old @radii)
 
   trial = @go_downhill(pattern, @newton_step(pattern)) else {
     @is_stalled = true

@@ -4,7 +4,8 @@
 // should add up to. A held one has none, and its radius stays as it is.
 
 import math { tau }
-import ./boundary { Boundary, excess_angle, has_only_angles }
+import ./boundary { Boundary, excess_angle, has_only_angles, keeps_given, keeps_least }
+import ./newton { Descent }
 import ./pattern { Pattern }
 
 // How much each given angle and each limit is widened, so that they close the outline.
@@ -47,6 +48,13 @@ pub fn first_targets(pattern: Pattern, boundary: Boundary, closing: Closing) -> 
   // Some radius has to fix the size. That corner's angle is then settled by all of the others.
   if has_only_angles(boundary) { targets[pattern.boundary[0]] = none }
   targets
+}
+
+// Says that the radii are ones that the boundary allows, and that no step can change a plain one.
+pub spec fn is_allowed(boundary: Boundary, descent: Descent) -> Bool {
+  keeps_given(boundary, descent.radii)
+    and keeps_least(boundary, descent.radii)
+    and holds_given(boundary, descent.targets)
 }
 
 // Says that no corner with a plain radius has a target.

@@ -15,8 +15,32 @@ const max_steps = 100
 // It ends when growth times room is this small on average, so that one of them is rounding.
 const goal = 1e-22
 
+// Growth and room have to start well over 0, or the first steps would be cut short. So each circle
+// starts about a tenth larger than it is. The extra room, in radians, is shared among them all, so
+// that it bends a long outline no more than a short one.
+const extra_growth = 0.1
+const extra_room = 1.0
+
+// Each step aims to leave between these shares of the mean product. Aiming lower runs some growth
+// or room into 0, which cuts the step short, and aiming higher gains too little.
+const boldest_aim = 0.05
+const mildest_aim = 0.5
+
+// A step's equations are solved to this share of their errors at least, and more finely as the aim
+// nears 0. But no error need be under `finest_error`, which is far below an angle's rounding.
+const roughest_accuracy = 0.01
+const finest_error = 1e-17
+
+// No step changes a radius's logarithm by more than this, since the equations only hold nearby.
+const longest_change = 1.0
+
 // No step uses up more than this share of any circle's growth or room.
 const most_used = 0.99
+
+// A full step takes at least half from each product. That comes from the room of a circle that
+// grows, and from the growth of one that doesn't. One that ends right at its limit loses a quarter
+// or more of both, and doesn't grow either. So growth is fading if it loses over this share.
+const fading_share = 0.2
 
 // A circle that may grow. `growth` is the logarithm of its radius over the least one, and `room` is
 // how far its angle is meant to be under its limit. Both stay over 0.
@@ -34,8 +58,8 @@ pub fn forecast(
   var circles = leasts.map((corner, least) => Bounded {
     corner,
     least,
-    growth: (radii[corner] / least).ln() + 0.1,
-    room: max(-first_errors[corner], 0.0) + 1.0 / F64(leasts.size),
+    growth: (radii[corner] / least).ln() + extra_growth,
+    room: max(-first_errors[corner], 0.0) + extra_room / F64(leasts.size),
   })
 
   var share = 1.0
@@ -46,7 +70,7 @@ pub fn forecast(
     if mean < goal { return smallest_radii(targets, circles, radii) }
 
     // After a short step, the products are uneven, and a modest aim lets them even out.
-    aim = mean * (1.0 - share).powi(2).clamp(0.05, 0.5)
+    aim = mean * (1.0 - share).powi(2).clamp(boldest_aim, mildest_aim)
     share = take_step(pattern, targets, aim, edit circles, edit radii)
   }
 
@@ -71,11 +95,11 @@ fn take_step(
     errors[corner] += aim / growth - room
   }
 
-  step = matrix.solve(errors, min(0.01, max(aim, 1e-17) / typical(errors)))
+  step = matrix.solve(errors, min(roughest_accuracy, max(aim, finest_error) / typical(errors)))
   room_step = circles.map(c => (aim - c.room * step[c.corner]) / c.growth - c.room)
 
   var share = 1.0
-  for change in step { share = min(share, 1.0 / change.abs()) }
+  for change in step { share = min(share, longest_change / change.abs()) }
   for at, circle in circles {
     loss = max(-step[circle.corner] / circle.growth, -room_step[at] / circle.room)
     if loss > 0.0 { share = min(share, most_used / loss) }
@@ -83,7 +107,7 @@ fn take_step(
 
   for corner, change in step { radii[corner] *= (share * change).exp() }
   for at, edit circle in circles {
-    circle.is_fading = step[circle.corner] < -0.2 * circle.growth
+    circle.is_fading = step[circle.corner] < -fading_share * circle.growth
     circle.growth += share * step[circle.corner]
     circle.room += share * room_step[at]
   }

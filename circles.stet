@@ -10,8 +10,10 @@ import ./src/boundary as boundaries
 import ./src/distortion
 import ./src/extent
 import ./src/fitting
-import ./src/inspection
+import ./src/flaws
+import ./src/goals
 import ./src/layout
+import ./src/measures
 import ./src/pattern as patterns
 import ./src/radii
 import ./src/subdivision
@@ -24,9 +26,9 @@ pub type Boundary = boundaries.Boundary
 pub type BoundaryError = boundaries.BoundaryError
 pub type Circle = layout.Circle
 pub type Bounds = extent.Bounds
-pub type Flaw = inspection.Flaw
-pub type Goal = inspection.Goal
-pub type Aim = inspection.Aim
+pub type Flaw = flaws.Flaw
+pub type Goal = goals.Goal
+pub type Aim = goals.Aim
 pub type Subdivision = subdivision.Subdivision
 
 pub type Tolerance = F64 where 0.0 < it < F64.infinity()
@@ -139,12 +141,12 @@ pub fn pack(pattern: Pattern, boundary: Boundary, options: Options = Options {})
   // Every corner gets one circle.
   claim if succeeds { result.circles.size == pattern.corner_count }
   claim if succeeds {
-    every circle in result.circles { inspection.is_real(circle) }
+    every circle in result.circles { measures.is_real(circle) }
   }
 
   // Every contact and every angle is within the tolerance.
   claim if succeeds {
-    inspection.all_touch(pattern.triangles, result.circles, options.tolerance)
+    flaws.all_touch(pattern.triangles, result.circles, options.tolerance)
   }
 
   claim if succeeds {
@@ -156,18 +158,14 @@ pub fn pack(pattern: Pattern, boundary: Boundary, options: Options = Options {})
   // circle less than once.
   claim if succeeds {
     every t in pattern.triangles {
-      inspection.is_counterclockwise(
-        result.circles[t[0]],
-        result.circles[t[1]],
-        result.circles[t[2]],
-      )
+      measures.is_counterclockwise(result.circles[t[0]], result.circles[t[1]], result.circles[t[2]])
     }
   }
 
   claim if succeeds {
     every corner in 0..pattern.corner_count {
       if pattern.is_inner(corner) {
-        inspection.turns_around(result.circles, corner, pattern.neighbors(corner)) == 1
+        measures.turns_around(result.circles, corner, pattern.neighbors(corner)) == 1
       }
     }
   }
@@ -175,7 +173,7 @@ pub fn pack(pattern: Pattern, boundary: Boundary, options: Options = Options {})
   claim if succeeds {
     every corner in pattern.boundary {
       boundaries.is_short_of_a_turn(
-        inspection.swept_angle(result.circles, corner, pattern.neighbors(corner))
+        measures.swept_angle(result.circles, corner, pattern.neighbors(corner))
       )
     }
   }
@@ -184,7 +182,7 @@ pub fn pack(pattern: Pattern, boundary: Boundary, options: Options = Options {})
   claim if succeeds {
     every corner, condition in boundary {
       if condition is :angle(given) {
-        (inspection.swept_angle(result.circles, corner, pattern.neighbors(corner)) - given).abs()
+        (measures.swept_angle(result.circles, corner, pattern.neighbors(corner)) - given).abs()
           <= options.tolerance
       }
     }
@@ -199,7 +197,7 @@ pub fn pack(pattern: Pattern, boundary: Boundary, options: Options = Options {})
   claim if succeeds { is_true_report(result, pattern, boundary) }
   claim if fails NotPacked(refused) { is_true_report(refused.attempt, pattern, boundary) }
   claim if fails NotPacked(refused) {
-    inspection.has_flaw(
+    flaws.has_flaw(
       pattern, refused.attempt.circles, refused.attempt.angle_errors, options.tolerance,
       refused.flaw,
     )
@@ -214,11 +212,11 @@ pub fn pack(pattern: Pattern, boundary: Boundary, options: Options = Options {})
   boundaries.check_boundary(pattern, boundary, options.tolerance)
   settled = radii.settle(pattern, boundary, options.max_rounds, options.tolerance)
   circles = layout.lay_out(pattern, settled.radii)
-  goals = inspection.goals(pattern, boundary, circles)
-  angle_errors = inspection.angle_errors(goals, circles)
-  prove inspection.are_true_angle_errors(pattern, boundary, circles, angle_errors)
+  wanted = goals.goals_for(pattern, boundary, circles)
+  angle_errors = goals.angle_errors(wanted, circles)
+  proof goals.goals_give_true_errors(wanted, pattern, boundary, circles, angle_errors)
   contacts = pattern.edges().map(((first, second)) => {
-    Contact { first, second, gap: inspection.gap(circles[first], circles[second]) }
+    Contact { first, second, gap: measures.gap(circles[first], circles[second]) }
   })
 
   prove every corner, condition in boundary {
@@ -227,7 +225,7 @@ pub fn pack(pattern: Pattern, boundary: Boundary, options: Options = Options {})
         and not pattern.is_inner(corner)
         and identical(
           angle_errors[corner],
-          inspection.swept_angle(circles, corner, pattern.neighbors(corner)) - given,
+          measures.swept_angle(circles, corner, pattern.neighbors(corner)) - given,
         )
     }
   }
@@ -237,16 +235,16 @@ pub fn pack(pattern: Pattern, boundary: Boundary, options: Options = Options {})
       0 <= corner < pattern.corner_count
         and not pattern.is_inner(corner)
         and ((circles[corner].radius == least
-            and inspection.swept_angle(circles, corner, pattern.neighbors(corner)) < limit)
+            and measures.swept_angle(circles, corner, pattern.neighbors(corner)) < limit)
           or identical(
             angle_errors[corner],
-            inspection.swept_angle(circles, corner, pattern.neighbors(corner)) - limit,
+            measures.swept_angle(circles, corner, pattern.neighbors(corner)) - limit,
           ))
     }
   }
 
-  found = inspection.find_flaw(pattern, circles, angle_errors, options.tolerance)
-  packing = Packing { circles, contacts, angle_errors, rounds: settled.rounds, goals }
+  found = flaws.find_flaw(pattern, circles, angle_errors, options.tolerance)
+  packing = Packing { circles, contacts, angle_errors, rounds: settled.rounds, goals: wanted }
   if found is some(flaw) { fail NotPacked { flaw, attempt: packing } }
   packing
 }
@@ -262,10 +260,9 @@ pub spec fn keeps_limits(
     if condition is :at_least(least, limit) {
       0 <= corner < pattern.corner_count
         and circles.get(corner) is some(circle)
-        and inspection.swept_angle(circles, corner, pattern.neighbors(corner)) - limit <= tolerance
+        and measures.swept_angle(circles, corner, pattern.neighbors(corner)) - limit <= tolerance
         and (circle.radius == least
-          or inspection.swept_angle(circles, corner, pattern.neighbors(corner)) - limit
-            >= -tolerance)
+          or measures.swept_angle(circles, corner, pattern.neighbors(corner)) - limit >= -tolerance)
     }
   }
 }
@@ -285,10 +282,10 @@ pub spec fn is_true_report(packing: Packing, pattern: Pattern, boundary: Boundar
     and (every contact in packing.contacts {
       circles.get(contact.first) is some(a)
         and circles.get(contact.second) is some(b)
-        and identical(contact.gap, inspection.true_gap(a, b))
+        and identical(contact.gap, measures.true_gap(a, b))
     })
-    and inspection.are_true_angle_errors(pattern, boundary, circles, packing.angle_errors)
-    and inspection.are_goals_of(packing.goals, pattern, boundary, circles)
+    and goals.are_true_angle_errors(pattern, boundary, circles, packing.angle_errors)
+    and goals.are_goals_of(packing.goals, pattern, boundary, circles)
 }
 
 // Packs so that no two circles overlap. If the boundary doesn't do that as it is, this lowers its
@@ -354,7 +351,7 @@ pub spec fn is_true_refusal(
 ) -> Bool {
   NotPacked { flaw, attempt, .. } = refused
   is_true_report(attempt, pattern, boundary)
-    and inspection.has_flaw(pattern, attempt.circles, attempt.angle_errors, tolerance, flaw)
+    and flaws.has_flaw(pattern, attempt.circles, attempt.angle_errors, tolerance, flaw)
 }
 
 // Packs once, and counts an overlap as a flaw.
@@ -448,12 +445,12 @@ pub fn Packing.fit(self, rectangle: Bounds, tolerance: Tolerance = default_toler
 
   // Rounding hasn't lost a circle or a contact, or made an overlap.
   claim if succeeds {
-    every circle in result.packing.circles { inspection.is_real(circle) }
+    every circle in result.packing.circles { measures.is_real(circle) }
   }
 
   claim if succeeds {
     every contact in result.packing.contacts {
-      if inspection.touch(@circles[contact.first], @circles[contact.second], tolerance) {
+      if measures.touch(@circles[contact.first], @circles[contact.second], tolerance) {
         contact.gap.abs() <= tolerance
       }
     }
@@ -488,7 +485,7 @@ pub spec fn is_scaled_copy(fitted: Fitted, original: Packing) -> Bool {
   Fitted { packing, factor } = fitted
   fitting.is_scaled(packing.circles, original.circles, factor)
     and identical(packing.goals, original.goals)
-    and inspection.are_errors_from(original.goals, packing.circles, packing.angle_errors)
+    and goals.are_errors_from(original.goals, packing.circles, packing.angle_errors)
     and packing.rounds == original.rounds
     and packing.contacts.size == original.contacts.size
     and every at, contact in packing.contacts {
@@ -496,16 +493,16 @@ pub spec fn is_scaled_copy(fitted: Fitted, original: Packing) -> Bool {
         and contact.second == original.contacts[at].second
         and packing.circles.get(contact.first) is some(a)
         and packing.circles.get(contact.second) is some(b)
-        and identical(contact.gap, inspection.true_gap(a, b))
+        and identical(contact.gap, measures.true_gap(a, b))
     }
 }
 
 // Scaling and moving round each circle, so the gaps and the angle errors are measured again.
 fn Packing.with_circles(self, take circles: List<Circle>) -> Packing {
   contacts = @contacts.map(contact => {
-    Contact { ..contact, gap: inspection.gap(circles[contact.first], circles[contact.second]) }
+    Contact { ..contact, gap: measures.gap(circles[contact.first], circles[contact.second]) }
   })
 
-  angle_errors = inspection.angle_errors(@goals, circles)
+  angle_errors = goals.angle_errors(@goals, circles)
   Packing { circles, contacts, angle_errors, rounds: @rounds, goals: @goals }
 }

@@ -3,8 +3,9 @@
 
 import math { tau }
 import ./extent { are_apart, find_overlap }
-import ./inspection { Goal, gap, is_counterclockwise, is_in_range, is_real, swept_angle, touch }
+import ./goals { Goal }
 import ./layout { Circle }
+import ./measures { gap, is_counterclockwise, is_in_range, is_real, swept_angle, touch }
 
 // The margin by which a boundary circle's neighbors are short of a full turn. No angle may change
 // by that much, whatever the tolerance.

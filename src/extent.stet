@@ -1,7 +1,7 @@
 // The room that circles take up, and whether any two compete for it.
 
-import ./inspection { is_overlapping, overlap }
 import ./layout { Circle }
+import ./measures { is_overlapping, overlap }
 
 pub data Bounds { min_x: F64, min_y: F64, max_x: F64, max_y: F64 }
 

@@ -1,8 +1,8 @@
 // Scales and moves circles to fill a rectangle.
 
 import ./extent { Bounds }
-import ./inspection { is_in_range }
 import ./layout { Circle }
+import ./measures { is_in_range }
 
 pub data Scaled { circles: List<Circle>, factor: F64 }
 

@@ -1,6 +1,8 @@
-// Lists of triangles, and a boundary for them, that several modules' tests use.
+// The triangles, boundaries and circles that several modules' tests use.
+import math { tau }
 import random
 import ./boundary { Boundary, Condition }
+import ./layout { Circle }
 import ./pattern { Pattern, Triangle }
 
 // Corner 0, with corners 1 to `petals` around it.
@@ -101,4 +103,15 @@ pub fn random_radii(
   unit: F64 = 1.0,
 ) -> Boundary {
   Map.of(pattern.boundary, corner => (corner, Condition.radius(unit * spread.pow(rng.float()))))
+}
+
+// Unit circles around one at the origin, a sixth of a turn apart.
+pub fn coins(petals: Int) -> List<Circle> {
+  var circles: List<Circle> = [Circle { x: 0.0, y: 0.0, radius: 1.0 }]
+  for at in 0..petals {
+    turn = F64(at) * tau / 6.0
+    circles.push(Circle { x: 2.0 * turn.cos(), y: 2.0 * turn.sin(), radius: 1.0 })
+  }
+
+  circles
 }

@@ -437,7 +437,7 @@ pub fn Packing.find_overlap(self, tolerance: Tolerance = default_tolerance) -> (
 // turned, mirrored or stretched. If you packed with a tolerance of your own, give it here too.
 pub fn Packing.fit(self, rectangle: Bounds, tolerance: Tolerance = default_tolerance) -> Fitted
     fails FitError {
-  claim (fails FitError.bad_rectangle) == not fitting.is_good(rectangle)
+  claim (fails FitError.bad_rectangle) == not fitting.is_good_rectangle_spec(rectangle)
 
   // Whether it works or not, what comes back is the same picture, with its own errors.
   claim if succeeds { is_scaled_copy(result, self) }
@@ -466,14 +466,12 @@ pub fn Packing.fit(self, rectangle: Bounds, tolerance: Tolerance = default_toler
     extent.are_apart(result.packing.circles, tolerance)
   }
 
-  if not fitting.is_rectangle(rectangle) { fail :bad_rectangle }
+  if not fitting.is_good_rectangle(rectangle) { fail :bad_rectangle }
 
   scaled = fitting.scale_into(@circles, rectangle) else fail :out_of_range
   edges = @contacts.map(contact => (contact.first, contact.second))
   packing = @with_circles(scaled.circles)
-  found = distortion.find(@circles, packing.circles, edges, tolerance)
-    else distortion.find_missed_angle(@angle_errors, packing.angle_errors, tolerance)
-    else distortion.find_full_turn(@circles, packing.circles, @goals)
+  found = distortion.find(@picture(), packing.picture(), edges, @goals, tolerance)
   fitted = Fitted { packing, factor: scaled.factor }
   if found is some(corner) { fail :spoiled(corner, fitted) }
   fitted
@@ -505,4 +503,8 @@ fn Packing.with_circles(self, take circles: List<Circle>) -> Packing {
 
   angle_errors = goals.angle_errors(@goals, circles)
   Packing { circles, contacts, angle_errors, rounds: @rounds, goals: @goals }
+}
+
+fn Packing.picture(self) -> distortion.Picture {
+  distortion.Picture { circles: @circles, angle_errors: @angle_errors }
 }

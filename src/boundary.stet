@@ -9,9 +9,13 @@ import ./pattern { Pattern }
 // With `at_least`, a circle has that radius, unless it has to grow to keep its angle to the limit.
 pub type Condition = radius(F64) | angle(F64) | at_least(radius: F64, limit: F64)
 
+// This keeps rounding from deciding an angle that's exactly a full turn. No fit may change an angle
+// by this much, so that one fit can't use it up.
+pub const turn_margin = 1e-6
+
 // Every angle on the boundary has to be under this, so that a circle's last neighbors don't lie
-// among its first. The margin keeps rounding from deciding one that's exactly a full turn.
-pub const angle_limit = tau - 1e-6
+// among its first.
+pub const angle_limit = tau - turn_margin
 
 // A condition for each corner on the boundary, and for no other.
 pub type Boundary = Map<Int, Condition>

@@ -6,38 +6,9 @@ import ./measures { is_in_range }
 
 pub data Scaled { circles: List<Circle>, factor: F64 }
 
-// Says that the four numbers are finite, and that the width and height are positive and finite.
-pub spec fn is_good(box: Bounds) -> Bool {
-  box.min_x.is_finite()
-    and box.max_x.is_finite()
-    and box.min_y.is_finite()
-    and box.max_y.is_finite()
-    and box.max_x - box.min_x > 0.0
-    and box.max_y - box.min_y > 0.0
-    and (box.max_x - box.min_x).is_finite()
-    and (box.max_y - box.min_y).is_finite()
-}
-
-// Says that one positive factor has scaled every radius, and every center's offset from one of the
-// circles. The offsets are worked out in quarters, which only matters at the ends of a float's
-// range.
-pub spec fn is_scaled(after: [Circle], before: [Circle], factor: F64) -> Bool {
-  0.0 < factor < F64.infinity() and after.size == before.size and any from in before {
-    any to: (F64, F64) {
-      every corner, circle in before { is_moved(after[corner], circle, from, to, factor) }
-    }
-  }
-}
-
-spec fn is_moved(after: Circle, before: Circle, from: Circle, to: (F64, F64), factor: F64) -> Bool {
-  identical(after.radius, before.radius * factor)
-    and identical(after.x, to.0 + (before.x / 4.0 - from.x / 4.0) * factor * 4.0)
-    and identical(after.y, to.1 + (before.y / 4.0 - from.y / 4.0) * factor * 4.0)
-}
-
 // A difference is only finite if both of its numbers are.
-pub fn is_rectangle(box: Bounds) -> Bool {
-  claim result == is_good(box)
+pub fn is_good_rectangle(box: Bounds) -> Bool {
+  claim result == is_good_rectangle_spec(box)
 
   0.0 < width(box) < F64.infinity() and 0.0 < height(box) < F64.infinity()
 }
@@ -83,3 +54,34 @@ fn height(box: Bounds) -> F64 { box.max_y - box.min_y }
 fn middle_x(box: Bounds) -> F64 { box.min_x + width(box) / 2.0 }
 
 fn middle_y(box: Bounds) -> F64 { box.min_y + height(box) / 2.0 }
+
+// The rest is how claims state what the code above checks and does.
+
+// Says that the four numbers are finite, and that the width and height are positive and finite.
+pub spec fn is_good_rectangle_spec(box: Bounds) -> Bool {
+  box.min_x.is_finite()
+    and box.max_x.is_finite()
+    and box.min_y.is_finite()
+    and box.max_y.is_finite()
+    and box.max_x - box.min_x > 0.0
+    and box.max_y - box.min_y > 0.0
+    and (box.max_x - box.min_x).is_finite()
+    and (box.max_y - box.min_y).is_finite()
+}
+
+// Says that one positive factor has scaled every radius, and every center's offset from one of the
+// circles. The offsets are worked out in quarters, which only matters at the ends of a float's
+// range.
+pub spec fn is_scaled(after: [Circle], before: [Circle], factor: F64) -> Bool {
+  0.0 < factor < F64.infinity() and after.size == before.size and any from in before {
+    any to: (F64, F64) {
+      every corner, circle in before { is_moved(after[corner], circle, from, to, factor) }
+    }
+  }
+}
+
+spec fn is_moved(after: Circle, before: Circle, from: Circle, to: (F64, F64), factor: F64) -> Bool {
+  identical(after.radius, before.radius * factor)
+    and identical(after.x, to.0 + (before.x / 4.0 - from.x / 4.0) * factor * 4.0)
+    and identical(after.y, to.1 + (before.y / 4.0 - from.y / 4.0) * factor * 4.0)
+}

@@ -67,6 +67,13 @@ test "a speck that's rounded onto the line between its neighbors is refused" {
   expect attempt.packing.circles.all(circle => circle.y == 2050.0)
 }
 
+test "a packing that was built without goals is refused for such a speck too" {
+  boundary: Boundary = Map.of_pairs([(0, :radius(1.0)), (1, :radius(1.0)), (2, :radius(1e-30))])
+  packing = Packing { ..pack(Pattern([[0, 1, 2]]), boundary), goals: [] }
+  (_, attempt) = spoiled_fit(packing, page(0.0, 200.0, 2000.0, 2100.0))
+  expect attempt.packing.worst_gap() < 1e-15 and attempt.packing.angle_errors.is_empty()
+}
+
 test "a lone speck is fitted, so long as it touches its neighbors and stays in order" {
   boundary: Boundary = Map.of_pairs([(0, :radius(1.0)), (1, :radius(1.0)), (2, :radius(1e-20))])
   (packing, target) = (pack(Pattern([[0, 1, 2]]), boundary), page(0.0, 200.0, 0.0, 100.0))

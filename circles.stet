@@ -6,6 +6,8 @@
 
 pub module
 
+part src/promises, src/report
+
 import ./src/boundary as boundaries
 import ./src/distortion
 import ./src/extent
@@ -211,81 +213,12 @@ pub fn pack(pattern: Pattern, boundary: Boundary, options: Options = Options {})
 
   boundaries.check_boundary(pattern, boundary, options.tolerance)
   settled = radii.settle(pattern, boundary, options.max_rounds, options.tolerance)
-  circles = layout.lay_out(pattern, settled.radii)
-  wanted = goals.goals_for(pattern, boundary, circles)
-  angle_errors = goals.angle_errors(wanted, circles)
-  proof goals.goals_give_true_errors(wanted, pattern, boundary, circles, angle_errors)
-  contacts = pattern.edges().map(((first, second)) => {
-    Contact { first, second, gap: measures.gap(circles[first], circles[second]) }
-  })
-
-  prove every corner, condition in boundary {
-    if condition is :angle(given) {
-      0 <= corner < pattern.corner_count
-        and not pattern.is_inner(corner)
-        and identical(
-          angle_errors[corner],
-          measures.swept_angle(circles, corner, pattern.neighbors(corner)) - given,
-        )
-    }
-  }
-
-  prove every corner, condition in boundary {
-    if condition is :at_least(least, limit) {
-      0 <= corner < pattern.corner_count
-        and not pattern.is_inner(corner)
-        and ((circles[corner].radius == least
-            and measures.swept_angle(circles, corner, pattern.neighbors(corner)) < limit)
-          or identical(
-            angle_errors[corner],
-            measures.swept_angle(circles, corner, pattern.neighbors(corner)) - limit,
-          ))
-    }
-  }
-
-  found = flaws.find_flaw(pattern, circles, angle_errors, options.tolerance)
-  packing = Packing { circles, contacts, angle_errors, rounds: settled.rounds, goals: wanted }
+  packing = report_on(layout.lay_out(pattern, settled.radii), pattern, boundary, settled.rounds)
+  found = flaws.find_flaw(pattern, packing.circles, packing.angle_errors, options.tolerance)
   if found is some(flaw) { fail NotPacked { flaw, attempt: packing } }
+
+  proof small_errors_meet_conditions(packing, pattern, boundary, options.tolerance)
   packing
-}
-
-// Says that no angle is over its limit, and that a circle which has grown isn't under it either.
-pub spec fn keeps_limits(
-  circles: [Circle],
-  pattern: Pattern,
-  boundary: Boundary,
-  tolerance: F64,
-) -> Bool {
-  every corner, condition in boundary {
-    if condition is :at_least(least, limit) {
-      0 <= corner < pattern.corner_count
-        and circles.get(corner) is some(circle)
-        and measures.swept_angle(circles, corner, pattern.neighbors(corner)) - limit <= tolerance
-        and (circle.radius == least
-          or measures.swept_angle(circles, corner, pattern.neighbors(corner)) - limit >= -tolerance)
-    }
-  }
-}
-
-// Says that a packing has a circle for each corner, with its plain radius or at least its least
-// one, and one contact for each edge, that its gaps and angle errors are those of its circles, and
-// that its goals are the boundary's.
-pub spec fn is_true_report(packing: Packing, pattern: Pattern, boundary: Boundary) -> Bool {
-  circles = packing.circles
-  circles.size == pattern.corner_count
-    and boundaries.keeps_given(boundary, circles.map(circle => circle.radius))
-    and boundaries.keeps_least(boundary, circles.map(circle => circle.radius))
-    and patterns.are_edges_of(
-      packing.contacts.map(contact => (contact.first, contact.second)),
-      pattern.triangles,
-    )
-    and (every contact in packing.contacts {
-      circles.get(contact.first) is some(a)
-        and circles.get(contact.second) is some(b)
-        and identical(contact.gap, measures.true_gap(a, b))
-    })
-    and goals.are_true_angle_errors(pattern, boundary, circles, packing.angle_errors)
-    and goals.are_goals_of(packing.goals, pattern, boundary, circles)
 }
 
 // Packs so that no two circles overlap. If the boundary doesn't do that as it is, this lowers its
@@ -342,18 +275,6 @@ pub fn pack_without_overlap(
   Separated { packing, boundary }
 }
 
-// Says that the attempt is a true report for this boundary, and really has the flaw.
-pub spec fn is_true_refusal(
-  refused: NotPacked,
-  pattern: Pattern,
-  boundary: Boundary,
-  tolerance: F64,
-) -> Bool {
-  NotPacked { flaw, attempt, .. } = refused
-  is_true_report(attempt, pattern, boundary)
-    and flaws.has_flaw(pattern, attempt.circles, attempt.angle_errors, tolerance, flaw)
-}
-
 // Packs once, and counts an overlap as a flaw.
 fn pack_apart(pattern: Pattern, boundary: Boundary, options: Options) -> Packing
     fails BoundaryError | NotPacked {
@@ -394,34 +315,14 @@ pub fn subdivide(pattern: Pattern, boundary: Boundary) -> Subdivision fails Boun
 pub fn Packing.worst_gap(self) -> F64 {
   claim is_worst(result, @contacts.map(contact => contact.gap))
 
-  var worst = 0.0
-  for contact in @contacts { worst = max(worst, contact.gap.abs()) }
-  worst
+  worst_of(@contacts, contact => contact.gap)
 }
 
+// The size of the largest angle error, in radians.
 pub fn Packing.worst_angle_error(self) -> F64 {
   claim is_worst(result, @angle_errors)
 
-  var worst = 0.0
-  for error in @angle_errors { worst = max(worst, error.abs()) }
-  worst
-}
-
-// Says that this is the size of the largest error, where one that isn't a number counts as that.
-pub spec fn is_worst(worst: F64, errors: [F64]) -> Bool {
-  if errors.any(error => error.is_nan()) { return worst.is_nan() }
-  errors.all(error => error.abs() <= worst)
-    and (worst == 0.0 or errors.any(error => error.abs() == worst))
-}
-
-// How many times as large the largest circle is as the smallest.
-fn Packing.size_ratio(self) -> F64 {
-  var largest = 0.0, smallest = F64.infinity()
-  for circle in @circles {
-    (largest, smallest) = (max(largest, circle.radius), min(smallest, circle.radius))
-  }
-
-  largest / smallest
+  worst_of(@angle_errors, error => error)
 }
 
 // The smallest upright rectangle that holds every circle.
@@ -475,36 +376,4 @@ pub fn Packing.fit(self, rectangle: Bounds, tolerance: Tolerance = default_toler
   fitted = Fitted { packing, factor: scaled.factor }
   if found is some(corner) { fail :spoiled(corner, fitted) }
   fitted
-}
-
-// Says that the circles are scaled by the factor and moved, that each gap and angle error is that
-// of the new circles, and that nothing else has changed.
-pub spec fn is_scaled_copy(fitted: Fitted, original: Packing) -> Bool {
-  Fitted { packing, factor } = fitted
-  fitting.is_scaled(packing.circles, original.circles, factor)
-    and identical(packing.goals, original.goals)
-    and goals.are_errors_from(original.goals, packing.circles, packing.angle_errors)
-    and packing.rounds == original.rounds
-    and packing.contacts.size == original.contacts.size
-    and every at, contact in packing.contacts {
-      contact.first == original.contacts[at].first
-        and contact.second == original.contacts[at].second
-        and packing.circles.get(contact.first) is some(a)
-        and packing.circles.get(contact.second) is some(b)
-        and identical(contact.gap, measures.true_gap(a, b))
-    }
-}
-
-// Scaling and moving round each circle, so the gaps and the angle errors are measured again.
-fn Packing.with_circles(self, take circles: List<Circle>) -> Packing {
-  contacts = @contacts.map(contact => {
-    Contact { ..contact, gap: measures.gap(circles[contact.first], circles[contact.second]) }
-  })
-
-  angle_errors = goals.angle_errors(@goals, circles)
-  Packing { circles, contacts, angle_errors, rounds: @rounds, goals: @goals }
-}
-
-fn Packing.picture(self) -> distortion.Picture {
-  distortion.Picture { circles: @circles, angle_errors: @angle_errors }
 }

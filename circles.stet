@@ -3,10 +3,12 @@
 //
 //     pattern = circles.Pattern([[0, 1, 2], [0, 2, 3], [0, 3, 1]])
 //     packing = circles.pack(pattern, circles.equal_radii(pattern, 1.0))
+//
+// This file has the types and the calls. The terms that their claims use are in src/promises.stet.
 
 pub module
 
-part src/promises, src/report
+part src/promises, src/report, src/tries
 
 import ./src/boundary as boundaries
 import ./src/distortion
@@ -253,45 +255,27 @@ pub fn pack_without_overlap(
     is_true_refusal(refused, pattern, boundary, options.tolerance)
   }
 
-  packing = pack_apart(pattern, boundary, options) catch NotPacked(refused) {
-    var lowest_try: LowestTry? = none
-    for step in steps {
-      lowered = boundaries.lower_limits(boundary, step.to_radians()) else continue
-      found = pack_apart(pattern, lowered, options) catch error {
-        if error is NotPacked(tried) {
-          size_ratio = tried.attempt.size_ratio()
-          lowest_try = LowestTry { step: step.to_radians(), flaw: tried.flaw, size_ratio }
-        }
+  refused = match take try_once(pattern, boundary, options) {
+    :apart(packing) => return Separated { packing, boundary }
+    :flawed(own) => own
+    :impossible(error) => fail error
+  }
 
-        continue
+  var lowest_try: LowestTry? = none
+  for step in steps {
+    lowered = boundaries.lower_limits(boundary, step.to_radians()) else continue
+    match take try_once(pattern, lowered, options) {
+      :apart(packing) => return Separated { packing, boundary: lowered }
+      :flawed(NotPacked { flaw, attempt, .. }) => lowest_try = LowestTry {
+        step: step.to_radians(),
+        flaw,
+        size_ratio: attempt.size_ratio(),
       }
-
-      return Separated { packing: found, boundary: lowered }
+      :impossible(_) => {}
     }
-
-    fail NotPacked { ..refused, lowest_try }
   }
 
-  Separated { packing, boundary }
-}
-
-// Packs once, and counts an overlap as a flaw.
-fn pack_apart(pattern: Pattern, boundary: Boundary, options: Options) -> Packing
-    fails BoundaryError | NotPacked {
-  claim if succeeds { extent.are_apart(result.circles, options.tolerance) }
-  claim if succeeds { identical(result, pack(pattern, boundary, options)) }
-  claim if succeeds { is_true_report(result, pattern, boundary) }
-  claim if fails BoundaryError(error) { boundaries.is_at_fault(pattern, boundary, error) }
-  claim if fails NotPacked(refused) {
-    is_true_refusal(refused, pattern, boundary, options.tolerance)
-  }
-
-  packing = pack(pattern, boundary, options)
-  if packing.find_overlap(options.tolerance) is some((first, second)) {
-    fail NotPacked { flaw: :overlap(first, second), attempt: packing }
-  }
-
-  packing
+  fail NotPacked { ..refused, lowest_try }
 }
 
 // Cuts each triangle into four, and returns the finer pattern with a boundary to pack it by.

@@ -41,13 +41,3 @@ fn worst_of<T>(items: [T], error_of: fn(T) -> F64) -> F64 {
   for item in items { worst = max(worst, error_of(item).abs()) }
   worst
 }
-
-// How many times as large the largest circle is as the smallest.
-fn Packing.size_ratio(self) -> F64 {
-  var largest = 0.0, smallest = F64.infinity()
-  for circle in @circles {
-    (largest, smallest) = (max(largest, circle.radius), min(smallest, circle.radius))
-  }
-
-  largest / smallest
-}

@@ -46,10 +46,13 @@ pub fn find(
   if now.find_where(circle => not is_in_range(circle)) is some(corner) { return corner }
 
   touching = touching_edges(was, edges, tolerance)
-  find_lost_contact(now, touching, tolerance)
-    else find_bent_angle(was, now, touching, tolerance)
-    else find_folded(was, now, touching)
-    else find_new_overlap(was, now, tolerance)
+  if find_lost_contact(now, touching, tolerance) is some(corner) { return corner }
+  if find_bent_angle(was, now, touching, tolerance) is some(corner) { return corner }
+  if find_folded(was, now, touching) is some(corner) { return corner }
+
+  // As a statement of its own, this lets `touching` be freed before the search, which needs the
+  // most memory.
+  find_new_overlap(was, now, tolerance)
     else find_missed_angle(before.angle_errors, after.angle_errors, tolerance)
     else find_full_turn(was, now, goals)
 }

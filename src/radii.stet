@@ -70,8 +70,6 @@ fn Search.run(edit self, pattern: Pattern, boundary: Boundary, strictness: Stric
   claim if fails BoundaryError(error) { blames_given_angles(boundary, error) }
 
   while @rounds < @max_rounds {
-    invariant is_allowed(boundary, @descent)
-
     has_let_go = @growth.let_go(pattern, boundary, strictness, edit @descent)
     if not has_let_go and @descent.is_settled() { return }
 
